@@ -1,0 +1,26 @@
+# Notes
+
+## Open questions about the spec
+- **Is "alike" transitive?** We say yes. If a is alike to b, and b to c, all three are one *sound*.
+  That can only overstate repetition, and the report shows which clips were joined.
+- **Does a ban know which clips are alike?** We say yes: it bans the sound, and so every clip of it.
+  An engine that bans only the very clip that it played will repeat more than we report.
+- **What is a weight in a bag?** We take it as the number of copies of the clip in each bag.
+- **What is a repetition target?** We take it as "at most P% of plays repeat a sound that was heard
+  in the N plays before", in the long run.
+- **What is an added recording like?** We take it to be alike to nothing, and as heavy as the
+  pool's lightest clip unless the target gives a weight.
+- **How small is a small pool?** The spec gives no size, so no pool is refused for its size. The
+  work stops at `--max-states` and `--max-added`, says so, and the user can raise both.
+
+## Rules that must always hold
+1. Every figure is exact. Only a printed decimal is rounded, and something that can happen is never
+   shown as 0%.
+2. The long-run shares of all clips total exactly one.
+3. Clips that I marked as alike count as repeats of one another, in gaps, bans and targets.
+4. A rule that can leave nothing to play is rejected, with a sequence that really causes it. A rule
+   that can't is never rejected.
+5. A repeat across a reshuffle counts like any other.
+6. The number of recordings that I'm told to add meets my target, and no smaller number does.
+
+## Other rules
