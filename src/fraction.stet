@@ -1,0 +1,110 @@
+// Exact fractions that are never negative, of any size.
+import big { Nat }
+
+// `Fraction.of` keeps these in lowest terms, so `==` compares values.
+pub type Fraction { pub readonly top: Nat, pub readonly bottom: Nat }
+  claim @bottom.value() > 0
+
+pub fn nat(n: Int) -> Nat {
+  require n >= 0
+  claim result.value() == n
+
+  Nat.from_u64(u64(n))
+}
+
+// Divides where the caller knows that nothing is left over.
+pub fn divide_exactly(dividend: Nat, divisor: Nat) -> Nat {
+  claim result.value() * divisor.value() == dividend.value()
+  claim divisor.value() > 0
+
+  division = dividend.div_rem(divisor) else panic("division by zero")
+  if not division.remainder.is_zero() { panic("a division that should be exact has a remainder") }
+  division.quotient
+}
+
+pub fn least_common_multiple(a: Nat, b: Nat) -> Nat { a.mul(divide_exactly(b, a.gcd(b))) }
+
+pub fn Fraction.of(top: Nat, bottom: Nat) -> Fraction {
+  require not bottom.is_zero()
+  claim result.top.value() * bottom.value() == top.value() * result.bottom.value()
+
+  common = top.gcd(bottom)
+  Fraction { top: divide_exactly(top, common), bottom: divide_exactly(bottom, common) }
+}
+
+pub fn ratio(top: Int, bottom: Int) -> Fraction {
+  require top >= 0, bottom > 0
+
+  Fraction.of(nat(top), nat(bottom))
+}
+
+pub fn Fraction.is_zero(self) -> Bool { @top.is_zero() }
+pub fn Fraction.is_one(self) -> Bool { @top.compare(@bottom) == 0 }
+
+pub fn Fraction.add(self, other: Fraction) -> Fraction {
+  claim result.top.value() * (@bottom.value() * other.bottom.value())
+    == (@top.value() * other.bottom.value() + other.top.value() * @bottom.value())
+      * result.bottom.value()
+
+  Fraction.of(@top.mul(other.bottom).add(other.top.mul(@bottom)), @bottom.mul(other.bottom))
+}
+
+pub fn Fraction.mul(self, other: Fraction) -> Fraction {
+  claim result.top.value() * (@bottom.value() * other.bottom.value())
+    == (@top.value() * other.top.value()) * result.bottom.value()
+
+  Fraction.of(@top.mul(other.top), @bottom.mul(other.bottom))
+}
+
+pub fn Fraction.is_at_most(self, other: Fraction) -> Bool {
+  claim result == (@top.value() * other.bottom.value() <= other.top.value() * @bottom.value())
+
+  @top.mul(other.bottom).compare(other.top.mul(@bottom)) <= 0
+}
+
+pub fn Fraction.inverse(self) -> Fraction { Fraction.of(@bottom, @top) }
+
+// The chance that something doesn't happen, given the chance that it does.
+pub fn Fraction.complement(self) -> Fraction {
+  Fraction.of(@bottom.checked_sub(@top) else panic("a chance is above one"), @bottom)
+}
+
+pub fn total(fractions: [Fraction]) -> Fraction {
+  var sum = ratio(0, 1)
+  for fraction in fractions { sum = sum.add(fraction) }
+  sum
+}
+
+// Such as 3/8, or 2 for a whole number.
+pub fn Fraction.exact(self) -> Text {
+  if @bottom == nat(1) { "{@top}" } else { "{@top}/{@bottom}" }
+}
+
+// Returns the nearest whole number to this fraction times `scale`. A half is rounded up.
+fn Fraction.rounded(self, scale: Size) -> Nat {
+  claim -@bottom.value()
+    < 2 * (result.value() * @bottom.value() - @top.value() * scale)
+    <= @bottom.value()
+
+  division = @top.mul(nat(2 * scale)).add(@bottom).div_rem(@bottom.mul(nat(2)))
+  (division else panic("a fraction's bottom is zero")).quotient
+}
+
+fn hundredths_text(hundredths: Nat) -> Text {
+  digits = hundredths.decimal().pad_start(3, '0')
+  "{digits[..digits.size - 2]}.{digits[digits.size - 2..]}"
+}
+
+// The value to two places.
+pub fn Fraction.decimal(self) -> Text { hundredths_text(@rounded(100)) }
+
+// A chance to two places. Only the impossible is 0%, and only the certain is 100%.
+pub fn Fraction.percent(self) -> Text {
+  if @is_zero() { return "0%" }
+  if @is_one() { return "100%" }
+
+  hundredths = @rounded(10_000)
+  if hundredths.is_zero() { return "<0.01%" }
+  if hundredths == nat(10_000) { return ">99.99%" }
+  "{hundredths_text(hundredths)}%"
+}
