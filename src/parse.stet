@@ -1,0 +1,150 @@
+// Reads a designer's file. README.md describes the format.
+import ./pool { Clip, Plays, Pool, Rule, Weight, max_number }
+
+pub data ParseError { line: Int, message: Text }
+
+// A mistake on the line that's being read.
+data Mistake { message: Text }
+
+// A pool that's still being read. The `alike` lines wait until all of its clips are known.
+type Draft {
+  name: Text,
+  line: Int,
+  weights: Map<Text, Weight> = Map(),
+  alike_lines: List<AlikeLine> = [],
+  rule: Rule? = none,
+}
+
+type AlikeLine { line: Int, names: List<Text> }
+
+pub fn parse(text: Str) -> List<Pool> {
+  var drafts = List<Draft>()
+  for index, line in text.trim_prefix("\u{feff}").lines() {
+    read_line(edit drafts, index + 1, words_before_comment(line)) catch e {
+      fail ParseError { line: index + 1, message: e.message }
+    }
+  }
+
+  if drafts.is_empty() {
+    fail ParseError { line: 1, message: "there's no `pool NAME` line" }
+  }
+
+  drafts.map(draft => draft.finish())
+}
+
+// A comment begins at the start of a word, so that a clip can be called C#4.
+fn words_before_comment(line: Str) -> List<Str> {
+  words = line.words().list()
+  copy words[..words.find_where(word => word.starts_with("#")) else words.size]
+}
+
+fn read_line(edit drafts: List<Draft>, line: Int, words: [Str]) {
+  keyword = words.first() else return
+  if words.any(word => word.char_list().any(c => c.is_unsafe_to_print())) {
+    fail Mistake { message: "the line has a control character" }
+  }
+
+  if keyword == "pool" {
+    [_, name] = words else fail Mistake { message: "expected `pool NAME`" }
+    if drafts.any(draft => draft.name == name) {
+      fail Mistake { message: "there's already a pool called {name}" }
+    }
+
+    drafts.push(Draft { name, line })
+    return
+  }
+
+  edit draft = drafts.last() else fail Mistake { message: "expected `pool NAME` first" }
+  match keyword {
+    "clip" => draft.read_clip(words[1..])
+    "alike" => draft.read_alike(line, words[1..])
+    "rule" => draft.read_rule(words[1..])
+    else => fail Mistake { message: "expected pool, clip, alike or rule, not {keyword}" }
+  }
+}
+
+fn Draft.read_clip(edit self, words: [Str]) {
+  weight: Weight = match words {
+    [_] => 1
+    [_, "weight", number] => read_weight(number)
+    else => fail Mistake { message: "expected `clip NAME` or `clip NAME weight N`" }
+  }
+
+  name = words[0]
+  if @weights.has(name) {
+    fail Mistake { message: "there's already a clip called {name}" }
+  }
+
+  @weights[name] = weight
+}
+
+fn Draft.read_alike(edit self, line: Int, names: [Str]) {
+  if names.all(name => name == names[0]) {
+    fail Mistake { message: "expected `alike` and two or more different clips" }
+  }
+
+  @alike_lines.push(AlikeLine { line, names: names.map(name => "{name}") })
+}
+
+fn Draft.read_rule(edit self, words: [Str]) {
+  if @rule is not none { fail Mistake { message: "pool {@name} already has a rule" } }
+  @rule = match words {
+    ["weighted"] => Rule { method: :weighted }
+    ["weighted", "ban", plays] => Rule { method: :weighted, ban: read_plays(plays, least: 0) }
+    ["bag"] => Rule { method: :bag }
+    ["bag", "ban", plays] => Rule { method: :bag, ban: read_plays(plays, least: 0) }
+    ["bag", "seam", plays] => Rule { method: :seam, ban: read_plays(plays, least: 0) }
+    else => fail Mistake {
+      message: "expected the rule `weighted`, `weighted ban N`, `bag`, `bag ban N` or `bag seam N`",
+    }
+  }
+}
+
+fn read_weight(word: Str) -> Weight {
+  if word.to_int() is some(number) and 1 <= number <= max_number { return number }
+  fail out_of_range("a weight", 1, word)
+}
+
+fn read_plays(word: Str, least: Plays) -> Plays {
+  if word.to_int() is some(number) and least <= number <= max_number { return number }
+  fail out_of_range("a number of plays", least, word)
+}
+
+fn out_of_range(what: Str, least: Int, word: Str) -> Mistake {
+  Mistake {
+    message: "{what} is a whole number from {least} to {max_number.with_commas()}, not {word}",
+  }
+}
+
+fn Draft.finish(self) -> Pool {
+  if @weights.is_empty() {
+    fail ParseError { line: @line, message: "pool {@name} has no clips" }
+  }
+
+  rule = @rule else fail ParseError { line: @line, message: "pool {@name} has no rule" }
+  Pool { name: @name, clips: @clips(), rule }
+}
+
+// Numbers the sounds in the order of their first clips.
+fn Draft.clips(self) -> List<Clip> {
+  var labels = List.filled_by(@weights.size, position => position)
+  for alike in @alike_lines {
+    joined = alike.names.map(name => {
+      position = @weights.position(name)
+        else fail ParseError { line: alike.line, message: "pool {@name} has no clip called {name}" }
+      labels[position]
+    })
+
+    for edit label in labels {
+      if joined.has(label) { label = joined[0] }
+    }
+  }
+
+  var sounds = Map<Int, Bool>(), clips = List<Clip>()
+  for name, weight in @weights {
+    sound = sounds.position_or_insert(labels[clips.size], true)
+    clips.push(Clip { name, weight, sound })
+  }
+
+  clips
+}

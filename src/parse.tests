@@ -1,0 +1,94 @@
+test "reads pools, weights, likeness and rules" {
+  text = """
+    # Outdoors
+    pool gravel
+      alike a C#4   # It may come before its clips.
+      clip a weight 3
+      clip b
+      clip C#4
+      rule bag seam 2
+
+    pool wood
+      rule weighted
+      clip a
+    """
+  expect parse(text) == [
+    Pool {
+      name: "gravel",
+      clips: [
+        Clip { name: "a", weight: 3, sound: 0 },
+        Clip { name: "b", weight: 1, sound: 1 },
+        Clip { name: "C#4", weight: 1, sound: 0 },
+      ],
+      rule: Rule { method: :seam, ban: 2 },
+    },
+    Pool {
+      name: "wood",
+      clips: [Clip { name: "a", weight: 1, sound: 0 }],
+      rule: Rule { method: :weighted },
+    },
+  ]
+}
+
+test "a file from a Windows editor is read" {
+  expect parse("\u{feff}pool p\r\n\tclip a\r\n\trule bag\r\n") == parse("pool p\nclip a\nrule bag")
+}
+
+type ClipNumber = Int where 0 <= it < 6
+
+test "clips share a sound just when alike lines link them" (pairs: List<(ClipNumber, ClipNumber)>) {
+  var text = "pool p\nrule bag\n", is_linked = List.filled_by(36, at => at / 6 == at % 6)
+  for number in 0..6 { text.add("clip c{number}\n") }
+  for (a, b) in pairs.first_items(5) {
+    if a == b { continue }
+    text.add("alike c{a} c{b}\n")
+    is_linked[6 * a + b] = true
+    is_linked[6 * b + a] = true
+  }
+
+  for via in 0..6 {
+    for at in 0..36 {
+      if is_linked[at / 6 * 6 + via] and is_linked[6 * via + at % 6] { is_linked[at] = true }
+    }
+  }
+
+  pools = parse(text)
+  clips = pools[0].clips
+  for at in 0..36 {
+    expect (clips[at / 6].sound == clips[at % 6].sound) == is_linked[at]
+  }
+
+  expect pools[0].sound_weights().all(weight => weight > 0)
+}
+
+fn refusal(text: Str) -> Text {
+  _ = parse(text) catch e { return "{e.line}: {e.message}" }
+  "accepted"
+}
+
+expect refusal("# nothing") == "1: there's no `pool NAME` line"
+expect refusal("clip a") == "1: expected `pool NAME` first"
+expect refusal("pool wet sand") == "1: expected `pool NAME`"
+expect refusal("pool p\npool p") == "2: there's already a pool called p"
+expect refusal("\npool p\nrule bag") == "2: pool p has no clips"
+expect refusal("pool p\nclip a") == "1: pool p has no rule"
+expect refusal("pool p\nclap a") == "2: expected pool, clip, alike or rule, not clap"
+expect refusal("pool p\nclip a\nclip a") == "3: there's already a clip called a"
+expect refusal("pool p\nclip a 3") == "2: expected `clip NAME` or `clip NAME weight N`"
+expect refusal("pool p\nclip a\u{1b}") == "2: the line has a control character"
+expect refusal("pool p\nrule bag\nrule bag") == "3: pool p already has a rule"
+expect refusal("pool p\nrule weighted seam 1").starts_with("2: expected the rule `weighted`, ")
+expect refusal("pool p\nrule bag\nclip a\nalike a b") == "4: pool p has no clip called b"
+
+test "an alike line needs two clips" {
+  expect refusal("pool p\nalike" + each("", " a", " a a"))
+    == "2: expected `alike` and two or more different clips"
+}
+
+test "numbers are checked as they're read" {
+  word = each("0", "-1", "1.5", "1000000001", "99999999999999999999")
+  expect refusal("pool p\nclip a weight {word}")
+    == "2: a weight is a whole number from 1 to 1,000,000,000, not {word}"
+  expect refusal("pool p\nrule bag ban -1")
+    == "2: a number of plays is a whole number from 0 to 1,000,000,000, not -1"
+}

@@ -1,0 +1,33 @@
+// A pool of clips and its rule, as the designer lists them.
+
+// The upper limit only keeps sums of weights far from overflow.
+pub const max_number = 1_000_000_000
+
+pub type Weight = Int where 1 <= it <= max_number
+pub type Plays = Int where 0 <= it <= max_number
+
+// Clips that are alike have the same `sound`. A pool's sounds are numbered from 0, with no holes.
+pub data Clip { name: Text, weight: Weight, sound: Size }
+
+pub type Method =
+  | weighted  // Each pick is made in proportion to the weights.
+  | bag       // A bag holds `weight` copies of each clip, and is refilled once it's empty.
+  | seam      // The same, but only plays from before the latest reshuffle ban anything.
+
+// A sound is banned if it was heard in the last `ban` plays.
+pub data Rule { method: Method, ban: Plays = 0 }
+
+pub data Pool { name: Text, clips: List<Clip>, rule: Rule }
+
+pub fn Rule.uses_bag(self) -> Bool { @method is not :weighted }
+
+// The total weight of each sound's clips.
+pub fn Pool.sound_weights(self) -> List<Int> {
+  var weights = List<Int>()
+  for clip in @clips {
+    weights.grow_to(clip.sound + 1, 0)
+    weights[clip.sound] += clip.weight
+  }
+
+  weights
+}
