@@ -1,0 +1,50 @@
+// Plays the sounds at these positions, and returns each sound's tickets for the next play.
+fn tickets_after(weights: [Int], rule: Rule, plays: [Size]) -> List<Int> {
+  var memory = Memory.start(weights, at => Size(at))
+  for play in plays {
+    group = memory.groups.find_where(group => group.sound.tag == play) else panic("a sound is lost")
+    memory = memory.after(rule, group)
+  }
+
+  var tickets = List.filled(weights.size, 0)
+  for choice in memory.choices(rule) {
+    tickets[memory.groups[choice.group].sound.tag else panic("a tag is lost")] = choice.tickets
+  }
+
+  tickets
+}
+
+test "a ban lasts for exactly its number of plays" {
+  rule = Rule { method: :weighted, ban: 2 }
+  expect tickets_after([3, 1, 2, 5], rule, [0]) == [0, 1, 2, 5]
+  expect tickets_after([3, 1, 2, 5], rule, [0, 1]) == [0, 0, 2, 5]
+  expect tickets_after([3, 1, 2, 5], rule, [0, 1, 2]) == [3, 0, 0, 5]
+}
+
+test "a bag is refilled once it's empty" {
+  rule = Rule { method: :bag }
+  expect tickets_after([2, 1], rule, [0]) == [1, 1]
+  expect tickets_after([2, 1], rule, [0, 0]) == [0, 1]
+  expect tickets_after([2, 1], rule, [0, 0, 1]) == [2, 1]
+}
+
+test "a bag's ban holds inside a bag and across the seam" {
+  rule = Rule { method: :bag, ban: 1 }
+  expect tickets_after([2, 1], rule, [0]) == [0, 1]
+  expect tickets_after([2, 1], rule, [0, 1, 0]) == [0, 1]
+}
+
+test "a seam rule only bans what was heard before the reshuffle" {
+  rule = Rule { method: :seam, ban: 2 }
+  expect tickets_after([2, 1, 1], rule, [1, 2, 0]) == [1, 0, 0]
+  expect tickets_after([2, 1, 1], rule, [0, 0, 1, 2]) == [2, 0, 0]
+  expect tickets_after([2, 1, 1], rule, [0, 0, 1, 2, 0]) == [1, 1, 0]
+}
+
+test "sounds of one weight are counted together" {
+  rule = Rule { method: :bag, ban: 1 }
+  start = Memory.start([1, 1, 1, 1], _ => none)
+  expect start.choices(rule) == [Choice { group: 0, tickets: 4 }]
+  expect start.after(rule, 0).choices(rule) == [Choice { group: 0, tickets: 3 }]
+  expect start.is_bag_full() and not start.after(rule, 0).is_bag_full()
+}
