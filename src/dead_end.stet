@@ -1,0 +1,120 @@
+// Finds a sequence of clips after which a rule has nothing to play.
+import ./memory { Choice, Memory, Sound, TooManyStates }
+import ./pool { Pool, Rule }
+
+pub type Obstacle = used_up | banned
+
+// Why a clip can't come after `plays`, which are positions in the pool's clips. This reads the rule
+// straight from the history, so that it can check what the search finds among memory states.
+pub fn obstacle(pool: Pool, plays: [Size], clip: Size) -> Obstacle? {
+  require clip < pool.clips.size, every play in plays { play < pool.clips.size }
+
+  // A clip that's alike to one of the last `ban` is refused, unless the ban is only for the seam.
+  claim every at in 0..plays.size {
+    is_recent = plays.size - at <= pool.rule.ban
+    is_alike = pool.clips[plays[at]].sound == pool.clips[clip].sound
+    if is_recent and is_alike and pool.rule.method is not :seam { result is not none }
+  }
+
+  bag_start = plays.size - plays.size % pool.clips.sum(each_clip => Int(each_clip.weight))
+  copies_drawn = plays[bag_start..].count(play => play == clip)
+  if pool.rule.uses_bag() and copies_drawn >= pool.clips[clip].weight { return :used_up }
+
+  ban_end = if pool.rule.method is :seam { bag_start } else { plays.size }
+  for at in max(plays.size - pool.rule.ban, 0)..ban_end {
+    if pool.clips[plays[at]].sound == pool.clips[clip].sound { return :banned }
+  }
+
+  none
+}
+
+// Whether the rule allows each of these plays, and then nothing more.
+pub fn is_dead_end(pool: Pool, plays: [Size]) -> Bool {
+  for at, clip in plays {
+    if obstacle(pool, plays[..at], clip) is not none { return false }
+  }
+
+  for clip in 0..pool.clips.size {
+    if obstacle(pool, plays, clip) is none { return false }
+  }
+
+  true
+}
+
+// Returns the clips that lead from a fresh start to a dead end, or none if there's no dead end. The
+// sequence is a shortest one, unless there are too many states to be sure of that.
+pub fn find(pool: Pool, max_states: Int) -> List<Size>? {
+  claim if succeeds and result is some(plays) { is_dead_end(pool, plays) }
+
+  weights = pool.sound_weights()
+  some_path = try search(weights, pool.rule, :depth_first, max_states)
+  shortest = search(weights, pool.rule, :breadth_first, max_states) catch TooManyStates(_) { none }
+  plays = name_clips(pool, shortest else some_path)
+  if not is_dead_end(pool, plays) { panic("the sequence that was found isn't a dead end") }
+  plays
+}
+
+// Depth first meets a dead end early even among very many states, by trying risky choices first.
+type Order = depth_first | breadth_first
+
+// How a memory was first reached: from which one, and by playing a sound in what condition.
+data Arrival { from: Size, played: Sound }
+
+fn search(weights: [Int], rule: Rule, order: Order, max_states: Int) -> List<Sound>? {
+  if rule.ban == 0 { return none }  // A bag is refilled as it empties, so only a ban can block.
+
+  var seen = Map<Memory, Arrival?>(), waiting = Deque<Size>()
+  seen[Memory.start(weights, _ => none)] = none
+  waiting.push_back(0)
+  loop {
+    state = try (if order is :depth_first { waiting.pop_back() } else { waiting.pop_front() })
+    current = copy seen.key_at(state)
+    choices = riskiest_last(current, rule)
+    if choices.is_empty() { return path_to(seen, state) }
+    if seen.size > max_states { fail TooManyStates {} }
+
+    for choice in choices {
+      known = seen.size
+      arrival = Arrival { from: state, played: current.groups[choice.group].sound }
+      if seen.position_or_insert(current.after(rule, choice.group), arrival) == known {
+        waiting.push_back(known)
+      }
+    }
+  }
+}
+
+// Playing light sounds first leaves the heavy ones to block each other. But a seam is only blocked
+// by a bag that ends with many different sounds, so there it's best to use the copies up evenly.
+fn riskiest_last(current: Memory, rule: Rule) -> List<Choice> {
+  current.choices(rule).sorted_by(choice => {
+    sound = current.groups[choice.group].sound
+    if rule.method is :seam { sound.left } else { -sound.weight }
+  })
+}
+
+fn path_to(seen: Map<Memory, Arrival?>, end: Size) -> List<Sound> {
+  var path = List<Sound>(), state = end
+  while seen.value_at(state) is some(arrival) {
+    path.push(arrival.played)
+    state = arrival.from
+  }
+
+  path.reversed()
+}
+
+// Replays a path with every sound tagged, to learn which sounds and clips can stand for its steps.
+fn name_clips(pool: Pool, path: [Sound]) -> List<Size> {
+  var current = Memory.start(pool.sound_weights(), at => Size(at)), plays = List<Size>()
+  for step in path {
+    group = current.groups.find_where(group => Sound { ..group.sound, tag: none } == step)
+      else panic("no sound is in the condition that the path needs")
+    sound = current.groups[group].sound.tag
+    clips = List
+      .filled_by(pool.clips.size, at => Size(at))
+      .filter(clip => pool.clips[clip].sound == sound and obstacle(pool, plays, clip) is none)
+    plays.push(clips.first() else panic("an eligible sound has no eligible clip"))
+    current = current.after(pool.rule, group)
+  }
+
+  plays
+}

@@ -1,0 +1,59 @@
+import ./model { SmallBan, SmallClip, SmallWeight }
+import ./parse
+import ./pool { Method }
+
+fn pool_of(lines: Str) -> Pool { parse.parse("pool p\n{lines.replace("; ", "\n")}")[0] }
+
+fn sequence(lines: Str, max_states: Int = 1000) -> Text {
+  listed = pool_of(lines)
+  plays = find(listed, max_states) else return "none"
+  plays.map(play => listed.clips[play].name).join(" ")
+}
+
+expect sequence("clip a; clip b; rule weighted ban 1") == "none"
+expect sequence("clip a; clip b; rule weighted ban 2") == "a b"
+expect sequence("clip a; clip b; alike a b; rule weighted ban 1") == "a"
+expect sequence("clip a; rule bag") == "none"
+expect sequence("clip a; clip b; clip c; rule bag ban 2") == "none"
+expect sequence("clip a; clip b; clip c; alike a b; rule bag ban 1") == "c a"
+expect sequence("clip a; clip b; clip c; alike a b; rule bag seam 1") == "none"
+expect sequence("clip a; clip b; rule bag seam 1000000000") == "a b"
+
+test "a dead end is found among more states than may be searched" {
+  clips = List.filled_by(14, at => "clip c{at} weight {at + 1}; ").join("")
+  expect sequence(clips + each("rule weighted ban 14", "rule bag ban 1", "rule bag seam 14"), 5000)
+    != "none"
+}
+
+test "a search that's cut short doesn't pass the rule" {
+  expect sequence(
+    "clip a; clip b weight 2; clip c weight 3; rule weighted ban 2",
+    3,
+  ) fails TooManyStates {}
+}
+
+test "the check refuses a sequence that can go on, or that the rule wouldn't play" {
+  listed = pool_of("clip a; clip b; rule weighted ban 2")
+  expect is_dead_end(listed, [1, 0])
+  expect not is_dead_end(listed, [0]) and not is_dead_end(listed, [0, 0, 1])
+}
+
+test "finds a shortest dead end just when the model has one" (
+  first: SmallWeight,
+  more: List<SmallClip>,
+  method: Method,
+  ban: SmallBan,
+) {
+  small = model.small_pool(first, more, method, ban)
+  states = model.picks_by_state(small)
+  found = find(small, 10_000)
+  expect found.map(plays => plays.size) == model.plays_to_dead_end(states)
+
+  plays = found else return
+  var state = 0
+  for play in plays {
+    state = (states[state].first_where(pick => pick.clip == play) else panic("not allowed")).next
+  }
+
+  expect states[state].is_empty()
+}

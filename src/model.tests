@@ -1,0 +1,78 @@
+// A slow and obvious model for tests, written from README.md. It keeps every clip apart, remembers
+// the clips that were played as they are, and calls none of the program's code.
+import ./pool { Clip, Method, Pool, Rule }
+
+pub type SmallWeight = Int where 1 <= it <= 3
+pub type SmallBan = Int where 0 <= it <= 3
+
+pub data SmallClip { weight: SmallWeight, is_like_previous: Bool }
+
+// Makes a pool from generated values. It has at most 5 clips, and weighs at most 7.
+pub fn small_pool(first: SmallWeight, more: [SmallClip], method: Method, ban: SmallBan) -> Pool {
+  var clips: List<Clip> = [Clip { name: "c0", weight: first, sound: 0 }]
+  for clip in more {
+    if clips.size == 5 or clips.sum(kept => Int(kept.weight)) + clip.weight > 7 { continue }
+    sound = clips[clips.size - 1].sound + Int(not clip.is_like_previous)
+    clips.push(Clip { name: "c{clips.size}", weight: clip.weight, sound })
+  }
+
+  Pool { name: "small", clips, rule: Rule { method, ban } }
+}
+
+// `recent` has the latest play first, and `drawn` counts each clip's plays from this bag.
+data Player { recent: List<Int>, drawn: List<Int> }
+
+pub data Pick { clip: Int, chance: F64, next: Int }
+
+fn Player.odds(self, pool: Pool, clip: Int) -> Int {
+  for ago, heard in @recent {
+    is_in_this_bag = ago < @drawn.sum()
+    if pool.rule.method == :seam and is_in_this_bag { continue }
+    if pool.clips[heard].sound == pool.clips[clip].sound { return 0 }
+  }
+
+  pool.clips[clip].weight - @drawn[clip]
+}
+
+fn Player.after(self, pool: Pool, clip: Int) -> Player {
+  var recent = copy @recent, drawn = copy @drawn
+  recent.insert(0, clip)
+  recent.truncate(pool.rule.ban)
+  if pool.rule.method != :weighted { drawn[clip] += 1 }
+  if drawn.sum() == pool.clips.sum(each_clip => Int(each_clip.weight)) { drawn.fill(0) }
+  Player { recent, drawn }
+}
+
+// What may be picked in each state that can be reached. States are in order of their distance from
+// the start, which is state 0.
+pub fn picks_by_state(pool: Pool) -> List<List<Pick>> {
+  var players = Map<Player, Bool>(), states = List<List<Pick>>()
+  players[Player { recent: [], drawn: List.filled(pool.clips.size, 0) }] = true
+  while states.size < players.size {
+    player = copy players.key_at(states.size)
+    odds = List.filled_by(pool.clips.size, clip => player.odds(pool, clip))
+    var picks = List<Pick>()
+    for clip, own in odds {
+      if own == 0 { continue }
+      next = players.position_or_insert(player.after(pool, clip), true)
+      picks.push(Pick { clip, chance: F64(own) / F64(odds.sum()), next })
+    }
+
+    states.push(picks)
+  }
+
+  states
+}
+
+// The fewest plays that leave nothing to pick, if any do.
+pub fn plays_to_dead_end(states: [List<Pick>]) -> Int? {
+  var distances: List<Int> = [0]
+  for state, picks in states {
+    if picks.is_empty() { return distances[state] }
+    for pick in picks {
+      if pick.next == distances.size { distances.push(distances[state] + 1) }
+    }
+  }
+
+  none
+}
