@@ -24,6 +24,21 @@ pub fn divide_exactly(dividend: Nat, divisor: Nat) -> Nat {
 
 pub fn least_common_multiple(a: Nat, b: Nat) -> Nat { a.mul(divide_exactly(b, a.gcd(b))) }
 
+pub fn sum(numbers: [Nat]) -> Nat {
+  claim result.value() == numbers.sum(number => number.value())
+
+  var so_far = nat(0)
+  for number in numbers { so_far = so_far.add(number) }
+  so_far
+}
+
+// Returns the smallest whole numbers in the same proportions. They mustn't all be zero.
+pub fn without_common_factor(numbers: [Nat]) -> List<Nat> {
+  var common = nat(0)
+  for number in numbers { common = common.gcd(number) }
+  numbers.map(number => divide_exactly(number, common))
+}
+
 pub fn Fraction.of(top: Nat, bottom: Nat) -> Fraction {
   require not bottom.is_zero()
   claim result.top.value() * bottom.value() == top.value() * result.bottom.value()
@@ -70,9 +85,9 @@ pub fn Fraction.complement(self) -> Fraction {
 }
 
 pub fn total(fractions: [Fraction]) -> Fraction {
-  var sum = ratio(0, 1)
-  for fraction in fractions { sum = sum.add(fraction) }
-  sum
+  var so_far = ratio(0, 1)
+  for fraction in fractions { so_far = so_far.add(fraction) }
+  so_far
 }
 
 // Such as 3/8, or 2 for a whole number.
