@@ -79,9 +79,15 @@ pub fn Fraction.is_at_most(self, other: Fraction) -> Bool {
 
 pub fn Fraction.inverse(self) -> Fraction { Fraction.of(@bottom, @top) }
 
-// The chance that something doesn't happen, given the chance that it does.
-pub fn Fraction.complement(self) -> Fraction {
-  Fraction.of(@bottom.checked_sub(@top) else panic("a chance is above one"), @bottom)
+// `other` mustn't be the larger.
+pub fn Fraction.sub(self, other: Fraction) -> Fraction {
+  claim result.top.value() * (@bottom.value() * other.bottom.value())
+    == (@top.value() * other.bottom.value() - other.top.value() * @bottom.value())
+      * result.bottom.value()
+
+  top = @top.mul(other.bottom).checked_sub(other.top.mul(@bottom))
+    else panic("a fraction would be negative")
+  Fraction.of(top, @bottom.mul(other.bottom))
 }
 
 pub fn total(fractions: [Fraction]) -> Fraction {

@@ -4,7 +4,7 @@ expect ratio(8, 4).exact() == "2"
 expect total([ratio(1, 2), ratio(1, 3), ratio(1, 6)]).is_one()
 expect ratio(2, 3).mul(ratio(9, 4)) == ratio(3, 2)
 expect ratio(2, 7).inverse() == ratio(7, 2)
-expect ratio(2, 7).complement() == ratio(5, 7)
+expect ratio(1, 1).sub(ratio(2, 7)) == ratio(5, 7)
 expect least_common_multiple(nat(4), nat(6)) == nat(12)
 
 test "decimals are rounded to the nearest, and a half goes up" {

@@ -1,0 +1,81 @@
+// How often one sound is played, and how soon it comes back. A *gap* is the number of plays from
+// one hearing to the next, so it's 1 for a sound that's played twice running.
+import graph { Graph }
+import ./chain { Chain, Spread }
+import ./fraction { Fraction }
+import ./pool { Rule }
+import ./steady
+
+// All of these are for the long run.
+pub data Gaps {
+  share: Fraction,         // The part of all plays that are this sound.
+  within: List<Fraction>,  // `within[n]` is the part of its gaps that are at most n.
+  shortest: Int,
+  longest: Int?,  // This is none if a gap can be any length.
+}
+
+// Solves the sound at `sound` in `weights`, with `within` filled in up to `horizon`. The rule
+// mustn't have a dead end.
+pub fn solve(weights: [Int], sound: Size, rule: Rule, horizon: Int, max_states: Int) -> Gaps {
+  // With no ban, the other sounds only matter by their total weight, and merging them saves states.
+  rest = weights.sum() - weights[sound]
+  explored = if rule.ban == 0 and rest > 0 {
+    Chain.explore([weights[sound], rest], 0, rule, max_states)
+  } else {
+    Chain.explore(weights, sound, rule, max_states)
+  }
+
+  just_heard = explored.step(steady.solve(explored, rule, weights.sum()), move => move.is_heard)
+  starts = just_heard.parts.keys()
+  silence = silent_moves(explored, starts)
+  Gaps {
+    share: just_heard.total(),
+    within: chances_within(explored, Spread.in_proportion(just_heard.parts), horizon),
+    shortest: shortest_gap(explored, silence),
+    longest: longest_gap(silence),
+  }
+}
+
+pub fn Gaps.average(self) -> Fraction { @share.inverse() }
+
+// Plays on from just after the sound, and drops whatever chance plays it again.
+fn chances_within(explored: Chain, take just_heard: Spread, horizon: Int) -> List<Fraction> {
+  var unheard = just_heard, within: List<Fraction> = [fraction.ratio(0, 1)]
+  for _ in 0..horizon {
+    unheard = explored.step(unheard, move => not move.is_heard)
+    within.push(fraction.ratio(1, 1).sub(unheard.total()))
+  }
+
+  within
+}
+
+// The moves that can be made during a gap. An extra, last node stands for the play that opens the
+// gap, and leads to each of `starts`. So a path from it has as many edges as its gap has plays.
+fn silent_moves(explored: Chain, starts: [Size]) -> Graph {
+  var successors = explored.states.map(state => {
+    state.moves.filter(move => not move.is_heard).map(move => Int(move.to))
+  })
+
+  successors.push(starts.map(state => Int(state)))
+  everything = Graph.of_lists(successors)
+  is_reached = everything.reached([explored.states.size])
+  everything.filter_edges((from, _) => is_reached[from])
+}
+
+fn shortest_gap(explored: Chain, silence: Graph) -> Int {
+  path = silence.shortest_path(explored.states.size, state => {
+    explored.states[state].moves.any(move => move.is_heard)
+  })
+
+  (path else panic("a sound is never played again")).size - 1
+}
+
+fn longest_gap(silence: Graph) -> Int? {
+  order = silence.reverse_toposort() catch _ { return none }
+  var longest = List.filled(silence.node_count, 0)
+  for node in order {
+    for next in silence.successors(node) { longest[node] = max(longest[node], longest[next] + 1) }
+  }
+
+  longest[silence.node_count - 1]
+}
