@@ -76,3 +76,57 @@ pub fn plays_to_dead_end(states: [List<Pick>]) -> Int? {
 
   none
 }
+
+// The long-run chance of each state. Staying put half of the time smooths out the bag's cycle.
+pub fn long_run(states: [List<Pick>]) -> List<F64> {
+  var chances = List.filled(states.size, 0.0)
+  chances[0] = 1.0
+  loop {
+    var next = chances.map(chance => chance / 2.0)
+    for state, picks in states {
+      for pick in picks { next[pick.next] += chances[state] / 2.0 * pick.chance }
+    }
+
+    change = List.filled_by(states.size, state => (next[state] - chances[state]).abs()).sum()
+    if change < 1e-13 { return next }
+    chances = next
+  }
+}
+
+pub fn share(states: [List<Pick>], chances: [F64], clip: Int) -> F64 {
+  var total = 0.0
+  for state, picks in states {
+    for pick in picks {
+      if pick.clip == clip { total += chances[state] * pick.chance }
+    }
+  }
+
+  total
+}
+
+// At each gap from 0 to `horizon`, the chance that a play is this sound and has that gap after it.
+pub fn gap_chances(
+  pool: Pool,
+  states: [List<Pick>],
+  chances: [F64],
+  sound: Int,
+  horizon: Int,
+) -> List<F64> {
+  var by_gap = List<F64>(), current = copy chances
+  for gap in 0..=horizon {
+    var next = List.filled(states.size, 0.0), ended = 0.0
+    for state, picks in states {
+      for pick in picks {
+        // The first play opens the gap, and the sound's next play ends it.
+        is_heard = pool.clips[pick.clip].sound == sound
+        chance = current[state] * pick.chance
+        if is_heard == (gap == 0) { next[pick.next] += chance } else if is_heard { ended += chance }
+      }
+    }
+
+    by_gap.push(ended)
+    current = next
+  }
+
+  by_gap
+}

@@ -1,0 +1,45 @@
+// Solves a whole pool, or rejects its rule.
+import ./dead_end
+import ./fraction { Fraction }
+import ./gaps { Gaps }
+import ./pool { Pool }
+
+// All of these are for the long run.
+pub type Figures {
+  pub readonly shares: List<Fraction>,  // The part of all plays that each clip has.
+  pub readonly sounds: List<Gaps>,
+}
+  claim fraction.total(@shares).is_one()
+
+// A rejection holds the clips that leave nothing to play.
+pub type Outcome = solved(Figures) | rejected(List<Size>)
+
+// Gaps are worked out as far as `horizon` plays.
+pub fn analyze(pool: Pool, horizon: Int, max_states: Int) -> Outcome {
+  claim if succeeds and result is :rejected(plays) { dead_end.is_dead_end(pool, plays) }
+
+  if dead_end.find(pool, max_states) is some(plays) { return :rejected(plays) }
+
+  // Sounds of one weight are interchangeable, so one of them is solved for all.
+  weights = pool.sound_weights()
+  var by_weight = Map<Int, Gaps>()
+  for sound, weight in weights {
+    if not by_weight.has(weight) {
+      by_weight[weight] = gaps.solve(weights, sound, pool.rule, horizon, max_states)
+    }
+  }
+
+  shares = pool.clips.map(clip => {
+    weight = weights[clip.sound]
+    by_weight[weight].share.mul(fraction.ratio(clip.weight, weight))
+  })
+
+  // Each weight was solved on its own and nothing is scaled to fit, so this is a real check.
+  if not fraction.total(shares).is_one() { panic("the shares don't total one") }
+  :solved(Figures { shares, sounds: weights.map(weight => by_weight[weight]) })
+}
+
+// The part of all plays that repeat a sound from the last `plays` plays, up to the horizon.
+pub fn Figures.repeats_within(self, plays: Int) -> Fraction {
+  fraction.total(@sounds.map(sound => sound.share.mul(sound.within[plays])))
+}
