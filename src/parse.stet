@@ -17,9 +17,10 @@ type Draft {
 
 type AlikeLine { line: Int, names: List<Text> }
 
-pub fn parse(text: Str) -> List<Pool> {
+pub fn parse(input: [u8]) -> List<Pool> {
   var drafts = List<Draft>()
-  for index, line in text.trim_prefix("\u{feff}").lines() {
+  for index, bytes in (input.strip_prefix("\u{feff}") else input).split('\n').list() {
+    line = bytes.utf8() else fail ParseError { line: index + 1, message: "the line isn't UTF-8" }
     read_line(edit drafts, index + 1, words_before_comment(line)) catch e {
       fail ParseError { line: index + 1, message: e.message }
     }

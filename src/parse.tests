@@ -61,12 +61,13 @@ test "clips share a sound just when alike lines link them" (pairs: List<(ClipNum
   expect pools[0].sound_weights().all(weight => weight > 0)
 }
 
-fn refusal(text: Str) -> Text {
+fn refusal(text: [u8]) -> Text {
   _ = parse(text) catch e { return "{e.line}: {e.message}" }
   "accepted"
 }
 
 expect refusal("# nothing") == "1: there's no `pool NAME` line"
+expect refusal(concat(["pool p\nclip ", [u8(0xff)]])) == "2: the line isn't UTF-8"
 expect refusal("clip a") == "1: expected `pool NAME` first"
 expect refusal("pool wet sand") == "1: expected `pool NAME`"
 expect refusal("pool p\npool p") == "2: there's already a pool called p"

@@ -1,0 +1,111 @@
+// These tests run the real main on a simulated machine.
+import server/scenarios { CommandResult, run_command }
+
+const three_clips = "pool wood\nclip a\nclip b\nclip c\n"
+const stuck = "pool tile\nclip a\nclip b\nclip c\nalike a b\nrule bag ban 1\n"
+
+fn with_tool(scene: fn()) {
+  scenarios.run(main, autostart: false, files: [("wood", "{three_clips}rule bag\n")], scene)
+}
+
+test "reports shares and gaps, with alike clips as one sound" with scenarios {
+  input = """
+    pool gravel
+      clip heel weight 3
+      clip toe weight 2
+      clip scuff_1
+      clip scuff_2
+      alike scuff_1 scuff_2
+      rule weighted ban 1
+    """
+  expected = """
+    gravel: 4 clips, 3 sounds, weighted picks, no repeat within 1 play
+
+      clip       weight   share  exactly
+      heel            3  37.50%      3/8
+      toe             2  31.25%     5/16
+      scuff_1         1  15.63%     5/32
+      scuff_2         1  15.63%     5/32
+      all clips       7    100%        1
+
+      sound              shortest gap  average   longest
+      heel                          2     2.67  no limit
+      toe                           2     3.20  no limit
+      scuff_1 = scuff_2             2     3.20  no limit
+
+         gap   plays  this or less
+           1      0%            0%
+           2  51.25%        51.25%  ##########################
+           3  24.00%        75.25%  ############
+      over 3  24.75%
+
+    """
+  with_tool(() => {
+    expect run_command(each("--gaps 3", "--gaps 3 -"), input: input)
+      == CommandResult { stdout: expected }
+  })
+}
+
+test "--exact prints fractions, and the gaps stop at the longest" with scenarios {
+  expected = """
+      gap  plays  this or less
+        1    1/9           1/9  ######
+        2    2/9           1/3  ############
+        3    1/3           2/3  #################
+        4    2/9           8/9  ############
+        5    1/9             1  ######
+
+    """
+  with_tool(() => {
+    expect run_command("wood --exact").stdout.ends_with(expected)
+  })
+}
+
+test "a rule with a dead end is rejected with its sequence" with scenarios {
+  expected = """
+    tile: 3 clips, 2 sounds, shuffled bag, no repeat within 1 play
+
+      REJECTED: nothing is eligible to play after this sequence:
+        c a
+
+      a  has no copy left in the bag
+      b  would repeat a sound within 1 play
+      c  has no copy left in the bag
+
+    """
+  with_tool(() => {
+    expect run_command("", input: stuck) == CommandResult { exit_code: 1, stdout: expected }
+    expect run_command("", input: "{three_clips}rule bag seam 3").stdout
+      .contains("\n    a b c (reshuffle)\n")
+  })
+}
+
+test "a rejected pool doesn't stop the next one" with scenarios {
+  with_tool(() => {
+    both = run_command("", input: "{stuck}{three_clips}rule bag")
+    apart = run_command("", input: stuck).stdout + "\n" + run_command("wood").stdout
+    expect both == CommandResult { exit_code: 1, stdout: apart }
+  })
+}
+
+test "a pool with too many states gets no figures" with scenarios {
+  expected = """
+    wood: 3 clips, 3 sounds, shuffled bag
+
+      NOT SOLVED: it has over 2 memory states. Raise --max-states.
+
+    """
+  with_tool(() => {
+    expect run_command("wood --max-states 2") == CommandResult { exit_code: 3, stdout: expected }
+  })
+}
+
+test "bad input is refused before anything is printed" with scenarios {
+  with_tool(() => {
+    expect run_command("", input: "{stuck}pool sand")
+      == CommandResult { exit_code: 2, stderr: "footstep: line 7: pool sand has no clips\n" }
+    expect run_command("x")
+      == CommandResult { exit_code: 2, stderr: "footstep: \"x\": no such file or folder\n" }
+    expect run_command("wood --gaps 0").exit_code == 2
+  })
+}

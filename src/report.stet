@@ -1,0 +1,120 @@
+// Words what was found about a pool.
+import unicode
+import ./analysis { Figures }
+import ./dead_end
+import ./fraction { Fraction }
+import ./pool { Pool, Rule }
+
+// `gaps` is the longest gap that has a row of its own.
+pub data Style { gaps: Int, is_exact: Bool }
+
+fn Style.chance(self, chance: Fraction) -> Text {
+  if @is_exact { chance.exact() } else { chance.percent() }
+}
+
+fn Style.number(self, number: Fraction) -> Text {
+  if @is_exact { number.exact() } else { number.decimal() }
+}
+
+pub fn heading(pool: Pool) -> Text {
+  clips = pool.clips.size.with_noun("clip", "clips")
+  sounds = pool.sound_weights().size.with_noun("sound", "sounds")
+  "{pool.name}: {clips}, {sounds}, {describe(pool.rule)}\n"
+}
+
+fn describe(rule: Rule) -> Text {
+  method = if rule.uses_bag() { "shuffled bag" } else { "weighted picks" }
+  if rule.ban == 0 { return method }
+
+  place = if rule.method is :seam { " across a reshuffle" } else { "" }
+  "{method}, no repeat within {count_plays(rule.ban)}{place}"
+}
+
+fn count_plays(plays: Int) -> Text { plays.with_noun("play", "plays") }
+
+pub fn tables(pool: Pool, figures: Figures, style: Style) -> Text {
+  clip_table(pool, figures) + sound_table(pool, figures, style) + gap_table(figures, style)
+}
+
+// Shares are always given exactly too, since rounded ones needn't add up.
+fn clip_table(pool: Pool, figures: Figures) -> Text {
+  var rows: List<List<Text>> = [["clip", "weight", "share", "exactly"]]
+  for at, clip in pool.clips {
+    share = figures.shares[at]
+    rows.push([clip.name, "{clip.weight}", share.percent(), share.exact()])
+  }
+
+  total = fraction.total(figures.shares)
+  rows.push(["all clips", "{pool.sound_weights().sum()}", total.percent(), total.exact()])
+  section(unicode.format_table(rows, [:left, :right, :right, :right]))
+}
+
+fn sound_table(pool: Pool, figures: Figures, style: Style) -> Text {
+  var rows: List<List<Text>> = [["sound", "shortest gap", "average", "longest"]]
+  for sound, gaps in figures.sounds {
+    rows.push([
+      pool.clips.filter(clip => clip.sound == sound).map(clip => clip.name).join(" = "),
+      "{gaps.shortest}",
+      style.number(gaps.average()),
+      gaps.longest.map(plays => "{plays}") else "no limit",
+    ])
+  }
+
+  section(unicode.format_table(rows, [:left, :right, :right, :right]))
+}
+
+fn gap_table(figures: Figures, style: Style) -> Text {
+  var rows: List<List<Text>> = [["gap", "plays", "this or less"]], sooner = fraction.ratio(0, 1)
+  for gap in 1..=style.gaps {
+    if sooner.is_one() { break }
+    within = figures.repeats_within(gap)
+    chance = within.sub(sooner)
+    rows.push(["{gap}", style.chance(chance), style.chance(within), bar(chance)])
+    sooner = within
+  }
+
+  later = fraction.ratio(1, 1).sub(sooner)
+  if not later.is_zero() { rows.push(["over {style.gaps}", style.chance(later)]) }
+  section(unicode.format_table(rows, [:right, :right, :right]))
+}
+
+// One mark for each 2% or part of it.
+fn bar(chance: Fraction) -> Text {
+  var marks = ""
+  while not chance.is_at_most(fraction.ratio(marks.size, 50)) { marks.push('#') }
+  marks
+}
+
+// Gives the plays that lead to a dead end, and what then stops each clip.
+pub fn rejection(pool: Pool, plays: [Size]) -> Text {
+  bag_size = pool.sound_weights().sum()
+  var sequence = ""
+  for at, play in plays {
+    sequence.add(" {pool.clips[play].name}")
+    if pool.rule.uses_bag() and (at + 1) % bag_size == 0 { sequence.add(" (reshuffle)") }
+  }
+
+  var rows = List<List<Text>>()
+  for at, clip in pool.clips {
+    reason = match dead_end.obstacle(pool, plays, at) else panic("a dead end has a way out") {
+      :used_up => "has no copy left in the bag"
+      :banned => "would repeat a sound within {count_plays(pool.rule.ban)}"
+    }
+
+    rows.push([clip.name, reason])
+  }
+
+  section("REJECTED: nothing is eligible to play after this sequence:\n {sequence}")
+    + section(unicode.format_table(rows, []))
+}
+
+// Indents some lines under their pool's heading, after a blank line.
+fn section(lines: Str) -> Text {
+  var text = "\n"
+  for line in lines.lines() { text.add("  {line}\n") }
+  text
+}
+
+pub fn unsolved(max_states: Int) -> Text {
+  section("NOT SOLVED: it has over {max_states.with_commas()} memory states. Raise --max-states.")
+}
