@@ -7,7 +7,8 @@ import ./pool { Rule }
 // Its chance is its tickets over those of its state. `is_heard` if it plays the followed sound.
 pub data Move { to: Size, tickets: Int, is_heard: Bool }
 
-pub data State { moves: List<Move>, tickets: Nat, is_bag_full: Bool }
+// `drawn` counts the plays since the latest reshuffle.
+pub data State { moves: List<Move>, tickets: Nat, drawn: Size }
 
 // State 0 is the fresh start.
 pub data Chain { states: List<State> }
@@ -30,7 +31,7 @@ pub fn Chain.explore(weights: [Int], followed: Size, rule: Rule, max_states: Int
 
     if moves.is_empty() { panic("a rule with a dead end should have been rejected") }
     tickets = nat(moves.sum(move => move.tickets))
-    states.push(State { moves, tickets, is_bag_full: current.is_bag_full() })
+    states.push(State { moves, tickets, drawn: current.drawn() })
   }
 
   Chain { states }

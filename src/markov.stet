@@ -8,16 +8,16 @@ import ./fraction { divide_exactly }
 // A state that was eliminated, and the tickets with which it led to other states at that time.
 data Pivot { state: Size, outflow: Nat }
 
-// Returns numbers in proportion to the long-run share of each state, starting from state 0. The
-// chance of a move is `tickets[from][to]` over the total of its row. A chain may have several
-// closed sets of states, and each then counts by the chance of ending up in it.
-pub fn long_run(tickets: [List<Nat>]) -> List<Nat> {
-  require tickets.size > 0, every row in tickets { row.size == tickets.size }
+// Returns numbers in proportion to the long-run share of each state, given the odds of starting in
+// each. The chance of a move is `tickets[from][to]` over the total of its row. A chain may have
+// several closed sets of states, and each then counts by the chance of ending up in it.
+pub fn long_run(start: [Nat], tickets: [List<Nat>]) -> List<Nat> {
+  require start.size == tickets.size, every row in tickets { row.size == tickets.size }
 
-  // An extra row leads to state 0. Elimination turns it into the odds of each closed set.
+  // The start is an extra row, which elimination turns into the odds of each closed set.
   size = tickets.size
   var rows = copy tickets
-  rows.push(List.filled_by(size, to => fraction.nat(Int(to == 0))))
+  rows.push(start)
   (pivots, anchors) = eliminate(edit rows)
 
   var parts = List.filled(size, Nat.zero()), scale = fraction.nat(1)

@@ -1,5 +1,10 @@
+fn from_first_state(tickets: [List<Int>]) -> List<Nat> {
+  start = List.filled_by(tickets.size, state => fraction.nat(Int(state == 0)))
+  long_run(start, tickets.map(row => row.map(count => fraction.nat(count))))
+}
+
 fn solved(tickets: [List<Int>]) -> Text {
-  parts = long_run(tickets.map(row => row.map(count => fraction.nat(count))))
+  parts = from_first_state(tickets)
   parts.map(part => part.decimal()).join(":")
 }
 
@@ -14,6 +19,11 @@ test "a state that's never seen again has no share" {
 test "closed sets count by the chance of ending up in each" {
   // One time in four it stays in state 1, and otherwise it swings between 2 and 3.
   expect solved([[2, 1, 3, 0], [0, 1, 0, 0], [0, 0, 0, 1], [0, 0, 1, 0]]) == "0:2:3:3"
+}
+
+test "the start decides between closed sets" {
+  (zero, one, two) = (fraction.nat(0), fraction.nat(1), fraction.nat(2))
+  expect long_run([two, one], [[one, zero], [zero, two]]) == [two, one]
 }
 
 type State = Int where 0 <= it < 5
@@ -39,7 +49,7 @@ test "matches a long run in floats" (moves: List<(State, State, Tickets)>) {
     chances = next
   }
 
-  parts = long_run(tickets.map(row => row.map(count => fraction.nat(count))))
+  parts = from_first_state(tickets)
   whole = fraction.sum(parts).to_integer()
   for state, part in parts {
     share = part.to_integer().divide_to_float(whole) else panic("the parts are all zero")

@@ -90,9 +90,9 @@ pub fn Memory.after(self, rule: Rule, group: Size) -> Memory {
   Memory.of(groups)
 }
 
-// Whether nothing has been drawn since the latest reshuffle.
-pub fn Memory.is_bag_full(self) -> Bool {
-  @groups.all(group => group.sound.left == group.sound.weight)
+// The plays since the latest reshuffle.
+pub fn Memory.drawn(self) -> Size {
+  @groups.sum(group => group.count * (group.sound.weight - group.sound.left))
 }
 
 // A search reached more memory states than it was allowed.

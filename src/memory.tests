@@ -46,5 +46,5 @@ test "sounds of one weight are counted together" {
   start = Memory.start([1, 1, 1, 1], _ => none)
   expect start.choices(rule) == [Choice { group: 0, tickets: 4 }]
   expect start.after(rule, 0).choices(rule) == [Choice { group: 0, tickets: 3 }]
-  expect start.is_bag_full() and not start.after(rule, 0).is_bag_full()
+  expect start.drawn() == 0 and start.after(rule, 0).drawn() == 1
 }

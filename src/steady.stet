@@ -44,10 +44,10 @@ fn for_weighted(chain: Chain, ban: Int) -> Spread {
   )
 }
 
-// Every bag takes the same number of plays, so a state's share is its chance of coming up in a bag
-// that starts from the long-run spread over the seam.
+// Every bag takes the same number of plays, so a state's share is its chance of coming up in that
+// many plays, starting from the long-run spread at any one point in the bag.
 fn for_bag(chain: Chain, bag_size: Int) -> Spread {
-  var positions = List<Spread>(), current = at_seam(chain, bag_size)
+  var positions = List<Spread>(), current = at_narrowest(chain, bag_size)
   for _ in 0..bag_size {
     next = chain.step(current, _ => true)
     positions.push(replace(edit current, next))
@@ -62,18 +62,25 @@ fn for_bag(chain: Chain, bag_size: Int) -> Spread {
   Spread.in_proportion(parts)
 }
 
-// The long-run spread just after a reshuffle. Only a few states have a full bag, so the chain that
-// goes from one reshuffle straight to the next is small enough to solve by elimination.
-fn at_seam(chain: Chain, bag_size: Int) -> Spread {
-  seams = List
-    .filled_by(chain.states.size, state => Size(state))
-    .filter(state => chain.states[state].is_bag_full)
-  tickets = seams.map(from => {
-    var spread = Spread.certain(from)
-    for _ in 0..bag_size { spread = chain.step(spread, _ => true) }
-    fraction.without_common_factor(seams.map(to => spread.parts.get(to) else nat(0)))
-  })
+// The long-run spread at the point in the bag that has the fewest states. The chain that goes from
+// there straight to the same point in the next bag is small enough to solve by elimination. Under a
+// seam rule that's just after the bans end, which has far fewer states than the seam itself.
+fn at_narrowest(chain: Chain, bag_size: Int) -> Spread {
+  var by_drawn = List.filled(bag_size, List<Size>())
+  for at, state in chain.states { by_drawn[state.drawn].push(at) }
+  drawn = by_drawn.find_min_by(states => states.size) else panic("a bag is empty")
+  cut = by_drawn[drawn]
 
-  shares = markov.long_run(tickets)
-  Spread.in_proportion(Map.of_pairs(List.filled_by(seams.size, at => (seams[at], shares[at]))))
+  shares = markov.long_run(
+    odds_after(chain, 0, drawn, cut),
+    cut.map(from => odds_after(chain, from, bag_size, cut)),
+  )
+  Spread.in_proportion(Map.of_pairs(List.filled_by(cut.size, at => (cut[at], shares[at]))))
+}
+
+// The odds of being in each of `ends`, some plays after being in `from`.
+fn odds_after(chain: Chain, from: Size, plays: Int, ends: [Size]) -> List<Nat> {
+  var spread = Spread.certain(from)
+  for _ in 0..plays { spread = chain.step(spread, _ => true) }
+  fraction.without_common_factor(ends.map(end => spread.parts.get(end) else nat(0)))
 }
