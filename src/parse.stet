@@ -1,5 +1,8 @@
 // Reads a designer's file. README.md describes the format.
-import ./pool { Clip, Plays, Pool, Rule, Weight, max_number }
+import big { Nat }
+import system
+import ./fraction { Fraction }
+import ./pool { Clip, Plays, Pool, Rule, Target, Weight, max_number }
 
 pub data ParseError { line: Int, message: Text }
 
@@ -13,6 +16,7 @@ type Draft {
   weights: Map<Text, Weight> = Map(),
   alike_lines: List<AlikeLine> = [],
   rule: Rule? = none,
+  target: Target? = none,
 }
 
 type AlikeLine { line: Int, names: List<Text> }
@@ -60,7 +64,8 @@ fn read_line(edit drafts: List<Draft>, line: Int, words: [Str]) {
     "clip" => draft.read_clip(words[1..])
     "alike" => draft.read_alike(line, words[1..])
     "rule" => draft.read_rule(words[1..])
-    else => fail Mistake { message: "expected pool, clip, alike or rule, not {keyword}" }
+    "target" => draft.read_target(words[1..])
+    else => fail Mistake { message: "expected pool, clip, alike, rule or target, not {keyword}" }
   }
 }
 
@@ -101,6 +106,35 @@ fn Draft.read_rule(edit self, words: [Str]) {
   }
 }
 
+fn Draft.read_target(edit self, words: [Str]) {
+  if @target is not none {
+    fail Mistake { message: "pool {@name} already has a target" }
+  }
+
+  weight: Weight? = match words {
+    [_, "within", _] => none
+    [_, "within", _, "adding", "weight", number] => read_weight(number)
+    else => fail Mistake {
+      message: "expected `target P% within N`, which may end with `adding weight N`",
+    }
+  }
+
+  percent = words[0]
+  limit = read_percent(percent)
+    else fail Mistake { message: "a target is a percentage from 0% to 100%, not {percent}" }
+  @target = Target { limit, percent, within: read_plays(words[2], least: 1), weight }
+}
+
+fn read_percent(word: Str) -> Fraction? {
+  (units, after_point) = (try word.strip_suffix("%")).cut('.')
+  if after_point == "" { return none }
+
+  places = after_point else ""
+  digits = try Nat.parse_decimal("{units}{places}", system.no_limit)
+  limit = Fraction.of(digits, fraction.nat(10).pow(places.size + 2))
+  if limit.is_at_most(fraction.ratio(1, 1)) { limit } else { none }
+}
+
 fn read_weight(word: Str) -> Weight {
   if word.to_int() is some(number) and 1 <= number <= max_number { return number }
   fail out_of_range("a weight", 1, word)
@@ -123,7 +157,7 @@ fn Draft.finish(self) -> Pool {
   }
 
   rule = @rule else fail ParseError { line: @line, message: "pool {@name} has no rule" }
-  Pool { name: @name, clips: @clips(), rule }
+  Pool { name: @name, clips: @clips(), rule, target: @target }
 }
 
 // Numbers the sounds in the order of their first clips.

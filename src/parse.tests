@@ -73,7 +73,7 @@ expect refusal("pool wet sand") == "1: expected `pool NAME`"
 expect refusal("pool p\npool p") == "2: there's already a pool called p"
 expect refusal("\npool p\nrule bag") == "2: pool p has no clips"
 expect refusal("pool p\nclip a") == "1: pool p has no rule"
-expect refusal("pool p\nclap a") == "2: expected pool, clip, alike or rule, not clap"
+expect refusal("pool p\nclap a") == "2: expected pool, clip, alike, rule or target, not clap"
 expect refusal("pool p\nclip a\nclip a") == "3: there's already a clip called a"
 expect refusal("pool p\nclip a 3") == "2: expected `clip NAME` or `clip NAME weight N`"
 expect refusal("pool p\nclip a\u{1b}") == "2: the line has a control character"
@@ -93,3 +93,27 @@ test "numbers are checked as they're read" {
   expect refusal("pool p\nrule bag ban -1")
     == "2: a number of plays is a whole number from 0 to 1,000,000,000, not -1"
 }
+
+fn target_of(words: Str) -> Target? { parse("pool p\nclip a\nrule bag\ntarget {words}")[0].target }
+
+test "a target's percentage is read exactly" {
+  expect target_of("12.5% within 3")
+    == Target { limit: fraction.ratio(1, 8), percent: "12.5%", within: 3 }
+  expect target_of("0% within 1 adding weight 4")
+    == Target { limit: fraction.ratio(0, 1), percent: "0%", within: 1, weight: 4 }
+  expect target_of(".001% within 2")?.limit == fraction.ratio(1, 100_000)
+  expect target_of("100% within 2")?.limit == fraction.ratio(1, 1)
+}
+
+test "a target that isn't a percentage is refused" {
+  word = each("5", "%", "5.%", "-1%", "100.01%", "1.2.3%", "1e1%")
+  expect refusal("pool p\ntarget {word} within 2")
+    == "2: a target is a percentage from 0% to 100%, not {word}"
+}
+
+expect refusal("pool p\ntarget 5%").starts_with("2: expected `target P% within N`")
+
+expect refusal("pool p\ntarget 5% within 0")
+  .starts_with("2: a number of plays is a whole number from 1")
+
+expect refusal("pool p\ntarget 5% within 1\ntarget 5% within 2") == "3: pool p already has a target"

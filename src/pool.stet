@@ -1,4 +1,5 @@
 // A pool of clips and its rule, as the designer lists them.
+import ./fraction { Fraction }
 
 // The upper limit only keeps sums of weights far from overflow.
 pub const max_number = 1_000_000_000
@@ -17,7 +18,11 @@ pub type Method =
 // A sound is banned if it was heard in the last `ban` plays.
 pub data Rule { method: Method, ban: Plays = 0 }
 
-pub data Pool { name: Text, clips: List<Clip>, rule: Rule }
+// At most the part `limit` of all plays may repeat a sound from the last `within` plays. `percent`
+// is that limit as it was written, and `weight` is for the recordings that may be added to meet it.
+pub data Target { limit: Fraction, percent: Text, within: Plays, weight: Weight? = none }
+
+pub data Pool { name: Text, clips: List<Clip>, rule: Rule, target: Target? = none }
 
 pub fn Rule.uses_bag(self) -> Bool { @method is not :weighted }
 
