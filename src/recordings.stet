@@ -1,0 +1,83 @@
+// Finds the fewest new recordings that meet a repetition target.
+import ./analysis
+import ./fraction { Fraction }
+import ./pool { Clip, Pool, Target, Weight }
+
+// How far to search before giving up.
+pub data Effort { max_states: Int, max_added: Int }
+
+pub type Advice =
+  | add(Int, Fraction)    // This many are the fewest, and this part of all plays then repeat.
+  | ban_too_short         // No number will do: the target is 0% for longer than the ban lasts.
+  | always_stuck          // No number will do: each misses the target or has a dead end.
+  | over_max_added        // No number up to `max_added` will do.
+  | over_max_states(Int)  // Fewer than this won't do, and this many couldn't be solved.
+
+// What comes of adding some number of recordings.
+type Trial = repeats(Fraction) | dead_end | unsolved
+
+// Every number is tried in turn, since more isn't always better. One more recording can give a bag
+// a dead end, and a heavy one can repeat more than the clips that it joins.
+pub fn fewest(pool: Pool, target: Target, effort: Effort) -> Advice {
+  claim if result is :add(count, chance) {
+    try_adding(pool, target, count, effort) == :repeats(chance)
+      and not is_over(chance, target)
+      and 0 <= count <= effort.max_added
+  }
+
+  claim if result is :add(count, _) | :over_max_states(count) {
+    every fewer in 0..count { is_miss(try_adding(pool, target, fewer, effort), target) }
+  }
+
+  claim if result is :over_max_added {
+    every count in 0..=effort.max_added { is_miss(try_adding(pool, target, count, effort), target) }
+  }
+
+  // Under any rule, some sound can come back as soon as its ban ends. In a bag, the last one can.
+  if target.limit.is_zero() and target.within > pool.rule.ban { return :ban_too_short }
+
+  sounds = pool.sound_weights().size
+  for count in 0..effort.max_added + 1 {
+    invariant every fewer in 0..count { is_miss(try_adding(pool, target, fewer, effort), target) }
+
+    match try_adding(pool, target, count, effort) {
+      :repeats(chance) => if chance.is_at_most(target.limit) { return :add(count, chance) }
+      :unsolved => return :over_max_states(count)
+
+      // With sounds to spare, the only dead end is under `bag ban`, where the copies of one sound
+      // are left until last. Other recordings can always be played before them, so none will help.
+      :dead_end => if sounds + count >= pool.rule.ban + 2 { return :always_stuck }
+    }
+  }
+
+  :over_max_added
+}
+
+spec fn is_over(chance: Fraction, target: Target) -> Bool {
+  chance.top.value() * target.limit.bottom.value()
+    > target.limit.top.value() * chance.bottom.value()
+}
+
+spec fn is_miss(trial: Trial, target: Target) -> Bool {
+  trial is :dead_end or (trial is :repeats(chance) and is_over(chance, target))
+}
+
+fn try_adding(pool: Pool, target: Target, count: Int, effort: Effort) -> Trial {
+  larger = with_added(pool, count, added_weight(pool, target))
+  outcome = analysis.analyze(larger, target.within, effort.max_states) catch _ { return :unsolved }
+  match outcome {
+    :solved(figures) => :repeats(figures.repeats_within(target.within))
+    :rejected(_) => :dead_end
+  }
+}
+
+pub fn added_weight(pool: Pool, target: Target) -> Weight {
+  target.weight else pool.clips.map(clip => clip.weight).min() else panic("a pool has no clips")
+}
+
+// Each new recording is a sound of its own.
+fn with_added(pool: Pool, count: Int, weight: Weight) -> Pool {
+  sounds = pool.sound_weights().size
+  added = List.filled_by(count, at => Clip { name: "new", weight, sound: sounds + at })
+  Pool { ..pool, clips: pool.clips + added }
+}

@@ -1,0 +1,98 @@
+import ./fraction { ratio }
+import ./model { SmallBan, SmallClip, SmallWeight }
+import ./parse
+import ./pool { Method }
+
+const plenty = Effort { max_states: 10_000, max_added: 100 }
+
+fn advice(lines: Str, effort: Effort = plenty) -> Advice {
+  listed = copy parse.parse("pool p\n{lines.replace("; ", "\n")}")[0]
+  fewest(listed, listed.target else panic("no target"), effort)
+}
+
+test "a target that's reached exactly is met" {
+  expect advice("clip a; rule weighted; target 5% within 1") == :add(19, ratio(1, 20))
+  expect advice("clip a; rule weighted; target 4.999% within 1") == :add(20, ratio(1, 21))
+  expect advice("clip a; rule bag; target 1% within 1") == :add(9, ratio(1, 100))
+  expect advice("clip a; rule bag; target 100% within 1") == :add(0, ratio(1, 1))
+}
+
+test "alike clips count against a target" {
+  expect advice("clip a; clip b; rule weighted; target 50% within 1") == :add(0, ratio(1, 2))
+  expect advice("clip a; clip b; alike a b; rule weighted; target 50% within 1")
+    == :add(2, ratio(3, 8))
+}
+
+test "new recordings are as light as the lightest clip, unless the target says" {
+  pool = "clip a weight 30; clip b weight 10; rule weighted; target 45% within 1"
+  expect advice(pool) == :add(1, ratio(11, 25))
+  expect advice("{pool} adding weight 300") == :add(2, ratio(905, 2048))
+}
+
+test "recordings can cure a dead end, or cause one" {
+  expect advice("clip a; rule weighted ban 3; target 0% within 3") == :add(3, ratio(0, 1))
+  expect advice("clip a weight 2; clip b weight 2; rule bag ban 1; target 50% within 2")
+    == :always_stuck
+}
+
+test "says when it can't be done, and when it gave up" {
+  expect advice("clip a; clip b; rule bag seam 1; target 0% within 2") == :ban_too_short
+  expect advice("clip a; rule weighted; target 0.5% within 1") == :over_max_added
+  expect advice("clip a; rule bag; target 1% within 1", Effort { ..plenty, max_states: 6 })
+    == :over_max_states(3)
+}
+
+// The model's part of all plays that repeat, or none for a dead end.
+fn model_repeats(small: Pool, count: Int, weight: Weight, within: Int) -> F64? {
+  var larger = copy small
+  for _ in 0..count {
+    sound = larger.clips[larger.clips.size - 1].sound + 1
+    larger.clips.push(Clip { name: "", weight, sound })
+  }
+
+  states = model.picks_by_state(larger)
+  if model.plays_to_dead_end(states) is not none { return none }
+  chances = model.long_run(states)
+  List
+    .filled_by(larger.clips[larger.clips.size - 1].sound + 1, sound => {
+      model.gap_chances(larger, states, chances, sound, within).sum()
+    })
+    .sum()
+}
+
+type Tenths = Int where 0 <= it <= 10
+type Window = Int where 1 <= it <= 4
+type NewWeight = Int where 1 <= it <= 2
+
+test "the advice is what the model finds by trying each number" (
+  first: SmallWeight,
+  more: List<SmallClip>,
+  method: Method,
+  ban: SmallBan,
+  goal: (Tenths, Window, NewWeight),
+) {
+  (tenths, within, weight) = goal
+  small = model.small_pool(first, more.first_items(2), method, ban)
+  target = Target { limit: ratio(tenths, 10), percent: "", within, weight }
+  expected = List
+    .filled_by(4, count => model_repeats(small, count, weight, within))
+    .find_where(found => found is some(chance) and chance <= F64(tenths) / 10.0 + 1e-10)
+  match fewest(small, target, Effort { max_states: 100_000, max_added: 3 }) {
+    :add(count, _) => expect expected == count
+    :ban_too_short | :always_stuck | :over_max_added => expect expected is none
+    :over_max_states(_) => panic("a small pool wasn't solved")
+  }
+}
+
+test "a dead end with sounds to spare is never cured by more" (
+  first: SmallWeight,
+  more: List<SmallClip>,
+  method: Method,
+  ban: SmallBan,
+  weight: SmallWeight,
+) {
+  small = model.small_pool(first, more, method, ban)
+  target = Target { limit: ratio(1, 1), percent: "", within: 1, weight }
+  if fewest(small, target, plenty) is not :always_stuck { return }
+  for count in 0..12 { expect try_adding(small, target, count, plenty) == :dead_end }
+}
