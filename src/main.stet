@@ -7,6 +7,7 @@ import system
 import ./analysis
 import ./parse
 import ./pool { Pool }
+import ./recordings
 import ./report
 
 // Reports how soon a sound repeats, for each pool in FILE or on standard input. For example:
@@ -17,6 +18,7 @@ import ./report
 //     clip step_3
 //     alike step_2 step_3
 //     rule weighted ban 1
+//     target 10% within 2
 //
 // A rule is `weighted`, `weighted ban N`, `bag`, `bag ban N` or `bag seam N`.
 data Options {
@@ -24,18 +26,19 @@ data Options {
   gaps: Count = 8,                // list gaps of up to N plays
   exact: Bool,                    // print fractions in place of rounded figures
   max_states: Count = 1_000_000,  // give up on a rule with more than N memory states
+  max_added: Count = 1000,        // give up on a target that needs more than N recordings
 }
 
 Options is cli.Cli { file as "FILE" }
 
 type Count = Int where 1 <= it <= pool.max_number
 
-// If pools end differently, the program exits with the highest of their codes.
+// If pools end differently, the later row wins, so that nothing hides a rejection.
 table Status  | exit_code: u8 {
   solved      | 0
+  unsolved    | 3
   rejected    | 1
   bad_input   | 2
-  unsolved    | 3
   lost_output | 4
 }
 
@@ -46,14 +49,25 @@ fn read_pools(file: cli.FileOrDash?) -> List<Pool> {
 // What to print under a pool's heading.
 fn examine(listed: Pool, options: Options) -> (Text, Status) {
   style = report.Style { gaps: options.gaps, is_exact: options.exact }
-  outcome = analysis.analyze(listed, options.gaps, options.max_states) catch _ {
-    return (report.unsolved(options.max_states), :unsolved)
+  effort = recordings.Effort { max_states: options.max_states, max_added: options.max_added }
+  horizon = max(options.gaps, listed.target?.within else 0)
+  outcome = analysis.analyze(listed, horizon, effort.max_states) catch _ {
+    return (report.unsolved(effort), :unsolved)
   }
 
-  match outcome {
-    :solved(figures) => (report.tables(listed, figures, style), :solved)
-    :rejected(plays) => (report.rejection(listed, plays), :rejected)
+  (findings, status) = match outcome {
+    :solved(figures) => (report.tables(listed, figures, style), Status.solved)
+    :rejected(plays) => (report.rejection(listed, plays), Status.rejected)
   }
+
+  target = listed.target else return (findings, status)
+  now = if outcome is :solved(figures) { figures.repeats_within(target.within) } else { none }
+  advice = recordings.fewest(listed, target, effort)
+  gave_up = advice is :over_max_added | :over_max_states(_)
+  (
+    findings + report.verdict(listed, target, now, advice, effort, style),
+    if gave_up and status is :solved { :unsolved } else { status },
+  )
 }
 
 fn stop(status: Status, message: Str) -> u8 {
@@ -69,15 +83,15 @@ fn main() -> u8 {
     }
   }
 
-  var exit_code = Status.solved.exit_code
+  var worst = Status.solved
   for at, listed in pools {
     (findings, status) = examine(listed, options)
-    exit_code = max(exit_code, status.exit_code)
+    if Int(status) > Int(worst) { worst = status }
     separator = if at == 0 { "" } else { "\n" }
     io.write_stdout("{separator}{report.heading(listed)}{findings}") catch e {
       return stop(:lost_output, "the report is incomplete: {e}")
     }
   }
 
-  exit_code
+  worst.exit_code
 }

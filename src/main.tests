@@ -28,10 +28,10 @@ test "reports shares and gaps, with alike clips as one sound" with scenarios {
       scuff_2         1  15.63%     5/32
       all clips       7    100%        1
 
-      sound              shortest gap  average   longest
-      heel                          2     2.67  no limit
-      toe                           2     3.20  no limit
-      scuff_1 = scuff_2             2     3.20  no limit
+      sound              shortest gap  average   longest  within 3
+      heel                          2     2.67  no limit    84.00%
+      toe                           2     3.20  no limit    70.00%
+      scuff_1 = scuff_2             2     3.20  no limit    70.00%
 
          gap   plays  this or less
            1      0%            0%
@@ -107,5 +107,75 @@ test "bad input is refused before anything is printed" with scenarios {
     expect run_command("x")
       == CommandResult { exit_code: 2, stderr: "footstep: \"x\": no such file or folder\n" }
     expect run_command("wood --gaps 0").exit_code == 2
+  })
+}
+
+// The exit code, and what's printed from the target on.
+fn verdict(lines: Str, arguments: Str = "") -> (Int, Text) {
+  run = run_command(arguments, input: three_clips + lines.replace("; ", "\n"))
+  (run.exit_code, run.stdout.cut_text("  Target: ").1 else "")
+}
+
+test "a target is met, or says how many recordings to add" with scenarios {
+  with_tool(() => {
+    goal = "of plays repeat a sound within 1 play.\n"
+    expect verdict("rule bag; target 12% within 1")
+      == (0, "at most 12% {goal}  Met: 11.11% do.\n  No recordings need to be added.\n")
+    expect verdict("rule bag; target 4% within 1", "--exact")
+      == (
+        0,
+        "at most 4% {goal}  Missed: 1/9 do.\n"
+          + "  Add 2 recordings of weight 1, and 1/25 will. No fewer will do.\n",
+      )
+  })
+}
+
+// Each case has a pool's last lines, the arguments, the exit code and the report's last line.
+const endings: List<(Text, Text, Int, Text)> = [
+  ("rule bag; target 100% within 20", "--gaps 1", 0, "No recordings need to be added."),
+  (
+    "rule bag ban 3; target 0% within 3",
+    "",
+    1,
+    "Add 1 recording of weight 1, and 0% will. No fewer will do.",
+  ),
+  (
+    "rule bag; target 0% within 2",
+    "",
+    0,
+    "No number of recordings meets it. 0% needs a ban of 2 plays.",
+  ),
+  (
+    "alike a b; rule bag ban 1; target 9% within 2",
+    "",
+    1,
+    "No number of recordings meets it, as they leave `bag ban` a dead end. Try `bag seam`.",
+  ),
+  (
+    "rule bag; target 1% within 1",
+    "--max-added 6",
+    3,
+    "NOT SOLVED: up to 6 recordings of weight 1 won't do. Raise --max-added.",
+  ),
+  (
+    "rule bag; target 1% within 1",
+    "--max-states 9",
+    3,
+    "NOT SOLVED: it needs at least 3 recordings of weight 1, and that many make over 9 memory states. Raise --max-states.",
+  ),
+]
+
+test "each way that the search can end is reported" with scenarios {
+  (lines, arguments, exit_code, ending) = endings[each(0..endings.size)]
+  with_tool(() => {
+    (code, text) = verdict(lines, arguments)
+    expect code == exit_code and text.ends_with("\n  {ending}\n")
+  })
+}
+
+test "a pool that's given up on doesn't hide a rejection" with scenarios {
+  with_tool(() => {
+    input = "{stuck}{three_clips}rule bag\ntarget 1% within 1"
+    expect run_command("--max-added 1", input: input).exit_code == 1
   })
 }

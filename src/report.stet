@@ -3,7 +3,8 @@ import unicode
 import ./analysis { Figures }
 import ./dead_end
 import ./fraction { Fraction }
-import ./pool { Pool, Rule }
+import ./pool { Pool, Rule, Target }
+import ./recordings { Advice, Effort }
 
 // `gaps` is the longest gap that has a row of its own.
 pub data Style { gaps: Int, is_exact: Bool }
@@ -51,16 +52,19 @@ fn clip_table(pool: Pool, figures: Figures) -> Text {
 
 fn sound_table(pool: Pool, figures: Figures, style: Style) -> Text {
   var rows: List<List<Text>> = [["sound", "shortest gap", "average", "longest"]]
+  window = pool.target?.within else style.gaps
+  rows[0].push("within {window}")
   for sound, gaps in figures.sounds {
     rows.push([
       pool.clips.filter(clip => clip.sound == sound).map(clip => clip.name).join(" = "),
       "{gaps.shortest}",
       style.number(gaps.average()),
       gaps.longest.map(plays => "{plays}") else "no limit",
+      style.chance(gaps.within[window]),
     ])
   }
 
-  section(unicode.format_table(rows, [:left, :right, :right, :right]))
+  section(unicode.format_table(rows, [:left, :right, :right, :right, :right]))
 }
 
 fn gap_table(figures: Figures, style: Style) -> Text {
@@ -108,6 +112,45 @@ pub fn rejection(pool: Pool, plays: [Size]) -> Text {
     + section(unicode.format_table(rows, []))
 }
 
+// `now` is the part of all plays that repeat with no recordings added, or none for a rejected rule.
+pub fn verdict(
+  pool: Pool,
+  target: Target,
+  now: Fraction?,
+  advice: Advice,
+  effort: Effort,
+  style: Style,
+) -> Text {
+  var lines = "Target: at most {target.percent} of plays repeat a sound"
+  lines.add(" within {count_plays(target.within)}.\n")
+  if now is some(chance) {
+    outcome = if chance.is_at_most(target.limit) { "Met" } else { "Missed" }
+    lines.add("{outcome}: {style.chance(chance)} do.\n")
+  }
+
+  weight = recordings.added_weight(pool, target)
+  lines.add(match advice {
+    :add(0, _) => "No recordings need to be added."
+    :add(count, chance) =>
+      "Add {count_recordings(count, weight)}, and {style.chance(chance)} will. No fewer will do."
+    :ban_too_short =>
+      "No number of recordings meets it. 0% needs a ban of {count_plays(target.within)}."
+    :always_stuck =>
+      "No number of recordings meets it, as they leave `bag ban` a dead end. Try `bag seam`."
+    :over_max_added =>
+      "NOT SOLVED: up to {count_recordings(effort.max_added, weight)} won't do. Raise --max-added."
+    :over_max_states(count) =>
+      "NOT SOLVED: it needs at least {count_recordings(count, weight)}, and that many make "
+        + too_many_states(effort)
+  })
+
+  section(lines)
+}
+
+fn count_recordings(count: Int, weight: Int) -> Text {
+  "{count.with_noun("recording", "recordings")} of weight {weight}"
+}
+
 // Indents some lines under their pool's heading, after a blank line.
 fn section(lines: Str) -> Text {
   var text = "\n"
@@ -115,6 +158,8 @@ fn section(lines: Str) -> Text {
   text
 }
 
-pub fn unsolved(max_states: Int) -> Text {
-  section("NOT SOLVED: it has over {max_states.with_commas()} memory states. Raise --max-states.")
+pub fn unsolved(effort: Effort) -> Text { section("NOT SOLVED: it has {too_many_states(effort)}") }
+
+fn too_many_states(effort: Effort) -> Text {
+  "over {effort.max_states.with_commas()} memory states. Raise --max-states."
 }
