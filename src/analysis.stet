@@ -7,7 +7,8 @@ import ./pool { Pool }
 // All of these are for the long run.
 pub type Figures {
   pub readonly shares: List<Fraction>,  // The part of all plays that each clip has.
-  pub readonly sounds: List<Gaps>,
+  weights: List<Int>,                   // The weight of each sound.
+  by_weight: Map<Int, Gaps>,
 }
   claim fraction.total(@shares).is_one()
 
@@ -19,7 +20,11 @@ pub fn analyze(pool: Pool, horizon: Int, max_states: Int) -> Outcome {
   claim if succeeds and result is :rejected(plays) { dead_end.is_dead_end(pool, plays) }
 
   if dead_end.find(pool, max_states) is some(plays) { return :rejected(plays) }
+  :solved(solve(pool, horizon, max_states))
+}
 
+// The same, for a rule that's known to have no dead end.
+pub fn solve(pool: Pool, horizon: Int, max_states: Int) -> Figures {
   // Sounds of one weight are interchangeable, so one of them is solved for all.
   weights = pool.sound_weights()
   var by_weight = Map<Int, Gaps>()
@@ -36,10 +41,16 @@ pub fn analyze(pool: Pool, horizon: Int, max_states: Int) -> Outcome {
 
   // Each weight was solved on its own and nothing is scaled to fit, so this is a real check.
   if not fraction.total(shares).is_one() { panic("the shares don't total one") }
-  :solved(Figures { shares, sounds: weights.map(weight => by_weight[weight]) })
+  Figures { shares, weights, by_weight }
 }
+
+// The gaps of each sound.
+pub fn Figures.sounds(self) -> List<Gaps> { @weights.map(weight => @by_weight[weight]) }
 
 // The part of all plays that repeat a sound from the last `plays` plays, up to the horizon.
 pub fn Figures.repeats_within(self, plays: Int) -> Fraction {
-  fraction.total(@sounds.map(sound => sound.share.mul(sound.within[plays])))
+  fraction.total(@by_weight.map((weight, sound) => {
+    count = fraction.ratio(@weights.count(other => other == weight), 1)
+    count.mul(sound.share).mul(sound.within[plays])
+  }))
 }

@@ -21,7 +21,7 @@ fn compare_with_model(small: Pool) {
   for clip, share in figures.shares { expect is_near(share, model.share(states, chances, clip)) }
 
   var repeats = List.filled(far + 1, 0.0)
-  for sound, solved in figures.sounds {
+  for sound, solved in figures.sounds() {
     by_gap = model.gap_chances(small, states, chances, sound, far)
     for gap in 0..=far {
       expect is_near(solved.share.mul(solved.within[gap]), by_gap[..gap + 1].sum())

@@ -41,6 +41,13 @@ pub fn is_dead_end(pool: Pool, plays: [Size]) -> Bool {
   true
 }
 
+// Whether there's a dead end. This is quicker than `find`, which looks for the shortest way there.
+pub fn exists(pool: Pool, max_states: Int) -> Bool {
+  weights = pool.sound_weights()
+  can_ban_every_sound = pool.rule.ban >= weights.size
+  can_ban_every_sound or search(weights, pool.rule, :depth_first, max_states) is not none
+}
+
 // Returns the clips that lead from a fresh start to a dead end, or none if there's no dead end. The
 // sequence is a shortest one, unless there are too many states to be sure of that.
 pub fn find(pool: Pool, max_states: Int) -> List<Size>? {

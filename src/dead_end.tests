@@ -49,6 +49,8 @@ test "finds a shortest dead end just when the model has one" (
   found = find(small, 10_000)
   expect found.map(plays => plays.size) == model.plays_to_dead_end(states)
 
+  expect exists(small, 10_000) == (found is not none)
+
   plays = found else return
   var state = 0
   for play in plays {

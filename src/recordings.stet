@@ -1,6 +1,8 @@
 // Finds the fewest new recordings that meet a repetition target.
 import ./analysis
+import ./dead_end
 import ./fraction { Fraction }
+import ./memory { TooManyStates }
 import ./pool { Clip, Pool, Target, Weight }
 
 // How far to search before giving up.
@@ -64,10 +66,12 @@ spec fn is_miss(trial: Trial, target: Target) -> Bool {
 
 fn try_adding(pool: Pool, target: Target, count: Int, effort: Effort) -> Trial {
   larger = with_added(pool, count, added_weight(pool, target))
-  outcome = analysis.analyze(larger, target.within, effort.max_states) catch _ { return :unsolved }
-  match outcome {
-    :solved(figures) => :repeats(figures.repeats_within(target.within))
-    :rejected(_) => :dead_end
+  {
+    if dead_end.exists(larger, effort.max_states) { return :dead_end }
+    figures = analysis.solve(larger, target.within, effort.max_states)
+    Trial.repeats(figures.repeats_within(target.within))
+  } catch TooManyStates(_) {
+    :unsolved
   }
 }
 

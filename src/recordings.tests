@@ -96,3 +96,8 @@ test "a dead end with sounds to spare is never cured by more" (
   if fewest(small, target, plenty) is not :always_stuck { return }
   for count in 0..12 { expect try_adding(small, target, count, plenty) == :dead_end }
 }
+
+test "a run of dead ends is passed over quickly" {
+  expect advice("clip a; clip b weight 2; rule weighted ban 1000; target 0% within 3")
+    == :over_max_added
+}

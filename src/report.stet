@@ -54,7 +54,7 @@ fn sound_table(pool: Pool, figures: Figures, style: Style) -> Text {
   var rows: List<List<Text>> = [["sound", "shortest gap", "average", "longest"]]
   window = pool.target?.within else style.gaps
   rows[0].push("within {window}")
-  for sound, gaps in figures.sounds {
+  for sound, gaps in figures.sounds() {
     rows.push([
       pool.clips.filter(clip => clip.sound == sound).map(clip => clip.name).join(" = "),
       "{gaps.shortest}",
