@@ -179,3 +179,16 @@ test "a pool that's given up on doesn't hide a rejection" with scenarios {
     expect run_command("--max-added 1", input: input).exit_code == 1
   })
 }
+
+const every_line = "pool p\nclip a weight 2\nclip b\nclip c\nclip d\nalike c d\nrule bag seam 1\n"
+  + "target 9.5% within 2 adding weight 1\n"
+
+// Changes one byte of a valid input, or cuts the input off there.
+test "damaged input is refused or reported on, and never panics" (position: u16, new_byte: u8?) {
+  var input = copy every_line.bytes
+  index = Int(position) % input.size
+  if new_byte is some(byte) { input[index] = byte } else { input.truncate(index) }
+  pools = parse.parse(input) catch _ { return }
+  options = Options { file: none, exact: false, max_states: 1000, max_added: 3 }
+  for listed in pools { expect not examine(listed, options).0.is_empty() }
+}

@@ -1,0 +1,43 @@
+#!/bin/sh
+# Runs the built program, $PROGRAM, on large pools and on each way of ending.
+set -e
+
+# Writes a pool with a rule, a clip for each of some weights, and one more line.
+pool() {
+  echo "pool p"
+  count=0
+  for weight in $2; do
+    count=$((count + 1))
+    echo "clip c$count weight $weight"
+  done
+  echo "rule $1"
+  echo "$3"
+}
+
+# Runs the program on standard input, and checks its exit code and a piece of its report.
+expect() {
+  code=0
+  "$PROGRAM" > out || code=$?
+  if [ "$code" != "$1" ] || ! grep -qF -- "$2" out; then
+    echo "expected exit code $1 and '$2', but got $code and:"
+    cat out
+    exit 1
+  fi
+}
+
+# A plain bag of n repeats at once with a chance of 1 in n squared.
+pool bag "1 1 1" "target 0.01% within 1" | expect 0 "Add 97 recordings"
+pool "bag ban 3" "$(yes 1 | head -n 1000)" | expect 0 "1/1000"
+pool "bag seam 4" "3 3 2 2 2 1 1 1 1 1" | expect 0 "3/17"
+pool "weighted ban 4" "$(seq 12)" "target 0% within 4" | expect 0 "Met: 0% do."
+pool "weighted ban 1" "1000000000 1000000000" | expect 0 "1/2"
+pool "weighted ban 1000000000" "1 2 3" "target 1% within 1" | expect 1 "c3 c2 c1"
+pool "bag ban 2" "$(seq 20)" | expect 1 "REJECTED"
+pool "weighted ban 9" "$(seq 14)" | expect 3 "over 1,000,000 memory states"
+
+if [ -w /dev/full ]; then
+  code=0
+  pool bag "1 1" | "$PROGRAM" > /dev/full 2> err || code=$?
+  [ "$code" = 4 ]
+  grep -q "the report is incomplete" err
+fi
