@@ -35,6 +35,12 @@ pub fn fewest(pool: Pool, target: Target, effort: Effort) -> Advice {
     every count in 0..=effort.max_added { is_miss(try_adding(pool, target, count, effort), target) }
   }
 
+  // It only stops short for the reason that it gives.
+  claim (result is :ban_too_short) == (target.limit.is_zero() and target.within > pool.rule.ban)
+  claim if result is :over_max_states(count) {
+    try_adding(pool, target, count, effort) is :unsolved
+  }
+
   // Under any rule, some sound can come back as soon as its ban ends. In a bag, the last one can.
   if target.limit.is_zero() and target.within > pool.rule.ban { return :ban_too_short }
 
