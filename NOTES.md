@@ -24,3 +24,13 @@
 6. The number of recordings that I'm told to add meets my target, and no smaller number does.
 
 ## Other rules
+- Bans start empty and the first bag starts full. A dead end counts if it can be reached from there,
+  however unlikely that is. Figures leave out anything that can only happen during that start.
+- A rejection's sequence is a shortest one, unless finding that takes more than `--max-states`.
+- A rejected pool gets no figures, but if it has a target it's still told how many recordings to add.
+- A number of recordings that leaves the rule a dead end doesn't meet a target.
+- A target is met when the exact figure equals it.
+- A mistake anywhere in the file stops the run before anything is printed.
+- If pools end differently, a rejection's exit code wins over that of a pool that wasn't solved.
+- Names are case-sensitive, and a clip's name only has to be unique in its pool.
+- Whole numbers go up to 1,000,000,000, which keeps their sums from overflowing.
