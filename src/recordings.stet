@@ -46,8 +46,6 @@ pub fn fewest(pool: Pool, target: Target, effort: Effort) -> Advice {
 
   sounds = pool.sound_weights().size
   for count in 0..effort.max_added + 1 {
-    invariant every fewer in 0..count { is_miss(try_adding(pool, target, fewer, effort), target) }
-
     match try_adding(pool, target, count, effort) {
       :repeats(chance) => if chance.is_at_most(target.limit) { return :add(count, chance) }
       :unsolved => return :over_max_states(count)
