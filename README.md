@@ -62,7 +62,7 @@ With no file, it reads standard input.
 |-|-|
 | `--gaps N` | Lists gaps of up to N plays (8). |
 | `--exact` | Prints fractions in place of rounded figures. Targets are always judged exactly. |
-| `--max-states N` | Gives up on a rule with more than N memory states (1,000,000, or about 1 GB). |
+| `--max-states N` | Gives up on a rule with more than N memory states (1,000,000). |
 | `--max-added N` | Gives up on a target that needs more than N recordings (1,000). |
 
 It exits with 0 if every pool was solved, even if a target was missed, 1 if a rule was rejected, 2 for
@@ -71,6 +71,7 @@ bad input, 3 if it gave up, and 4 if the report couldn't be written.
 Sounds of equal weight are solved together, so time depends mostly on how many different weights
 there are and how long the ban is. A thousand equal clips take 0.1 s, and twelve different weights
 under `weighted ban 4` take 2 s. A target takes about that again for each recording that it needs.
+A million states take about 0.8 GB with 14 different weights, and more in proportion with more.
 
 ## How sure the answers are
 **Proved**
