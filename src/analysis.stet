@@ -1,6 +1,6 @@
 // Solves a whole pool, or rejects its rule.
 import ./dead_end
-import ./fraction { Fraction }
+import ./fraction { Fraction, paper_sum }
 import ./gaps { Gaps }
 import ./pool { Pool }
 
@@ -10,7 +10,8 @@ pub type Figures {
   weights: List<Int>,                   // The weight of each sound.
   by_weight: Map<Int, Gaps>,
 }
-  claim fraction.total(@shares).is_one()
+  // The shares total exactly one.
+  claim paper_sum(@shares).top == paper_sum(@shares).bottom
 
 // A rejection holds the clips that leave nothing to play.
 pub type Outcome = solved(Figures) | rejected(List<Size>)
@@ -25,6 +26,8 @@ pub fn analyze(pool: Pool, horizon: Int, max_states: Int) -> Outcome {
 
 // The same, for a rule that's known to have no dead end.
 pub fn solve(pool: Pool, horizon: Int, max_states: Int) -> Figures {
+  claim if succeeds { result.shares.size == pool.clips.size }
+
   // Sounds of one weight are interchangeable, so one of them is solved for all.
   weights = pool.sound_weights()
   var by_weight = Map<Int, Gaps>()

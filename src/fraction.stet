@@ -49,12 +49,22 @@ pub fn Fraction.of(top: Nat, bottom: Nat) -> Fraction {
 
 pub fn ratio(top: Int, bottom: Int) -> Fraction {
   require top >= 0, bottom > 0
+  claim result.top.value() * bottom == top * result.bottom.value()
 
   Fraction.of(nat(top), nat(bottom))
 }
 
-pub fn Fraction.is_zero(self) -> Bool { @top.is_zero() }
-pub fn Fraction.is_one(self) -> Bool { @top.compare(@bottom) == 0 }
+pub fn Fraction.is_zero(self) -> Bool {
+  claim result == (@top.value() == 0)
+
+  @top.is_zero()
+}
+
+pub fn Fraction.is_one(self) -> Bool {
+  claim result == (@top.value() == @bottom.value())
+
+  @top.compare(@bottom) == 0
+}
 
 pub fn Fraction.add(self, other: Fraction) -> Fraction {
   claim result.top.value() * (@bottom.value() * other.bottom.value())
@@ -77,7 +87,11 @@ pub fn Fraction.is_at_most(self, other: Fraction) -> Bool {
   @top.mul(other.bottom).compare(other.top.mul(@bottom)) <= 0
 }
 
-pub fn Fraction.inverse(self) -> Fraction { Fraction.of(@bottom, @top) }
+pub fn Fraction.inverse(self) -> Fraction {
+  claim result.top.value() * @top.value() == @bottom.value() * result.bottom.value()
+
+  Fraction.of(@bottom, @top)
+}
 
 // `other` mustn't be the larger.
 pub fn Fraction.sub(self, other: Fraction) -> Fraction {
@@ -90,9 +104,34 @@ pub fn Fraction.sub(self, other: Fraction) -> Fraction {
   Fraction.of(top, @bottom.mul(other.bottom))
 }
 
+// A sum of fractions as it's done on paper, over the product of their bottoms.
+pub spec data PaperSum { top: Int, bottom: Int }
+
+pub spec fn paper_sum(fractions: [Fraction]) -> PaperSum {
+  claim result.bottom > 0
+
+  last = fractions.last() else return PaperSum { top: 0, bottom: 1 }
+  before = paper_sum(fractions[..fractions.size - 1])
+  PaperSum {
+    top: before.top * last.bottom.value() + last.top.value() * before.bottom,
+    bottom: before.bottom * last.bottom.value(),
+  }
+}
+
+pub spec fn Fraction.equals(self, sum: PaperSum) -> Bool {
+  @top.value() * sum.bottom == sum.top * @bottom.value()
+}
+
 pub fn total(fractions: [Fraction]) -> Fraction {
+  claim result.equals(paper_sum(fractions))
+
   var so_far = ratio(0, 1)
-  for fraction in fractions { so_far = so_far.add(fraction) }
+  for at, fraction in fractions {
+    invariant so_far.equals(paper_sum(fractions[..at]))
+
+    so_far = so_far.add(fraction)
+  }
+
   so_far
 }
 
