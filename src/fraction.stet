@@ -137,29 +137,63 @@ pub fn total(fractions: [Fraction]) -> Fraction {
 
 // Such as 3/8, or 2 for a whole number.
 pub fn Fraction.exact(self) -> Text {
-  if @bottom == nat(1) { "{@top}" } else { "{@top}/{@bottom}" }
+  claim result == decimal(@top.value()) + "/" + decimal(@bottom.value())
+    or (result == decimal(@top.value()) and @bottom.value() == 1)
+
+  if @bottom == nat(1) { @top.decimal() } else { "{@top.decimal()}/{@bottom.decimal()}" }
 }
 
-// Returns the nearest whole number to this fraction times `scale`. A half is rounded up.
+// Whether `number` is the nearest whole number to this fraction times `scale`. A half goes up.
+spec fn Fraction.rounds_to(self, scale: Int, number: Int) -> Bool {
+  -@bottom.value() < 2 * (number * @bottom.value() - @top.value() * scale) <= @bottom.value()
+}
+
 fn Fraction.rounded(self, scale: Size) -> Nat {
-  claim -@bottom.value()
-    < 2 * (result.value() * @bottom.value() - @top.value() * scale)
-    <= @bottom.value()
+  claim @rounds_to(scale, result.value())
 
   division = @top.mul(nat(2 * scale)).add(@bottom).div_rem(@bottom.mul(nat(2)))
   (division else panic("a fraction's bottom is zero")).quotient
 }
 
+// What a reader makes of a number with two places, in hundredths. So it's 1250 for "12.50".
+spec fn read_hundredths(text: [u8]) -> Int? {
+  point = text.size - 3
+  if point < 1 or text[point] != '.' { return none }
+  digits = text[..point] + text[point + 1..]
+  if every digit in digits { '0' <= digit <= '9' } { value_of_digits(digits, 10) } else { none }
+}
+
 fn hundredths_text(hundredths: Nat) -> Text {
+  claim read_hundredths(result) == hundredths.value()
+
   digits = hundredths.decimal().pad_start(3, '0')
   "{digits[..digits.size - 2]}.{digits[digits.size - 2..]}"
 }
 
 // The value to two places.
-pub fn Fraction.decimal(self) -> Text { hundredths_text(@rounded(100)) }
+pub fn Fraction.decimal(self) -> Text {
+  claim read_hundredths(result) is some(shown) and @rounds_to(100, shown)
 
-// A chance to two places. Only the impossible is 0%, and only the certain is 100%.
+  hundredths_text(@rounded(100))
+}
+
+// A chance to two places.
 pub fn Fraction.percent(self) -> Text {
+  // Only the impossible is 0%, and only the certain is 100%.
+  claim (result == "0%") == (@top.value() == 0)
+  claim (result == "100%") == (@top.value() == @bottom.value())
+
+  // Any other chance is shown to the nearest hundredth, but never as 0.00% or 100.00%.
+  claim result == "0%"
+    or result == "100%"
+    or (result == "<0.01%" and @rounds_to(10_000, 0))
+    or (result == ">99.99%" and @rounds_to(10_000, 10_000))
+    or (result.ends_with("%")
+      and read_hundredths(result[..result.size - 1]) is some(shown)
+      and @rounds_to(10_000, shown)
+      and shown != 0
+      and shown != 10_000)
+
   if @is_zero() { return "0%" }
   if @is_one() { return "100%" }
 

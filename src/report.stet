@@ -10,6 +10,9 @@ import ./recordings { Advice, Effort }
 pub data Style { gaps: Int, is_exact: Bool }
 
 fn Style.chance(self, chance: Fraction) -> Text {
+  // Something that can happen is never shown as none at all.
+  claim if result == "0" or result == "0%" or result == "0.00%" { chance.top.value() == 0 }
+
   if @is_exact { chance.exact() } else { chance.percent() }
 }
 
