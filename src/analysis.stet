@@ -2,6 +2,7 @@
 import ./dead_end
 import ./fraction { Fraction, paper_sum }
 import ./gaps { Gaps }
+import ./history
 import ./pool { Pool }
 
 // All of these are for the long run.
@@ -18,7 +19,7 @@ pub type Outcome = solved(Figures) | rejected(List<Size>)
 
 // Gaps are worked out as far as `horizon` plays.
 pub fn analyze(pool: Pool, horizon: Int, max_states: Int) -> Outcome {
-  claim if succeeds and result is :rejected(plays) { dead_end.is_dead_end(pool, plays) }
+  claim if succeeds and result is :rejected(plays) { history.gets_stuck(pool, plays) }
 
   if dead_end.find(pool, max_states) is some(plays) { return :rejected(plays) }
   :solved(solve(pool, horizon, max_states))

@@ -1,4 +1,5 @@
 // Finds a sequence of clips after which a rule has nothing to play.
+import ./history
 import ./memory { Choice, Memory, Sound, TooManyStates }
 import ./pool { Pool, Rule }
 
@@ -8,6 +9,9 @@ pub type Obstacle = used_up | banned
 // straight from the history, so that it can check what the search finds among memory states.
 pub fn obstacle(pool: Pool, plays: [Size], clip: Size) -> Obstacle? {
   require clip < pool.clips.size, every play in plays { play < pool.clips.size }
+  claim (result is none) == history.is_eligible(pool, plays, clip)
+  claim (result == :used_up) == history.is_used_up(pool, plays, clip)
+  claim if result == :banned { history.is_banned(pool, plays, clip) }
 
   // A clip that's alike to one of the last `ban` is refused, unless the ban is only for the seam.
   claim every at in 0..plays.size {
@@ -29,7 +33,9 @@ pub fn obstacle(pool: Pool, plays: [Size], clip: Size) -> Obstacle? {
 }
 
 // Whether the rule allows each of these plays, and then nothing more.
-pub fn is_dead_end(pool: Pool, plays: [Size]) -> Bool {
+fn is_dead_end(pool: Pool, plays: [Size]) -> Bool {
+  claim result == history.gets_stuck(pool, plays)
+
   for at, clip in plays {
     if obstacle(pool, plays[..at], clip) is not none { return false }
   }
@@ -51,7 +57,7 @@ pub fn exists(pool: Pool, max_states: Int) -> Bool {
 // Returns the clips that lead from a fresh start to a dead end, or none if there's no dead end. The
 // sequence is a shortest one, unless there are too many states to be sure of that.
 pub fn find(pool: Pool, max_states: Int) -> List<Size>? {
-  claim if succeeds and result is some(plays) { is_dead_end(pool, plays) }
+  claim if succeeds and result is some(plays) { history.gets_stuck(pool, plays) }
 
   weights = pool.sound_weights()
   some_path = try search(weights, pool.rule, :depth_first, max_states)

@@ -1,0 +1,52 @@
+// The rules as README.md gives them, read straight from the whole history of plays. The claims
+// about dead ends, memories and advice are all stated in these words, and no code shares them.
+//
+// `plays` are positions in a pool's clips, from a fresh start.
+import ./pool { Pool }
+
+pub spec fn sound_of(pool: Pool, clip: Int) -> Int {
+  if 0 <= clip < pool.clips.size { pool.clips[clip].sound } else { -1 }
+}
+
+// The plays that came before the latest reshuffle, once there have been `played` in all.
+pub spec fn bag_start(bag_size: Int, played: Int) -> Int {
+  claim if played >= 0 { 0 <= result <= played }
+
+  if bag_size > 0 { played - played % bag_size } else { 0 }
+}
+
+pub spec fn bag_size(pool: Pool) -> Int { pool.clips.sum(clip => clip.weight) }
+
+// Whether every copy of this clip has been drawn since the latest reshuffle.
+pub spec fn is_used_up(pool: Pool, plays: [Int], clip: Int) -> Bool {
+  pool.rule.method is not :weighted
+    and 0 <= clip < pool.clips.size
+    and plays[bag_start(bag_size(pool), plays.size)..].count_of(clip) >= pool.clips[clip].weight
+}
+
+// Whether this clip, or one that's alike, is among the last `ban` plays. Under a seam rule, only
+// the plays from before the latest reshuffle count.
+pub spec fn is_banned(pool: Pool, plays: [Int], clip: Int) -> Bool {
+  any at in 0..plays.size {
+    sound_of(pool, plays[at]) == sound_of(pool, clip)
+      and plays.size - at <= pool.rule.ban
+      and (pool.rule.method is not :seam or at < bag_start(bag_size(pool), plays.size))
+  }
+}
+
+pub spec fn is_eligible(pool: Pool, plays: [Int], clip: Int) -> Bool {
+  0 <= clip < pool.clips.size
+    and not is_used_up(pool, plays, clip)
+    and not is_banned(pool, plays, clip)
+}
+
+// Whether each play was eligible in its turn.
+pub spec fn can_happen(pool: Pool, plays: [Int]) -> Bool {
+  every at in 0..plays.size { is_eligible(pool, plays[..at], plays[at]) }
+}
+
+// Whether these plays can happen, and then leave nothing to play.
+pub spec fn gets_stuck(pool: Pool, plays: [Int]) -> Bool {
+  can_happen(pool, plays)
+    and every clip in 0..pool.clips.size { not is_eligible(pool, plays, clip) }
+}
