@@ -2,7 +2,7 @@
 import big { Nat }
 import system
 import ./fraction { Fraction }
-import ./pool { Clip, Plays, Pool, Rule, Target, Weight, max_number }
+import ./pool { Clip, Plays, Pool, Rule, Target, Weight, is_well_formed, max_number }
 
 pub data ParseError { line: Int, message: Text }
 
@@ -22,6 +22,10 @@ type Draft {
 type AlikeLine { line: Int, names: List<Text> }
 
 pub fn parse(input: [u8]) -> List<Pool> {
+  claim if succeeds {
+    every listed in result { is_well_formed(listed.clips) }
+  }
+
   var drafts = List<Draft>()
   for index, bytes in (input.strip_prefix("\u{feff}") else input).split('\n').list() {
     line = bytes.utf8() else fail ParseError { line: index + 1, message: "the line isn't UTF-8" }
@@ -152,6 +156,8 @@ fn out_of_range(what: Str, least: Int, word: Str) -> Mistake {
 }
 
 fn Draft.finish(self) -> Pool {
+  claim if succeeds { is_well_formed(result.clips) and result.clips == @clips() }
+
   if @weights.is_empty() {
     fail ParseError { line: @line, message: "pool {@name} has no clips" }
   }
@@ -160,26 +166,113 @@ fn Draft.finish(self) -> Pool {
   Pool { name: @name, clips: @clips(), rule, target: @target }
 }
 
+// The label of the clip with this name. `labels` has one for each clip, in the order listed.
+spec fn label_of(weights: Map<Text, Weight>, labels: [Int], name: Text) -> Int? {
+  labels.get(try weights.position(name))
+}
+
+// Whether all the clips on each of these lines have one label.
+spec fn keeps_together(weights: Map<Text, Weight>, lines: [AlikeLine], labels: [Int]) -> Bool {
+  every alike in lines {
+    every name in alike.names {
+      label_of(weights, labels, name) is some(label)
+        and label_of(weights, labels, alike.names[0]) == label
+    }
+  }
+}
+
+// Whether clips that share a label in `fine` always share one in `coarse`.
+spec fn refines(fine: [Int], coarse: [Int]) -> Bool {
+  fine.size == coarse.size and every a in 0..fine.size {
+    every b in 0..fine.size { fine[a] != fine[b] or coarse[a] == coarse[b] }
+  }
+}
+
 // Numbers the sounds in the order of their first clips.
 fn Draft.clips(self) -> List<Clip> {
+  claim if succeeds {
+    result.size == @weights.size and every at, clip in result {
+      clip.name == @weights.key_at(at) and clip.weight == @weights.value_at(at)
+    }
+  }
+
+  claim if succeeds and @weights.size > 0 { is_well_formed(result) }
+
+  // Clips that are marked as alike are one sound.
+  claim if succeeds {
+    keeps_together(@weights, @alike_lines, result.map(clip => Int(clip.sound)))
+  }
+
+  // No others are: two clips are one sound only if every way to honor the lines joins them.
+  claim if succeeds {
+    every other: List<Int> {
+      if other.size == @weights.size and keeps_together(@weights, @alike_lines, other) {
+        refines(result.map(clip => Int(clip.sound)), other)
+      }
+    }
+  }
+
+  labels = @labels()
+  var sounds = Map<Int, Bool>(), clips = List<Clip>()
+  for at, label in labels {
+    invariant clips.size == at and sounds.size == pool.sound_count(clips)
+    invariant every done, clip in clips { sounds.position(labels[done]) == clip.sound }
+    invariant every sound in 0..sounds.size {
+      any clip in clips { clip.sound == sound }
+    }
+
+    sound = sounds.position_or_insert(label, true)
+    clips.push(Clip { name: @weights.key_at(at), weight: @weights.value_at(at), sound })
+  }
+
+  prove every a, clip in clips {
+    every b, other in clips { (clip.sound == other.sound) == (labels[a] == labels[b]) }
+  }
+
+  clips
+}
+
+// Gives each clip a number, which it shares with just the clips that `alike` lines link it to.
+fn Draft.labels(self) -> List<Int> {
+  claim if succeeds { result.size == @weights.size }
+  claim if succeeds { keeps_together(@weights, @alike_lines, result) }
+  claim if succeeds {
+    every other: List<Int> {
+      if other.size == @weights.size and keeps_together(@weights, @alike_lines, other) {
+        refines(result, other)
+      }
+    }
+  }
+
   var labels = List.filled_by(@weights.size, position => position)
-  for alike in @alike_lines {
+  for done, alike in @alike_lines {
+    invariant labels.size == @weights.size
+    invariant keeps_together(@weights, @alike_lines[..done], labels)
+    invariant every other: List<Int> {
+      if other.size == @weights.size and keeps_together(@weights, @alike_lines, other) {
+        refines(labels, other)
+      }
+    }
+
     joined = alike.names.map(name => {
       position = @weights.position(name)
         else fail ParseError { line: alike.line, message: "pool {@name} has no clip called {name}" }
       labels[position]
     })
 
+    spec before = labels
+    prove every at, name in alike.names { label_of(@weights, before, name) == joined[at] }
     for edit label in labels {
       if joined.has(label) { label = joined[0] }
     }
+
+    prove every at, label in before {
+      labels[at] == if joined.has(label) { joined[0] } else { label }
+    }
+
+    prove every name in alike.names { label_of(@weights, labels, name) == joined[0] }
+    prove keeps_together(@weights, @alike_lines[..done], labels)
   }
 
-  var sounds = Map<Int, Bool>(), clips = List<Clip>()
-  for name, weight in @weights {
-    sound = sounds.position_or_insert(labels[clips.size], true)
-    clips.push(Clip { name, weight, sound })
-  }
-
-  clips
+  labels
 }

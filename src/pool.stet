@@ -26,10 +26,49 @@ pub data Pool { name: Text, clips: List<Clip>, rule: Rule, target: Target? = non
 
 pub fn Rule.uses_bag(self) -> Bool { @method is not :weighted }
 
+// One more than the highest sound.
+pub spec fn sound_count(clips: [Clip]) -> Int {
+  claim every clip in clips { clip.sound < result }
+  claim if clips.is_empty() {
+    result == 0
+  } else {
+    any clip in clips { clip.sound == result - 1 }
+  }
+
+  last = clips.last() else return 0
+  max(sound_count(clips[..clips.size - 1]), last.sound + 1)
+}
+
+// Whether there's a clip at all, and each sound has one.
+pub spec fn is_well_formed(clips: [Clip]) -> Bool {
+  not clips.is_empty() and every sound in 0..sound_count(clips) {
+    any clip in clips { clip.sound == sound }
+  }
+}
+
+pub spec fn weight_of(clips: [Clip], sound: Int) -> Int {
+  clips.sum(clip => if clip.sound == sound { clip.weight } else { 0 })
+}
+
 // The total weight of each sound's clips.
+pub spec fn weights_of(clips: [Clip]) -> [Int] {
+  opaque
+
+  claim result.size == sound_count(clips)
+  claim every sound in 0..result.size { result[sound] == weight_of(clips, sound) }
+
+  range_list(0, sound_count(clips)).map(sound => weight_of(clips, sound))
+}
+
 pub fn Pool.sound_weights(self) -> List<Int> {
+  claim result == weights_of(@clips)
+  claim result.sum() == @clips.sum(clip => clip.weight)
+
   var weights = List<Int>()
-  for clip in @clips {
+  for at, clip in @clips {
+    invariant weights.size == sound_count(@clips[..at])
+    invariant every sound in 0..weights.size { weights[sound] == weight_of(@clips[..at], sound) }
+
     weights.grow_to(clip.sound + 1, 0)
     weights[clip.sound] += clip.weight
   }
