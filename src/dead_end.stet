@@ -1,4 +1,5 @@
 // Finds a sequence of clips after which a rule has nothing to play.
+import ./by_sound
 import ./history
 import ./memory { Choice, Memory, Sound, TooManyStates }
 import ./pool { Pool, Rule }

@@ -50,3 +50,27 @@ pub spec fn gets_stuck(pool: Pool, plays: [Int]) -> Bool {
   can_happen(pool, plays)
     and every clip in 0..pool.clips.size { not is_eligible(pool, plays, clip) }
 }
+
+// Plays in any number, and not just as many as a machine could hold.
+pub spec data History { plays: List<Int> }
+
+pub spec fn can_get_stuck(pool: Pool) -> Bool {
+  opaque
+  any past: History { gets_stuck(pool, past.plays) }
+}
+
+pub proof fn is_stuck_by(pool: Pool, past: History) {
+  claim if gets_stuck(pool, past.plays) { can_get_stuck(pool) }
+}
+
+// A play leaves the bag's start where it was, unless it empties the bag.
+pub proof fn bag_start_moves(size: Int, played: Int) {
+  require size > 0, played >= 0
+  claim played - bag_start(size, played) < size
+  claim bag_start(size, played + 1)
+    == if played + 1 - bag_start(size, played) == size {
+      played + 1
+    } else {
+      bag_start(size, played)
+    }
+}

@@ -56,13 +56,16 @@ pub spec fn weights_of(clips: [Clip]) -> [Int] {
 
   claim result.size == sound_count(clips)
   claim every sound in 0..result.size { result[sound] == weight_of(clips, sound) }
+  claim result.sum() == clips.sum(clip => clip.weight)
 
-  range_list(0, sound_count(clips)).map(sound => weight_of(clips, sound))
+  last = clips.last() else return []
+  before = weights_of(clips[..clips.size - 1])
+  padded = before + range_list(before.size, last.sound + 1).map(_ => 0)
+  padded.with_item_at(last.sound, padded[last.sound] + last.weight)
 }
 
 pub fn Pool.sound_weights(self) -> List<Int> {
   claim result == weights_of(@clips)
-  claim result.sum() == @clips.sum(clip => clip.weight)
 
   var weights = List<Int>()
   for at, clip in @clips {
