@@ -1,0 +1,68 @@
+// Facts about counting plays and copies, which the proofs about dead ends share.
+import ../by_sound { are_positive, can_happen, copies_left, is_eligible, this_bag }
+import ../history { bag_start, bag_start_moves }
+import ../pool { Rule }
+
+// The last `count` plays, or all of them if there are fewer.
+pub spec fn latest(heard: [Int], count: Int) -> [Int] {
+  heard[heard.size - min(max(count, 0), heard.size)..]
+}
+
+// The number of sounds that have a copy left.
+pub spec fn live(left: [Int]) -> Int { left.count(copies => copies > 0) }
+
+// With more live sounds than excluded ones, this is a live sound that isn't excluded.
+pub spec fn spare(left: [Int], excluded: [Int]) -> Int {
+  opaque
+
+  require live(left) > excluded.size
+  decreases excluded.size
+  claim 0 <= result < left.size and left[result] > 0 and not excluded.has(result)
+
+  last = excluded.last() else return left.find_where(copies => copies > 0) else 0
+  others = if 0 <= last < left.size { left.with_item_at(last, 0) } else { left }
+  spare(others, excluded[..excluded.size - 1])
+}
+
+// A bag is never empty.
+pub proof fn bag_has_a_copy(weights: [Int], rule: Rule, heard: [Int]) {
+  require are_positive(weights), can_happen(weights, rule, heard)
+  claim copies_left(weights, rule, heard).sum() > 0
+  claim live(copies_left(weights, rule, heard)) > 0
+
+  prove weights.sum() > 0
+
+  bag_start_moves(weights.sum(), heard.size)
+}
+
+// Whether this sound never comes twice within `ban` plays.
+pub spec fn is_spaced(heard: [Int], sound: Int, ban: Int) -> Bool {
+  every later in 0..heard.size {
+    every earlier in 0..later {
+      if heard[earlier] == sound and heard[later] == sound { later - earlier > ban }
+    }
+  }
+}
+
+pub proof fn ban_spaces_plays(weights: [Int], rule: Rule, heard: [Int], sound: Int) {
+  require rule.method is :bag, can_happen(weights, rule, heard)
+  claim is_spaced(heard, sound, rule.ban)
+
+  if heard.size > 0 {
+    ban_spaces_plays(weights, rule, heard[..heard.size - 1], sound)
+  }
+}
+
+// Each hearing of a spaced sound takes up `ban + 1` plays. The last may overhang the end, by less
+// if it's known not to be among the final `quiet` plays.
+pub proof fn spacing_limits_count(heard: [Int], sound: Int, ban: Int, quiet: Int) {
+  require is_spaced(heard, sound, ban), 0 <= quiet <= ban
+  require every at in 0..heard.size { heard.size - at > quiet or heard[at] != sound }
+  claim heard.count_of(sound) * (ban + 1) <= heard.size + ban - quiet
+
+  if heard.last() is some(last) {
+    before = heard[..heard.size - 1]
+    prove heard.count_of(sound) == before.count_of(sound) + Int(last == sound)
+    spacing_limits_count(before, sound, ban, if last == sound { ban } else { max(quiet - 1, 0) })
+  }
+}

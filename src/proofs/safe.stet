@@ -1,0 +1,72 @@
+// The rules that always have something to play, however long they run.
+import ../by_sound {
+  are_positive, can_get_stuck, can_happen, copies_left, gets_stuck, is_eligible, this_bag,
+}
+import ../history { History, bag_start, bag_start_moves }
+import ../pool { Rule }
+import ./counting { latest, live, spare }
+
+// Whether a sound that has a copy left can't be banned by a play from the same bag.
+pub spec fn bag_never_blocks(weights: [Int], rule: Rule) -> Bool {
+  rule.method is not :bag or rule.ban == 0 or every weight in weights { weight == 1 }
+}
+
+// Then it's enough to have more sounds than the ban covers.
+pub proof fn one_sound_to_spare(weights: [Int], rule: Rule) {
+  require are_positive(weights), weights.size > rule.ban, bag_never_blocks(weights, rule)
+  claim not can_get_stuck(weights, rule)
+
+  prove every past: History { not gets_stuck(weights, rule, past.plays) } by {
+    if can_happen(weights, rule, past.plays) { has_a_choice(weights, rule, past.plays) }
+  }
+}
+
+proof fn has_a_choice(weights: [Int], rule: Rule, heard: [Int]) {
+  require are_positive(weights), weights.size > rule.ban, bag_never_blocks(weights, rule)
+  require can_happen(weights, rule, heard)
+  claim not gets_stuck(weights, rule, heard)
+
+  drawn = this_bag(weights, rule, heard)
+  if drawn.size <= rule.ban {
+    // A sound that wasn't heard lately is neither banned nor drawn.
+    prove live(weights) == weights.size
+    sound = spare(weights, latest(heard, rule.ban))
+    prove not drawn.has(sound)
+    prove is_eligible(weights, rule, heard, sound)
+  } else {
+    // The bans from before the reshuffle have ended, so any copy in the bag will do.
+    counting.bag_has_a_copy(weights, rule, heard)
+    sound = spare(copies_left(weights, rule, heard), [])
+    prove if rule.method is :bag and rule.ban > 0 { not drawn.has(sound) }
+    prove is_eligible(weights, rule, heard, sound)
+  }
+}
+
+// A ban of all sounds but one makes a fixed cycle, which empties a bag of equal weights evenly.
+pub proof fn even_cycle(weights: [Int], rule: Rule) {
+  require are_positive(weights), rule.method is :bag, weights.size == rule.ban + 1
+  require every weight in weights { weight == weights[0] }
+  claim not can_get_stuck(weights, rule)
+
+  prove every past: History { not gets_stuck(weights, rule, past.plays) } by {
+    if can_happen(weights, rule, past.plays) { cycle_goes_on(weights, rule, past.plays) }
+  }
+}
+
+proof fn cycle_goes_on(weights: [Int], rule: Rule, heard: [Int]) {
+  require are_positive(weights), rule.method is :bag, weights.size == rule.ban + 1
+  require every weight in weights { weight == weights[0] }
+  require can_happen(weights, rule, heard)
+  claim not gets_stuck(weights, rule, heard)
+
+  prove live(weights) == weights.size
+
+  sound = spare(weights, latest(heard, rule.ban))
+  drawn = this_bag(weights, rule, heard)
+  counting.ban_spaces_plays(weights, rule, heard, sound)
+  counting.spacing_limits_count(drawn, sound, rule.ban, rule.ban)
+  prove weights.sum() == weights[0] * (rule.ban + 1)
+  bag_start_moves(weights.sum(), heard.size)
+  prove drawn.count_of(sound) < weights[0]
+  prove is_eligible(weights, rule, heard, sound)
+}
