@@ -3,6 +3,7 @@ import ./by_sound
 import ./history
 import ./memory { Choice, Memory, Sound, TooManyStates }
 import ./pool { Pool, Rule }
+import ./proofs/doomed
 import ./proofs/safe
 
 pub type Obstacle = used_up | banned
