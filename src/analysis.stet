@@ -3,7 +3,7 @@ import ./dead_end
 import ./fraction { Fraction, paper_sum }
 import ./gaps { Gaps }
 import ./history
-import ./pool { Pool }
+import ./pool { Pool, is_well_formed }
 
 // All of these are for the long run.
 pub type Figures {
@@ -19,6 +19,10 @@ pub type Outcome = solved(Figures) | rejected(List<Size>)
 
 // Gaps are worked out as far as `horizon` plays.
 pub fn analyze(pool: Pool, horizon: Int, max_states: Int) -> Outcome {
+  proved require is_well_formed(pool.clips)
+
+  // A rule is rejected just when it can leave nothing to play, and with a sequence that does.
+  claim if succeeds { (result is :rejected(_)) == history.can_get_stuck(pool) }
   claim if succeeds and result is :rejected(plays) { history.gets_stuck(pool, plays) }
 
   if dead_end.find(pool, max_states) is some(plays) { return :rejected(plays) }

@@ -2,7 +2,7 @@
 import ./by_sound
 import ./history
 import ./memory { Choice, Memory, Sound, TooManyStates }
-import ./pool { Pool, Rule }
+import ./pool { Pool, Rule, is_well_formed }
 import ./proofs/doomed
 import ./proofs/safe
 
@@ -50,20 +50,53 @@ fn is_dead_end(pool: Pool, plays: [Size]) -> Bool {
   true
 }
 
-// Whether there's a dead end. This is quicker than `find`, which looks for the shortest way there.
-pub fn exists(pool: Pool, max_states: Int) -> Bool {
+// Whether there's a dead end. The weights alone decide that, so only `find` has to search.
+pub fn exists(pool: Pool) -> Bool {
+  proved require is_well_formed(pool.clips)
+  claim result == history.can_get_stuck(pool)
+
+  proof {
+    by_sound.weights_are_positive(pool)
+    by_sound.same_dead_ends(pool)
+  }
+
   weights = pool.sound_weights()
-  can_ban_every_sound = pool.rule.ban >= weights.size
-  can_ban_every_sound or search(weights, pool.rule, :depth_first, max_states) is not none
+  rule = pool.rule
+  if rule.ban >= weights.size {
+    proof doomed.ban_covers_all(weights, rule)
+    return true
+  }
+
+  if rule.method is :bag
+      and rule.ban > 0
+      and weights.find_where(weight => weight > 1) is some(heavy) {
+    if weights.size > rule.ban + 1 {
+      proof doomed.copies_left_until_last(weights, rule, heavy)
+      return true
+    }
+
+    // The ban leaves one sound at a time, so they're played in a fixed cycle.
+    is_even = weights.all(weight => weight == weights[0])
+    proof if is_even { safe.even_cycle(weights, rule) } else { doomed.uneven_cycle(weights, rule) }
+    return not is_even
+  }
+
+  proof safe.one_sound_to_spare(weights, rule)
+  false
 }
 
 // Returns the clips that lead from a fresh start to a dead end, or none if there's no dead end. The
 // sequence is a shortest one, unless there are too many states to be sure of that.
 pub fn find(pool: Pool, max_states: Int) -> List<Size>? {
+  proved require is_well_formed(pool.clips)
   claim if succeeds and result is some(plays) { history.gets_stuck(pool, plays) }
+  claim (succeeds and result is none) == not history.can_get_stuck(pool)
+
+  if not exists(pool) { return none }
 
   weights = pool.sound_weights()
-  some_path = try search(weights, pool.rule, :depth_first, max_states)
+  some_path =
+    search(weights, pool.rule, :depth_first, max_states) else panic("the search missed a dead end")
   shortest = search(weights, pool.rule, :breadth_first, max_states) catch TooManyStates(_) { none }
   plays = name_clips(pool, shortest else some_path)
   if not is_dead_end(pool, plays) { panic("the sequence that was found isn't a dead end") }
@@ -77,8 +110,6 @@ type Order = depth_first | breadth_first
 data Arrival { from: Size, played: Sound }
 
 fn search(weights: [Int], rule: Rule, order: Order, max_states: Int) -> List<Sound>? {
-  if rule.ban == 0 { return none }  // A bag is refilled as it empties, so only a ban can block.
-
   var seen = Map<Memory, Arrival?>(), waiting = Deque<Size>()
   seen[Memory.start(weights, _ => none)] = none
   waiting.push_back(0)

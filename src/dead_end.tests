@@ -1,6 +1,6 @@
 import ./model { SmallBan, SmallClip, SmallWeight }
 import ./parse
-import ./pool { Method }
+import ./pool { Clip, Method }
 
 fn pool_of(lines: Str) -> Pool { parse.parse("pool p\n{lines.replace("; ", "\n")}")[0] }
 
@@ -26,10 +26,28 @@ test "a dead end is found among more states than may be searched" {
 }
 
 test "a search that's cut short doesn't pass the rule" {
-  expect sequence(
-    "clip a; clip b weight 2; clip c weight 3; rule weighted ban 2",
-    3,
-  ) fails TooManyStates {}
+  clips = "clip a; clip b weight 2; clip c weight 3"
+  expect sequence("{clips}; rule weighted ban 3", 3) fails TooManyStates {}
+
+  // A rule that has no dead end needs no search.
+  expect sequence("{clips}; rule weighted ban 2", 3) == "none"
+}
+
+type Copies = Int where 1 <= it <= 5
+type Weights = List<Copies> where 1 <= it.size <= 7
+type Ban = Int where 0 <= it <= 8
+
+// `find` panics if the search misses a dead end, and the figures need every state to have a move.
+test "the memory states have a dead end just when the rule has" (
+  weights: Weights,
+  method: Method,
+  ban: Ban,
+) {
+  clips = List.filled_by(weights.size, at => Clip { name: "c{at}", weight: weights[at], sound: at })
+  listed = Pool { name: "p", clips, rule: Rule { method, ban } }
+  path = search(listed.sound_weights(), listed.rule, :depth_first, 1_000_000)
+  expect (path is not none) == exists(listed)
+  if path is some(steps) { expect is_dead_end(listed, name_clips(listed, steps)) }
 }
 
 test "the check refuses a sequence that can go on, or that the rule wouldn't play" {
@@ -49,7 +67,7 @@ test "finds a shortest dead end just when the model has one" (
   found = find(small, 10_000)
   expect found.map(plays => plays.size) == model.plays_to_dead_end(states)
 
-  expect exists(small, 10_000) == (found is not none)
+  expect exists(small) == (found is not none)
 
   plays = found else return
   var state = 0

@@ -5,8 +5,9 @@ import cli
 import io
 import system
 import ./analysis
+import ./history
 import ./parse
-import ./pool { Pool }
+import ./pool { Pool, is_well_formed }
 import ./recordings
 import ./report
 
@@ -48,6 +49,12 @@ fn read_pools(file: cli.FileOrDash?) -> List<Pool> {
 
 // What to print under a pool's heading.
 fn examine(listed: Pool, options: Options) -> (Text, Status) {
+  proved require is_well_formed(listed.clips)
+
+  // The exit code says "rejected" only for a dead end, and "solved" only if there's none.
+  claim if result.1 is :rejected { history.can_get_stuck(listed) }
+  claim if result.1 is :solved { not history.can_get_stuck(listed) }
+
   style = report.Style { gaps: options.gaps, is_exact: options.exact }
   effort = recordings.Effort { max_states: options.max_states, max_added: options.max_added }
   horizon = max(options.gaps, listed.target?.within else 0)

@@ -3,7 +3,7 @@ import ./analysis
 import ./dead_end
 import ./fraction { Fraction }
 import ./memory { TooManyStates }
-import ./pool { Clip, Pool, Target, Weight }
+import ./pool { Clip, Pool, Target, Weight, is_well_formed }
 
 // How far to search before giving up.
 pub data Effort { max_states: Int, max_added: Int }
@@ -21,6 +21,7 @@ type Trial = repeats(Fraction) | dead_end | unsolved
 // Every number is tried in turn, since more isn't always better. One more recording can give a bag
 // a dead end, and a heavy one can repeat more than the clips that it joins.
 pub fn fewest(pool: Pool, target: Target, effort: Effort) -> Advice {
+  proved require is_well_formed(pool.clips)
   claim if result is :add(count, chance) {
     try_adding(pool, target, count, effort) == :repeats(chance)
       and not is_over(chance, target)
@@ -69,9 +70,11 @@ spec fn is_miss(trial: Trial, target: Target) -> Bool {
 }
 
 fn try_adding(pool: Pool, target: Target, count: Int, effort: Effort) -> Trial {
+  proved require is_well_formed(pool.clips), count >= 0
+
   larger = with_added(pool, count, added_weight(pool, target))
   {
-    if dead_end.exists(larger, effort.max_states) { return :dead_end }
+    if dead_end.exists(larger) { return :dead_end }
     figures = analysis.solve(larger, target.within, effort.max_states)
     Trial.repeats(figures.repeats_within(target.within))
   } catch TooManyStates(_) {
@@ -85,6 +88,9 @@ pub fn added_weight(pool: Pool, target: Target) -> Weight {
 
 // Each new recording is a sound of its own.
 fn with_added(pool: Pool, count: Int, weight: Weight) -> Pool {
+  proved require is_well_formed(pool.clips), count >= 0
+  claim is_well_formed(result.clips)
+
   sounds = pool.sound_weights().size
   added = List.filled_by(count, at => Clip { name: "new", weight, sound: sounds + at })
   Pool { ..pool, clips: pool.clips + added }
