@@ -2,8 +2,9 @@
 import ./analysis
 import ./dead_end
 import ./fraction { Fraction }
+import ./history
 import ./memory { TooManyStates }
-import ./pool { Clip, Pool, Target, Weight, is_well_formed }
+import ./pool { Clip, Pool, Target, Weight, is_well_formed, weights_of }
 
 // How far to search before giving up.
 pub data Effort { max_states: Int, max_added: Int }
@@ -71,27 +72,67 @@ spec fn is_miss(trial: Trial, target: Target) -> Bool {
 
 fn try_adding(pool: Pool, target: Target, count: Int, effort: Effort) -> Trial {
   proved require is_well_formed(pool.clips), count >= 0
-
-  larger = with_added(pool, count, added_weight(pool, target))
-  {
-    if dead_end.exists(larger) { return :dead_end }
-    figures = analysis.solve(larger, target.within, effort.max_states)
-    Trial.repeats(figures.repeats_within(target.within))
-  } catch TooManyStates(_) {
-    :unsolved
+  claim (result is :dead_end) == history.can_get_stuck(with_added(pool, target, count))
+  claim if result is :repeats(chance) {
+    chance
+      == analysis.solve(with_added(pool, target, count), target.within, effort.max_states)
+        .repeats_within(target.within)
   }
+
+  larger = with_added(pool, target, count)
+  if dead_end.exists(larger) { return :dead_end }
+  figures = analysis.solve(larger, target.within, effort.max_states) catch TooManyStates(_) {
+    return :unsolved
+  }
+
+  :repeats(figures.repeats_within(target.within))
 }
 
 pub fn added_weight(pool: Pool, target: Target) -> Weight {
+  claim if target.weight is some(weight) {
+    result == weight
+  } else {
+    (any clip in pool.clips { clip.weight == result })
+      and every clip in pool.clips { result <= clip.weight }
+  }
+
   target.weight else pool.clips.map(clip => clip.weight).min() else panic("a pool has no clips")
 }
 
-// Each new recording is a sound of its own.
-fn with_added(pool: Pool, count: Int, weight: Weight) -> Pool {
+fn with_added(pool: Pool, target: Target, count: Int) -> Pool {
   proved require is_well_formed(pool.clips), count >= 0
+
+  // It's the same pool, with just that many more clips.
+  claim result.rule == pool.rule and result.clips.size == pool.clips.size + count
+  claim pool.clips.is_prefix_of(result.clips)
+
+  // Each has the weight that's advised, and is unlike every other clip, old or new.
+  claim every new in pool.clips.size..result.clips.size {
+    result.clips[new].weight == added_weight(pool, target) and every other, clip in result.clips {
+      other == new or clip.sound != result.clips[new].sound
+    }
+  }
+
   claim is_well_formed(result.clips)
+  claim weights_of(result.clips)
+    == weights_of(pool.clips) + result.clips[pool.clips.size..].map(clip => Int(clip.weight))
 
   sounds = pool.sound_weights().size
+  weight = added_weight(pool, target)
   added = List.filled_by(count, at => Clip { name: "new", weight, sound: sounds + at })
+  proof new_sounds(pool.clips, added)
   Pool { ..pool, clips: pool.clips + added }
+}
+
+proof fn new_sounds(clips: [Clip], added: [Clip]) {
+  require is_well_formed(clips),
+    every at, clip in added { clip.sound == weights_of(clips).size + at }
+  claim is_well_formed(clips + added)
+  claim weights_of(clips + added) == weights_of(clips) + added.map(clip => Int(clip.weight))
+
+  if added.last() is some(last) {
+    new_sounds(clips, added[..added.size - 1])
+    prove clips + added == clips + added[..added.size - 1] + [last]
+    unfold weights_of(clips + added)
+  }
 }
