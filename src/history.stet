@@ -59,6 +59,30 @@ pub spec fn can_get_stuck(pool: Pool) -> Bool {
   any past: History { gets_stuck(pool, past.plays) }
 }
 
+// Whether one of the last `within` plays could be played again now.
+pub spec fn can_repeat(pool: Pool, plays: [Int], within: Int) -> Bool {
+  any at in 0..plays.size {
+    plays.size - at <= within and is_eligible(pool, plays, plays[at])
+  }
+}
+
+// Whether that's so at this turn of every bag but the first, whatever was played before. A rule
+// with no bag is counted off in the same lengths.
+pub spec fn can_repeat_at(pool: Pool, turn: Int, within: Int) -> Bool {
+  every past: History {
+    start = bag_start(bag_size(pool), past.plays.size)
+    if can_happen(pool, past.plays) and start > 0 and past.plays.size - start == turn {
+      can_repeat(pool, past.plays, within)
+    }
+  }
+}
+
+// A repeat that has a chance in every bag takes more than 0% of the long run.
+pub spec fn keeps_repeating(pool: Pool, within: Int) -> Bool {
+  opaque
+  any turn in 0..bag_size(pool) { can_repeat_at(pool, turn, within) }
+}
+
 pub proof fn is_stuck_by(pool: Pool, past: History) {
   claim if gets_stuck(pool, past.plays) { can_get_stuck(pool) }
 }

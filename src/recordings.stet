@@ -5,6 +5,7 @@ import ./fraction { Fraction }
 import ./history
 import ./memory { TooManyStates }
 import ./pool { Clip, Pool, Target, Weight, is_well_formed, weights_of }
+import ./proofs/hopeless
 
 // How far to search before giving up.
 pub data Effort { max_states: Int, max_added: Int }
@@ -37,6 +38,21 @@ pub fn fewest(pool: Pool, target: Target, effort: Effort) -> Advice {
     every count in 0..=effort.max_added { is_miss(try_adding(pool, target, count, effort), target) }
   }
 
+  // When it says that no number will do, none will, however large.
+  claim if result is :always_stuck {
+    every count: Size {
+      if try_adding(pool, target, count, effort) returns trial { is_miss(trial, target) }
+    }
+  }
+
+  claim if result is :ban_too_short {
+    target.limit.top.value() == 0 and every count: Size {
+      if with_added(pool, target, count) returns larger {
+        history.can_get_stuck(larger) or history.keeps_repeating(larger, target.within)
+      }
+    }
+  }
+
   // It only stops short for the reason that it gives.
   claim (result is :ban_too_short) == (target.limit.is_zero() and target.within > pool.rule.ban)
   claim if result is :over_max_states(count) {
@@ -44,7 +60,10 @@ pub fn fewest(pool: Pool, target: Target, effort: Effort) -> Advice {
   }
 
   // Under any rule, some sound can come back as soon as its ban ends. In a bag, the last one can.
-  if target.limit.is_zero() and target.within > pool.rule.ban { return :ban_too_short }
+  if target.limit.is_zero() and target.within > pool.rule.ban {
+    proof hopeless.ban_runs_out(pool.rule, target.within)
+    return :ban_too_short
+  }
 
   sounds = pool.sound_weights().size
   for count in 0..effort.max_added + 1 {
@@ -54,7 +73,10 @@ pub fn fewest(pool: Pool, target: Target, effort: Effort) -> Advice {
 
       // With sounds to spare, the only dead end is under `bag ban`, where the copies of one sound
       // are left until last. Other recordings can always be played before them, so none will help.
-      :dead_end => if sounds + count >= pool.rule.ban + 2 { return :always_stuck }
+      :dead_end => if sounds + count >= pool.rule.ban + 2 {
+        proof hopeless.stays_stuck(with_added(pool, target, count))
+        return :always_stuck
+      }
     }
   }
 

@@ -1,0 +1,107 @@
+// The two reasons why no number of recordings can meet a target.
+import ../by_sound
+import ../history {
+  History, bag_size, bag_start, can_happen, can_repeat, is_banned, is_eligible, sound_of,
+}
+import ../pool { Pool, Rule, is_well_formed, weights_of }
+import ./doomed
+import ./safe
+
+// With two sounds to spare, a dead end comes from a sound's own copies, and more sounds can't help.
+pub proof fn stays_stuck(small: Pool) {
+  require is_well_formed(small.clips)
+  require history.can_get_stuck(small), weights_of(small.clips).size >= small.rule.ban + 2
+  claim every large: Pool {
+    if has_more_sounds(small, large) { history.can_get_stuck(large) }
+  } by {
+    larger_is_stuck(small, large)
+  }
+}
+
+pub spec fn has_more_sounds(small: Pool, large: Pool) -> Bool {
+  is_well_formed(large.clips)
+    and large.rule == small.rule
+    and weights_of(small.clips).is_prefix_of(weights_of(large.clips))
+}
+
+proof fn larger_is_stuck(small: Pool, large: Pool) {
+  require is_well_formed(small.clips), has_more_sounds(small, large)
+  require history.can_get_stuck(small), weights_of(small.clips).size >= small.rule.ban + 2
+  claim history.can_get_stuck(large)
+
+  by_sound.weights_are_positive(small)
+  by_sound.weights_are_positive(large)
+  by_sound.same_dead_ends(small)
+  by_sound.same_dead_ends(large)
+  if safe.bag_never_blocks(weights_of(small.clips), small.rule) {
+    safe.one_sound_to_spare(weights_of(small.clips), small.rule)
+  } else if weights_of(small.clips).find_where(weight => weight > 1) is some(heavy) {
+    doomed.copies_left_until_last(weights_of(large.clips), large.rule, heavy)
+  }
+}
+
+// A rule that has no dead end lets some clip come back as soon as its ban ends.
+pub proof fn ban_runs_out(rule: Rule, within: Int) {
+  require within > rule.ban
+  claim every pool: Pool {
+    if is_well_formed(pool.clips) and pool.rule == rule {
+      history.can_get_stuck(pool) or history.keeps_repeating(pool, within)
+    }
+  } by {
+    repeats_after_ban(pool, within)
+  }
+}
+
+proof fn repeats_after_ban(pool: Pool, within: Int) {
+  require is_well_formed(pool.clips), within > pool.rule.ban
+  claim history.can_get_stuck(pool) or history.keeps_repeating(pool, within)
+
+  by_sound.weights_are_positive(pool)
+  by_sound.same_dead_ends(pool)
+  weights = weights_of(pool.clips)
+  if pool.rule.ban >= weights.size {
+    doomed.ban_covers_all(weights, pool.rule)
+  } else {
+    prove weights.size <= weights.sum()
+    prove every past: History {
+      start = bag_start(bag_size(pool), past.plays.size)
+      if can_happen(pool, past.plays) and start > 0 and past.plays.size - start == pool.rule.ban {
+        can_repeat(pool, past.plays, within)
+      }
+    } by {
+      last_of_bag_comes_back(pool, past.plays)
+    }
+
+    prove history.can_repeat_at(pool, pool.rule.ban, within)
+  }
+}
+
+// It's the last clip of the bag before, which has been banned ever since the reshuffle.
+proof fn last_of_bag_comes_back(pool: Pool, plays: [Int]) {
+  start = bag_start(bag_size(pool), plays.size)
+  claim if can_happen(pool, plays) and start > 0 and plays.size - start == pool.rule.ban {
+    is_eligible(pool, plays, plays[start - 1])
+  }
+
+  if not (can_happen(pool, plays) and start > 0 and plays.size - start == pool.rule.ban) { return }
+  clip = plays[start - 1]
+  prove every at in start..plays.size { sound_of(pool, plays[at]) != sound_of(pool, clip) } by {
+    same_bag(bag_size(pool), at, plays.size)
+    prove plays[..at][start - 1] == clip
+    prove not is_banned(pool, plays[..at], plays[at])
+  }
+
+  prove is_eligible(pool, plays[..start - 1], clip)
+  prove not plays[start..].has(clip)
+}
+
+proof fn same_bag(size: Int, earlier: Int, later: Int) {
+  require size > 0, 0 <= earlier <= later, bag_start(size, later) <= earlier
+  decreases later
+  claim bag_start(size, earlier) == bag_start(size, later)
+
+  if earlier < later {
+    history.bag_start_moves(size, later - 1)
+    same_bag(size, earlier, later - 1)
+  }
+}
