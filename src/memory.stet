@@ -3,6 +3,7 @@
 // A rule treats clips that are alike as one sound, and can't tell two sounds of one weight apart.
 // So a Memory only counts how many sounds are in each condition. That makes a bag of 20 equal clips
 // 20 states and not a million, and loses nothing. To keep track of one sound, give it a tag.
+import ./conditions
 import ./pool { Rule }
 
 pub data Sound {

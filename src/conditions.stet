@@ -1,0 +1,200 @@
+// What memory.stet keeps of each sound, and the proof that it's enough. A sound's condition is
+// updated one play at a time and forgets some bans, yet always agrees with the whole history.
+import ./by_sound { are_positive, can_happen, copies_left, is_banned, is_eligible, this_bag }
+import ./history { bag_start, bag_start_moves }
+import ./pool { Rule }
+
+// A `memory.Sound`, with no limit on its numbers.
+pub spec data Condition { weight: Int, left: Int, wait: Int, tag: Size? }
+
+// Some sounds with their tags, and all that a rule has played of them.
+pub spec data Run { weights: List<Int>, tags: List<Size?>, rule: Rule, heard: List<Int> }
+
+pub spec fn Run.can_happen(self) -> Bool {
+  are_positive(@weights) and can_happen(@weights, @rule, @heard)
+}
+
+pub spec fn Run.then(self, sound: Int) -> Run { Run { ..self, heard: @heard + [sound] } }
+
+// A sound's odds of being next, read from the history.
+pub spec fn Run.tickets(self, sound: Int) -> Int {
+  if is_eligible(@weights, @rule, @heard, sound) {
+    copies_left(@weights, @rule, @heard)[sound]
+  } else {
+    0
+  }
+}
+
+// The same, read from its condition.
+pub spec fn Condition.tickets(self, rule: Rule) -> Int {
+  is_let_off = rule.method is :seam and @left < @weight
+  if @left > 0 and (@wait == 0 or is_let_off) { @left } else { 0 }
+}
+
+// A sound's condition after it's played, when that leaves `in_bag` copies of all sounds.
+pub spec fn Condition.played(self, rule: Rule, in_bag: Int) -> Condition {
+  left = if rule.method is :weighted { @left } else { @left - 1 }
+  is_forgotten = (rule.method is :seam or left == 0) and rule.ban <= in_bag
+  Condition { ..self, left, wait: if is_forgotten { 0 } else { rule.ban } }
+}
+
+// Its condition after another sound is played.
+pub spec fn Condition.passed_over(self) -> Condition {
+  Condition { ..self, wait: if @wait > 0 { @wait - 1 } else { @wait } }
+}
+
+pub spec fn Condition.refilled_if(self, is_empty: Bool) -> Condition {
+  if is_empty { Condition { ..self, left: @weight } } else { self }
+}
+
+pub spec fn copies(sounds: [Condition]) -> Int { sounds.sum(sound => sound.left) }
+
+pub spec fn after_play(sounds: [Condition], rule: Rule, at: Int) -> [Condition] {
+  require 0 <= at < sounds.size
+
+  in_bag = copies(sounds) - 1
+  sounds
+    .map(sound => sound.passed_over())
+    .with_item_at(at, sounds[at].played(rule, in_bag))
+    .map(sound => sound.refilled_if(rule.method is not :weighted and in_bag == 0))
+}
+
+// Each sound's condition, in the order of `weights`.
+pub spec fn Run.conditions(self) -> [Condition] {
+  opaque
+
+  decreases @heard.size
+  claim result.size == @weights.size
+  claim every at, sound in result { sound.weight == @weights[at] and sound.tag == @tag(at) }
+
+  last = @heard.last() else return range_list(0, @weights.size).map(at => {
+    Condition { weight: @weights[at], left: @weights[at], wait: 0, tag: @tag(at) }
+  })
+
+  before = Run { ..self, heard: @heard[..@heard.size - 1] }.conditions()
+  if 0 <= last < before.size { after_play(before, @rule, last) } else { before }
+}
+
+pub spec fn Run.tag(self, sound: Int) -> Size? {
+  if 0 <= sound < @tags.size { @tags[sound] } else { none }
+}
+
+// The shortcuts lose nothing: each sound's condition gives the odds that the history does.
+pub proof fn conditions_give_the_odds(run: Run) {
+  require run.can_happen()
+  claim every at, sound in run.conditions() { sound.tickets(run.rule) == run.tickets(at) } by {
+    always_agree(run)
+    odds_agree(run.weights, run.rule, run.heard, at, sound)
+  }
+
+  claim every at, sound in run.conditions() {
+    sound.left == copies_left(run.weights, run.rule, run.heard)[at]
+  } by {
+    always_agree(run)
+  }
+}
+
+// The plays until a sound's latest play is too old to ban it.
+spec fn ban_left(ban: Int, heard: [Int], sound: Int) -> Int {
+  require ban >= 0
+  claim 0 <= result <= ban
+  claim every at in 0..heard.size { heard[at] != sound or result > ban - (heard.size - at) }
+  claim result == 0 or heard.get(heard.size - 1 - ban + result) == sound
+
+  last = heard.last() else return 0
+  if last == sound { ban } else { max(ban_left(ban, heard[..heard.size - 1], sound) - 1, 0) }
+}
+
+spec fn agrees(weights: [Int], rule: Rule, heard: [Int], at: Int, sound: Condition) -> Bool {
+  left = copies_left(weights, rule, heard)
+  wait = ban_left(rule.ban, heard, at)
+  is_drawn = sound.left < sound.weight
+
+  // A wait is only forgotten if it ends with the bag, and can't block anything until then.
+  may_forget = is_drawn and (rule.method is :seam or sound.left == 0) and wait <= left.sum()
+  0 <= at < weights.size
+    and sound.weight == weights[at]
+    and sound.left == left[at]
+    and (sound.wait == wait or (sound.wait == 0 and may_forget))
+    and not (rule.method is :seam and is_drawn and is_banned(weights, rule, heard, at))
+}
+
+proof fn odds_agree(weights: [Int], rule: Rule, heard: [Int], at: Int, sound: Condition) {
+  require agrees(weights, rule, heard, at, sound)
+  claim (sound.tickets(rule) > 0) == is_eligible(weights, rule, heard, at)
+
+  if rule.method is not :seam or sound.left == sound.weight {
+    prove rule.method is not :seam or not this_bag(weights, rule, heard).has(at)
+    prove is_banned(weights, rule, heard, at) == (ban_left(rule.ban, heard, at) > 0)
+  }
+}
+
+// A play takes one copy from the bag, and the last copy starts a new one.
+proof fn bag_after_play(weights: [Int], rule: Rule, heard: [Int], played: Int) {
+  require are_positive(weights), can_happen(weights, rule, heard), 0 <= played < weights.size
+
+  left = copies_left(weights, rule, heard)
+  is_last = rule.method is :weighted or left.sum() == 1
+  claim left.sum() > 0
+  claim copies_left(weights, rule, heard + [played])
+    == if is_last { weights } else { left.with_item_at(played, left[played] - 1) }
+  claim is_last or bag_start(weights.sum(), heard.size + 1) == bag_start(weights.sum(), heard.size)
+
+  prove weights.sum() > 0
+  bag_start_moves(weights.sum(), heard.size)
+  prove left.sum() == weights.sum() - this_bag(weights, rule, heard).size
+  prove this_bag(weights, rule, heard + [played])
+    == if is_last { [] } else { this_bag(weights, rule, heard) + [played] }
+}
+
+proof fn play_agrees(
+  weights: [Int],
+  rule: Rule,
+  heard: [Int],
+  played: Int,
+  at: Int,
+  sound: Condition,
+) {
+  require are_positive(weights),
+    can_happen(weights, rule, heard),
+    is_eligible(weights, rule, heard, played)
+  require agrees(weights, rule, heard, at, sound)
+
+  in_bag = copies_left(weights, rule, heard).sum() - 1
+  next = if at == played { sound.played(rule, in_bag) } else { sound.passed_over() }
+  claim agrees(
+    weights,
+    rule,
+    heard + [played],
+    at,
+    next.refilled_if(rule.method is not :weighted and in_bag == 0),
+  )
+
+  bag_after_play(weights, rule, heard, played)
+  prove ban_left(rule.ban, heard + [played], at)
+    == if at == played { rule.ban } else { max(ban_left(rule.ban, heard, at) - 1, 0) }
+  prove if rule.method is :seam and in_bag > 0 and is_banned(weights, rule, heard + [played], at) {
+    is_banned(weights, rule, heard, at)
+  }
+}
+
+proof fn always_agree(run: Run) {
+  require run.can_happen()
+  decreases run.heard.size
+  claim every at, sound in run.conditions() { agrees(run.weights, run.rule, run.heard, at, sound) }
+
+  unfold run.conditions()
+  if run.heard.last() is some(last) {
+    before = Run { ..run, heard: run.heard[..run.heard.size - 1] }
+    always_agree(before)
+    prove before.heard + [last] == run.heard
+    prove before.conditions().map(sound => sound.left)
+      == copies_left(run.weights, run.rule, before.heard)
+    prove copies(before.conditions()) == copies_left(run.weights, run.rule, before.heard).sum()
+    prove every at, sound in run.conditions() {
+      agrees(run.weights, run.rule, run.heard, at, sound)
+    } by {
+      play_agrees(run.weights, run.rule, before.heard, last, at, before.conditions()[at])
+    }
+  }
+}
