@@ -3,7 +3,9 @@
 // A rule treats clips that are alike as one sound, and can't tell two sounds of one weight apart.
 // So a Memory only counts how many sounds are in each condition. That makes a bag of 20 equal clips
 // 20 states and not a million, and loses nothing. To keep track of one sound, give it a tag.
-import ./conditions
+part proofs/memory
+
+import ./conditions { Condition, Run }
 import ./pool { Rule }
 
 pub data Sound {
@@ -17,22 +19,94 @@ pub data Group { sound: Sound, count: Int }
 
 // The groups are in a fixed order, heaviest first, so that equal memories are `==`.
 pub type Memory { pub readonly groups: List<Group> }
+  claim every group in @groups { group.count > 0 }
+  claim every later in 0..@groups.size {
+    every earlier in 0..later { @groups[earlier].sound != @groups[later].sound }
+  }
+
+pub spec fn Sound.condition(self) -> Condition {
+  Condition { weight: @weight, left: @left, wait: @wait, tag: @tag }
+}
+
+// The number of sounds that these groups have in one condition.
+pub spec fn tally(groups: [Group], condition: Condition) -> Int {
+  groups.sum(group => if group.sound.condition() == condition { group.count } else { 0 })
+}
+
+// Whether this is the memory after a run of plays: it has as many sounds in each condition.
+pub spec fn Memory.stands_for(self, run: Run) -> Bool {
+  opaque
+  run.can_happen() and every condition: Condition {
+    tally(@groups, condition) == run.conditions().count_of(condition)
+  }
+}
+
+// Whether a sound of the run is one of those in this group.
+pub spec fn Memory.has_in(self, group: Int, run: Run, sound: Int) -> Bool {
+  0 <= group < @groups.size
+    and 0 <= sound < run.weights.size
+    and run.conditions()[sound] == @groups[group].sound.condition()
+}
+
+// The odds that the next play of a run is from this group, read from the history.
+pub spec fn Memory.tickets_of(self, group: Int, run: Run) -> Int {
+  opaque
+  range_list(0, run.weights.size)
+    .sum(sound => if @has_in(group, run, sound) { run.tickets(sound) } else { 0 })
+}
 
 // A way to go on: playing any sound of a group. Its chance is in proportion to its tickets.
 pub data Choice { group: Size, tickets: Int }
 
 // The memory before the first play. `tag_of` is given each sound's position in `weights`.
 pub fn Memory.start(weights: [Int], tag_of: fn(Int) -> Size?) -> Memory {
-  Memory.of(List.filled_by(weights.size, at => Group {
+  claim every run: Run {
+    if run.can_happen()
+        and run.heard.is_empty()
+        and run.weights == weights
+        and every at in 0..weights.size { run.tag(at) == tag_of(at) } {
+      result.stands_for(run)
+    }
+  }
+
+  groups = List.filled_by(weights.size, at => Group {
     sound: Sound { weight: weights[at], left: weights[at], tag: tag_of(at) },
     count: 1,
-  }))
+  })
+
+  prove every run: Run {
+    if run.heard.is_empty()
+        and run.weights == weights
+        and every at in 0..weights.size { run.tag(at) == tag_of(at) } {
+      counts(groups, run.conditions())
+    }
+  } by {
+    one_each(groups, run.conditions())
+  }
+
+  Memory.of(groups)
 }
 
 fn Memory.of(take groups: List<Group>) -> Memory {
+  proved require every group in groups { group.count >= 0 }
+  claim every condition: Condition { tally(result.groups, condition) == tally(groups, condition) }
+
   groups.sort_by(group => group.sound.order())
   var merged = List<Group>()
-  for group in groups {
+  for done, group in groups {
+    invariant every condition: Condition {
+      tally(merged, condition) == tally(groups[..done], condition)
+    }
+
+    invariant every kept in merged { kept.count > 0 }
+    invariant every kept in merged {
+      every at in done..groups.size { kept.sound.rank() <= groups[at].sound.rank() }
+    }
+
+    invariant every later in 0..merged.size {
+      every earlier in 0..later { merged[earlier].sound.rank() < merged[later].sound.rank() }
+    }
+
     if edit merged.last() is some(last) and last.sound == group.sound {
       last.count += group.count
     } else if group.count > 0 {
@@ -63,18 +137,74 @@ fn Sound.played(self, rule: Rule, in_bag: Int) -> Sound {
 
 // This is empty if nothing is eligible.
 pub fn Memory.choices(self, rule: Rule) -> List<Choice> {
+  // A choice has the odds that the history gives the sounds of its group.
+  claim every run: Run {
+    if @stands_for(run) and run.rule == rule {
+      every choice in result {
+        choice.tickets > 0 and choice.tickets == @tickets_of(choice.group, run)
+      }
+    }
+  }
+
+  // Each sound that the history leaves eligible is in just one choice.
+  claim every run: Run {
+    if @stands_for(run) and run.rule == rule {
+      every sound in 0..run.weights.size {
+        if run.tickets(sound) > 0 {
+          any choice in result { @has_in(choice.group, run, sound) }
+        }
+      }
+    }
+  }
+
+  claim every later in 0..result.size {
+    result[later].group < @groups.size
+      and every earlier in 0..later { result[earlier].group < result[later].group }
+  }
+
   var choices = List<Choice>()
   for at, group in @groups {
+    invariant every later in 0..choices.size {
+      choices[later].group < at
+        and every earlier in 0..later { choices[earlier].group < choices[later].group }
+    }
+
+    invariant every choice in choices {
+      choice.group < at
+        and choice.tickets > 0
+        and choice.tickets
+          == @groups[choice.group].count * @groups[choice.group].sound.condition().tickets(rule)
+    }
+
+    invariant every done in 0..at {
+      if @groups[done].sound.condition().tickets(rule) > 0 {
+        any choice in choices { choice.group == done }
+      }
+    }
+
     if group.sound.is_eligible(rule) {
       choices.push(Choice { group: at, tickets: group.count * group.sound.left })
     }
   }
 
+  proof groups_have_the_odds(self)
   choices
 }
 
 // The memory after one sound of this group is played.
 pub fn Memory.after(self, rule: Rule, group: Size) -> Memory {
+  // Whichever of the group's sounds it was, the result stands for the longer history.
+  claim every run: Run {
+    every sound in 0..run.weights.size {
+      if @stands_for(run)
+          and run.rule == rule
+          and @has_in(group, run, sound)
+          and run.tickets(sound) > 0 {
+        result.stands_for(run.then(sound))
+      }
+    }
+  }
+
   in_bag = @groups.sum(each_group => each_group.count * each_group.sound.left) - 1
 
   var groups = copy @groups
@@ -88,6 +218,8 @@ pub fn Memory.after(self, rule: Rule, group: Size) -> Memory {
     for edit refilled in groups { refilled.sound.left = refilled.sound.weight }
   }
 
+  prove is_next(@groups, rule, group, groups)
+  proof play_keeps_counts(self, rule, group, groups)
   Memory.of(groups)
 }
 
