@@ -1,44 +1,39 @@
+import ./exact_model
+import ./fraction { ratio, total }
 import ./model { SmallBan, SmallClip, SmallWeight }
-import ./pool { Method }
-
-// No small pool's bag has a gap this long, and every small pool with no longest gap can have it.
-const far = 15
-const noise = 1e-10
-
-fn is_near(exact: Fraction, expected: F64) -> Bool {
-  value = exact.top.to_integer().divide_to_float(exact.bottom.to_integer()) else return false
-  (value - expected).abs() < noise
-}
+import ./pool { Clip, Method, Rule, Weight }
 
 fn compare_with_model(small: Pool) {
+  // No bag has a gap this long, and every pool here with no longest gap can have it.
+  far = if small.rule.uses_bag() { max(2 * small.sound_weights().sum() + 1, 15) } else { 15 }
   states = model.picks_by_state(small)
   outcome = analyze(small, far, 10_000)
   expect (outcome is :rejected(_)) == (model.plays_to_dead_end(states) is not none)
   :solved(figures) = outcome else return
 
-  chances = model.long_run(states)
-  expect figures.shares.size == small.clips.size
-  for clip, share in figures.shares { expect is_near(share, model.share(states, chances, clip)) }
+  chances = exact_model.long_run(states)
+  expect figures.shares
+    == List.filled_by(small.clips.size, clip => exact_model.share(states, chances, clip))
 
-  var repeats = List.filled(far + 1, 0.0)
+  var repeats = List.filled(far + 1, ratio(0, 1))
   for sound, solved in figures.sounds() {
-    by_gap = model.gap_chances(small, states, chances, sound, far)
+    by_gap = exact_model.gap_chances(small, states, chances, sound, far)
     for gap in 0..=far {
-      expect is_near(solved.share.mul(solved.within[gap]), by_gap[..gap + 1].sum())
-      repeats[gap] += by_gap[..gap + 1].sum()
+      expect solved.share.mul(solved.within[gap]) == total(by_gap[..gap + 1])
+      repeats[gap] = repeats[gap].add(total(by_gap[..gap + 1]))
     }
 
-    expect by_gap.find_where(chance => chance > noise) == solved.shortest
+    expect by_gap.find_where(chance => not chance.is_zero()) == solved.shortest
     if solved.longest is some(longest) {
-      expect by_gap.find_last_where(chance => chance > noise) == longest
-      mean = List.filled_by(far + 1, gap => F64(gap) * by_gap[gap]).sum() / by_gap.sum()
-      expect is_near(solved.average(), mean)
+      expect by_gap.find_last_where(chance => not chance.is_zero()) == longest
+      plays = total(List.filled_by(far + 1, gap => ratio(gap, 1).mul(by_gap[gap])))
+      expect solved.average() == plays.mul(total(by_gap).inverse())
     } else {
-      expect by_gap[far] > 0.0 and not small.rule.uses_bag()
+      expect not by_gap[far].is_zero() and not small.rule.uses_bag()
     }
   }
 
-  for gap, chance in repeats { expect is_near(figures.repeats_within(gap), chance) }
+  for gap, chance in repeats { expect figures.repeats_within(gap) == chance }
 }
 
 test "every figure matches the model" (
@@ -57,4 +52,76 @@ test "every figure matches the model, for each rule on pools of four" {
     SmallClip { weight: 1, is_like_previous: each(false, true) },
   ]
   compare_with_model(model.small_pool(each(1, 2, 3), more, each(Method.all), each(0, 1, 2, 3)))
+}
+
+type SoundLabel = Int where 0 <= it < 6
+
+// Clips with one label are alike, wherever they are in the list.
+fn pool_of(listed: [(Weight, SoundLabel)], rule: Rule) -> Pool {
+  var sounds = Map<Int, Bool>(), clips = List<Clip>()
+  for (weight, label) in listed {
+    clips.push(Clip {
+      name: "c{clips.size}",
+      weight,
+      sound: sounds.position_or_insert(label, true),
+    })
+  }
+
+  Pool { name: "p", clips, rule }
+}
+
+type AnyClips = List<(Weight, SoundLabel)> where 1 <= it.size <= 4
+
+test "weighted picks match the model, whatever the weights" (clips: AnyClips, ban: SmallBan) {
+  compare_with_model(pool_of(clips, Rule { method: :weighted, ban }))
+}
+
+test "weights that floats couldn't tell apart match the model" {
+  clips: List<(Weight, SoundLabel)> = [
+    (1_000_000_000, 0),
+    (999_999_999, 1),
+    (1, 2),
+    (999_999_937, 3),
+    (1_000_000_000, 0),
+  ]
+  compare_with_model(pool_of(clips, Rule { method: :weighted, ban: each(0..=4) }))
+}
+
+type Copies = Int where 1 <= it <= 6
+type BagClips = List<(Copies, SoundLabel)> where 1 <= it.size <= 3
+
+test "bags match the model, with up to six copies" (clips: BagClips, is_seam: Bool, ban: SmallBan) {
+  listed: List<(Weight, SoundLabel)> = clips.map(((copies, label)) => (Weight(copies), label))
+  compare_with_model(pool_of(listed, Rule { method: if is_seam { :seam } else { :bag }, ban }))
+}
+
+test "longer bans match the model" {
+  clips: List<(Weight, SoundLabel)> = [(each(1, 2), 0), (1, 1), (1, 2), (1, 3), (1, 4)]
+  compare_with_model(pool_of(clips, Rule { method: each(Method.all), ban: each(4, 5) }))
+}
+
+test "bags with many copies match the model" {
+  clips: List<(Weight, SoundLabel)> = [(each(4, 9), 0), (4, each(0, 1)), (each(1, 4), each(0, 2))]
+  compare_with_model(pool_of(clips, Rule { method: each(:bag, :seam), ban: each(0, 1, 2) }))
+}
+
+test "the small pool with the most states matches the model" {
+  clips: List<(Weight, SoundLabel)> = [(2, 0), (2, 1), (1, 2), (1, 3), (1, 4)]
+  compare_with_model(pool_of(clips, Rule { method: :seam, ban: 3 }))
+}
+
+test "the exact model agrees with the one in floats" (
+  first: SmallWeight,
+  more: List<SmallClip>,
+  method: Method,
+  ban: SmallBan,
+) {
+  states = model.picks_by_state(model.small_pool(first, more.first_items(3), method, ban))
+  if model.plays_to_dead_end(states) is not none { return }
+
+  rough = model.long_run(states)
+  for state, exact in exact_model.long_run(states) {
+    value = exact.top.to_integer().divide_to_float(exact.bottom.to_integer()) else panic("no float")
+    expect (value - rough[state]).abs() < 1e-10
+  }
 }

@@ -22,7 +22,9 @@ pub fn small_pool(first: SmallWeight, more: [SmallClip], method: Method, ban: Sm
 // `recent` has the latest play first, and `drawn` counts each clip's plays from this bag.
 data Player { recent: List<Int>, drawn: List<Int> }
 
-pub data Pick { clip: Int, chance: F64, next: Int }
+pub data Pick { clip: Int, odds: Int, all_odds: Int, next: Int }
+
+fn Pick.chance(self) -> F64 { F64(@odds) / F64(@all_odds) }
 
 fn Player.odds(self, pool: Pool, clip: Int) -> Int {
   for ago, heard in @recent {
@@ -55,7 +57,7 @@ pub fn picks_by_state(pool: Pool) -> List<List<Pick>> {
     for clip, own in odds {
       if own == 0 { continue }
       next = players.position_or_insert(player.after(pool, clip), true)
-      picks.push(Pick { clip, chance: F64(own) / F64(odds.sum()), next })
+      picks.push(Pick { clip, odds: own, all_odds: odds.sum(), next })
     }
 
     states.push(picks)
@@ -77,14 +79,15 @@ pub fn plays_to_dead_end(states: [List<Pick>]) -> Int? {
   none
 }
 
-// The long-run chance of each state. Staying put half of the time smooths out the bag's cycle.
+// The long-run chance of each state, in floats, which can take more states than exact_model.tests.
+// Staying put half of the time smooths out the bag's cycle.
 pub fn long_run(states: [List<Pick>]) -> List<F64> {
   var chances = List.filled(states.size, 0.0)
   chances[0] = 1.0
   loop {
     var next = chances.map(chance => chance / 2.0)
     for state, picks in states {
-      for pick in picks { next[pick.next] += chances[state] / 2.0 * pick.chance }
+      for pick in picks { next[pick.next] += chances[state] / 2.0 * pick.chance() }
     }
 
     change = List.filled_by(states.size, state => (next[state] - chances[state]).abs()).sum()
@@ -97,7 +100,7 @@ pub fn share(states: [List<Pick>], chances: [F64], clip: Int) -> F64 {
   var total = 0.0
   for state, picks in states {
     for pick in picks {
-      if pick.clip == clip { total += chances[state] * pick.chance }
+      if pick.clip == clip { total += chances[state] * pick.chance() }
     }
   }
 
@@ -119,7 +122,7 @@ pub fn gap_chances(
       for pick in picks {
         // The first play opens the gap, and the sound's next play ends it.
         is_heard = pool.clips[pick.clip].sound == sound
-        chance = current[state] * pick.chance
+        chance = current[state] * pick.chance()
         if is_heard == (gap == 0) { next[pick.next] += chance } else if is_heard { ended += chance }
       }
     }
