@@ -1,5 +1,9 @@
 // These tests run the real main on a simulated machine.
 import server/scenarios { CommandResult, run_command }
+import ./exact_model
+import ./fraction { ratio, total }
+import ./model { SmallBan, SmallClip, SmallWeight }
+import ./pool { Method }
 
 const three_clips = "pool wood\nclip a\nclip b\nclip c\n"
 const stuck = "pool tile\nclip a\nclip b\nclip c\nalike a b\nrule bag ban 1\n"
@@ -191,4 +195,87 @@ test "damaged input is refused or reported on, and never panics" (position: u16,
   pools = parse.parse(input) catch _ { return }
   options = Options { file: none, exact: false, max_states: 1000, max_added: 3 }
   for listed in pools { expect not examine(listed, options).0.is_empty() }
+}
+
+// A pool as a designer would write it, with each clip marked as alike to the one before if it is.
+fn written(small: Pool, target: Str) -> Text {
+  var text = "pool {small.name}\ntarget {target}\n"
+  for at, clip in small.clips {
+    text.add("clip {clip.name} weight {clip.weight}\n")
+    if small.clips.get(at - 1) is some(before) and before.sound == clip.sound {
+      text.add("alike {clip.name} {before.name}\n")
+    }
+  }
+
+  rule = match small.rule.method {
+    :weighted => "weighted ban"
+    :bag => "bag ban"
+    :seam => "bag seam"
+  }
+
+  "{text}rule {rule} {small.rule.ban}"
+}
+
+// The proofs and the other tests stop at the figures. This follows them to their rows and columns.
+test "the printed figures are the model's" (
+  first: SmallWeight,
+  more: List<SmallClip>,
+  method: Method,
+  ban: SmallBan,
+) {
+  small = model.small_pool(first, more.first_items(3), method, ban)
+  listed = copy parse.parse(written(small, "50% within 3"))[0]
+  (text, status) = examine(listed, Options { file: none, gaps: 2, exact: true, max_added: 1 })
+  states = model.picks_by_state(small)
+  expect (status is :rejected) == (model.plays_to_dead_end(states) is not none)
+  if status is :rejected { return }
+
+  rows = text.lines().map(line => line.words().list().join(" "))
+  chances = exact_model.long_run(states)
+  for at, clip in small.clips {
+    share = exact_model.share(states, chances, at)
+    expect rows.has("{clip.name} {clip.weight} {share.percent()} {share.exact()}")
+  }
+
+  var by_gap = List.filled(4, ratio(0, 1))
+  for alike in small.clips.chunks_by(clip => clip.sound) {
+    own = exact_model.gap_chances(small, states, chances, alike[0].sound, 30)
+    for gap, edit chance in by_gap { chance = chance.add(own[gap]) }
+
+    share = total(List.filled_by(small.clips.size, at => {
+      if small.clips[at].sound == alike[0].sound {
+        exact_model.share(states, chances, at)
+      } else {
+        ratio(0, 1)
+      }
+    }))
+
+    shortest = own.find_where(chance => not chance.is_zero()) else panic("a sound never repeats")
+    last = own.find_last_where(chance => not chance.is_zero()) else panic("a sound never repeats")
+    longest = if last == 30 { "no limit" } else { "{last}" }
+    within = total(own[..4]).mul(share.inverse())
+    names = alike.map(clip => clip.name).join(" = ")
+    expect rows.has("{names} {shortest} {share.inverse().exact()} {longest} {within.exact()}")
+  }
+
+  for gap in 1..=2 {
+    row = "{gap} {by_gap[gap].exact()} {total(by_gap[..gap + 1]).exact()}"
+    is_past_longest = total(by_gap[..gap]).is_one()
+    expect rows.any(printed => printed.trim_chars("#").trim() == row) != is_past_longest
+  }
+
+  later = ratio(1, 1).sub(total(by_gap[..3]))
+  expect rows.has("over 2 {later.exact()}") != later.is_zero()
+
+  outcome = if total(by_gap).is_at_most(ratio(1, 2)) { "Met" } else { "Missed" }
+  expect rows.has("{outcome}: {total(by_gap).exact()} do.")
+}
+
+test "a chance of one in a billion isn't shown as 0% anywhere" with scenarios {
+  input = "pool p\nclip a weight 1000000000\nclip b\nrule weighted\ntarget 0% within 1"
+  with_tool(() => {
+    rows = run_command("", input: input).stdout.lines().map(line => line.words().list().join(" "))
+    expect rows.has("b 1 <0.01% 1/1000000001") and rows.has("b 1 1000000001.00 no limit <0.01%")
+    expect rows.has("over 8 <0.01%") and rows.has("Missed: >99.99% do.")
+  })
 }
