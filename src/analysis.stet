@@ -31,6 +31,7 @@ pub fn analyze(pool: Pool, horizon: Int, max_states: Int) -> Outcome {
 
 // The same, for a rule that's known to have no dead end.
 pub fn solve(pool: Pool, horizon: Int, max_states: Int) -> Figures {
+  proved require not history.can_get_stuck(pool)
   claim if succeeds { result.shares.size == pool.clips.size }
 
   // Sounds of one weight are interchangeable, so one of them is solved for all.
