@@ -1,9 +1,9 @@
 // The rules of history.stet again, for a history of sounds and not of clips. The program works
-// with sounds, and the last two lemmas here show that this loses nothing.
+// with sounds, and `same_choices` and `same_dead_ends` show that this loses nothing.
 //
 // `weights` has each sound's weight, and `heard` lists positions in it, from a fresh start.
 import ./history { History, bag_start, sound_of }
-import ./pool { Pool, Rule, is_well_formed, weight_of, weights_of }
+import ./pool { Pool, Rule, is_well_formed, weights_of }
 
 // What's been drawn since the latest reshuffle.
 pub spec fn this_bag(weights: [Int], rule: Rule, heard: [Int]) -> [Int] {
@@ -81,10 +81,7 @@ proof fn never_overdrawn(pool: Pool, plays: [Int], clip: Int) {
   claim plays[bag_start(history.bag_size(pool), plays.size)..].count_of(clip)
     <= pool.clips[clip].weight
 
-  if plays.size > 0 {
-    never_overdrawn(pool, plays[..plays.size - 1], clip)
-    history.bag_start_moves(history.bag_size(pool), plays.size - 1)
-  }
+  if plays.size > 0 { never_overdrawn(pool, plays[..plays.size - 1], clip) }
 }
 
 spec fn left_of_clip(pool: Pool, drawn: [Int], sound: Int, at: Int) -> Int {
@@ -110,7 +107,6 @@ proof fn copies_add_up(pool: Pool, drawn: [Int], sound: Int) {
     before = drawn[..drawn.size - 1]
     copies_add_up(pool, before, sound)
     prove every at in all { drawn.count_of(at) == before.count_of(at) + Int(at == last) }
-    prove sounds_of(pool, drawn) == sounds_of(pool, before) + [sound_of(pool, last)]
     if 0 <= last < pool.clips.size {
       sum_differs_at(
         all,
@@ -125,8 +121,6 @@ proof fn copies_add_up(pool: Pool, drawn: [Int], sound: Int) {
         at => left_of_clip(pool, before, sound, at),
       )
     }
-  } else {
-    prove left_by_clip(pool, drawn, sound) == weight_of(pool.clips, sound)
   }
 }
 
@@ -200,7 +194,6 @@ pub proof fn sounds_follow(pool: Pool, plays: [Int]) {
     before = plays[..plays.size - 1]
     sounds_follow(pool, before)
     same_choices(pool, before, sound_of(pool, last))
-    prove sounds_of(pool, plays)[..before.size] == sounds_of(pool, before)
   }
 }
 
@@ -231,13 +224,6 @@ proof fn stuck_together(pool: Pool, plays: [Int]) {
 
   sounds_follow(pool, plays)
   weights = weights_of(pool.clips)
-  if history.gets_stuck(pool, plays) {
-    prove every sound in 0..weights.size {
-      not is_eligible(weights, pool.rule, sounds_of(pool, plays), sound)
-    } by {
-      same_choices(pool, plays, sound)
-    }
-  }
 
   if gets_stuck(weights, pool.rule, sounds_of(pool, plays)) {
     prove every clip in 0..pool.clips.size { not history.is_eligible(pool, plays, clip) } by {
@@ -260,14 +246,11 @@ pub proof fn same_dead_ends(pool: Pool) {
     if history.gets_stuck(pool, past.plays) { can_get_stuck(weights, pool.rule) }
   } by {
     stuck_together(pool, past.plays)
-    is_stuck_by(weights, pool.rule, History { plays: sounds_of(pool, past.plays) })
   }
 
   prove every past: History {
     if gets_stuck(weights, pool.rule, past.plays) { history.can_get_stuck(pool) }
   } by {
     clips_follow(pool, past.plays)
-    stuck_together(pool, clips_for(pool, past.plays))
-    history.is_stuck_by(pool, History { plays: clips_for(pool, past.plays) })
   }
 }

@@ -89,8 +89,6 @@ pub proof fn conditions_give_the_odds(run: Run) {
 
   claim every at, sound in run.conditions() {
     sound.left == copies_left(run.weights, run.rule, run.heard)[at]
-  } by {
-    always_agree(run)
   }
 }
 
@@ -140,11 +138,7 @@ proof fn bag_after_play(weights: [Int], rule: Rule, heard: [Int], played: Int) {
     == if is_last { weights } else { left.with_item_at(played, left[played] - 1) }
   claim is_last or bag_start(weights.sum(), heard.size + 1) == bag_start(weights.sum(), heard.size)
 
-  prove weights.sum() > 0
   bag_start_moves(weights.sum(), heard.size)
-  prove left.sum() == weights.sum() - this_bag(weights, rule, heard).size
-  prove this_bag(weights, rule, heard + [played])
-    == if is_last { [] } else { this_bag(weights, rule, heard) + [played] }
 }
 
 proof fn play_agrees(
@@ -171,11 +165,6 @@ proof fn play_agrees(
   )
 
   bag_after_play(weights, rule, heard, played)
-  prove ban_left(rule.ban, heard + [played], at)
-    == if at == played { rule.ban } else { max(ban_left(rule.ban, heard, at) - 1, 0) }
-  prove if rule.method is :seam and in_bag > 0 and is_banned(weights, rule, heard + [played], at) {
-    is_banned(weights, rule, heard, at)
-  }
 }
 
 proof fn always_agree(run: Run) {
@@ -187,10 +176,8 @@ proof fn always_agree(run: Run) {
   if run.heard.last() is some(last) {
     before = Run { ..run, heard: run.heard[..run.heard.size - 1] }
     always_agree(before)
-    prove before.heard + [last] == run.heard
     prove before.conditions().map(sound => sound.left)
       == copies_left(run.weights, run.rule, before.heard)
-    prove copies(before.conditions()) == copies_left(run.weights, run.rule, before.heard).sum()
     prove every at, sound in run.conditions() {
       agrees(run.weights, run.rule, run.heard, at, sound)
     } by {

@@ -83,10 +83,6 @@ pub spec fn keeps_repeating(pool: Pool, within: Int) -> Bool {
   any turn in 0..bag_size(pool) { can_repeat_at(pool, turn, within) }
 }
 
-pub proof fn is_stuck_by(pool: Pool, past: History) {
-  claim if gets_stuck(pool, past.plays) { can_get_stuck(pool) }
-}
-
 // A play leaves the bag's start where it was, unless it empties the bag.
 pub proof fn bag_start_moves(size: Int, played: Int) {
   require size > 0, played >= 0

@@ -80,8 +80,6 @@ pub fn Memory.start(weights: [Int], tag_of: fn(Int) -> Size?) -> Memory {
         and every at in 0..weights.size { run.tag(at) == tag_of(at) } {
       counts(groups, run.conditions())
     }
-  } by {
-    one_each(groups, run.conditions())
   }
 
   Memory.of(groups)
@@ -98,7 +96,6 @@ fn Memory.of(take groups: List<Group>) -> Memory {
       tally(merged, condition) == tally(groups[..done], condition)
     }
 
-    invariant every kept in merged { kept.count > 0 }
     invariant every kept in merged {
       every at in done..groups.size { kept.sound.rank() <= groups[at].sound.rank() }
     }
@@ -164,18 +161,6 @@ pub fn Memory.choices(self, rule: Rule) -> List<Choice> {
 
   var choices = List<Choice>()
   for at, group in @groups {
-    invariant every later in 0..choices.size {
-      choices[later].group < at
-        and every earlier in 0..later { choices[earlier].group < choices[later].group }
-    }
-
-    invariant every choice in choices {
-      choice.group < at
-        and choice.tickets > 0
-        and choice.tickets
-          == @groups[choice.group].count * @groups[choice.group].sound.condition().tickets(rule)
-    }
-
     invariant every done in 0..at {
       if @groups[done].sound.condition().tickets(rule) > 0 {
         any choice in choices { choice.group == done }
@@ -218,7 +203,6 @@ pub fn Memory.after(self, rule: Rule, group: Size) -> Memory {
     for edit refilled in groups { refilled.sound.left = refilled.sound.weight }
   }
 
-  prove is_next(@groups, rule, group, groups)
   proof play_keeps_counts(self, rule, group, groups)
   Memory.of(groups)
 }

@@ -216,10 +216,6 @@ fn Draft.clips(self) -> List<Clip> {
   var sounds = Map<Int, Bool>(), clips = List<Clip>()
   for at, label in labels {
     invariant clips.size == at and sounds.size == pool.sound_count(clips)
-    invariant every done, clip in clips { sounds.position(labels[done]) == clip.sound }
-    invariant every sound in 0..sounds.size {
-      any clip in clips { clip.sound == sound }
-    }
 
     sound = sounds.position_or_insert(label, true)
     clips.push(Clip { name: @weights.key_at(at), weight: @weights.value_at(at), sound })
@@ -245,9 +241,7 @@ fn Draft.labels(self) -> List<Int> {
   }
 
   var labels = List.filled_by(@weights.size, position => position)
-  for done, alike in @alike_lines {
-    invariant labels.size == @weights.size
-    invariant keeps_together(@weights, @alike_lines[..done], labels)
+  for alike in @alike_lines {
     invariant every other: List<Int> {
       if other.size == @weights.size and keeps_together(@weights, @alike_lines, other) {
         refines(labels, other)
@@ -261,7 +255,6 @@ fn Draft.labels(self) -> List<Int> {
     })
 
     spec before = labels
-    prove every at, name in alike.names { label_of(@weights, before, name) == joined[at] }
     for edit label in labels {
       if joined.has(label) { label = joined[0] }
     }
@@ -269,9 +262,6 @@ fn Draft.labels(self) -> List<Int> {
     prove every at, label in before {
       labels[at] == if joined.has(label) { joined[0] } else { label }
     }
-
-    prove every name in alike.names { label_of(@weights, labels, name) == joined[0] }
-    prove keeps_together(@weights, @alike_lines[..done], labels)
   }
 
   labels

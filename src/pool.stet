@@ -68,10 +68,7 @@ pub fn Pool.sound_weights(self) -> List<Int> {
   claim result == weights_of(@clips)
 
   var weights = List<Int>()
-  for at, clip in @clips {
-    invariant weights.size == sound_count(@clips[..at])
-    invariant every sound in 0..weights.size { weights[sound] == weight_of(@clips[..at], sound) }
-
+  for clip in @clips {
     weights.grow_to(clip.sound + 1, 0)
     weights[clip.sound] += clip.weight
   }

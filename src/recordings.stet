@@ -155,6 +155,5 @@ proof fn new_sounds(clips: [Clip], added: [Clip]) {
   if added.last() is some(last) {
     new_sounds(clips, added[..added.size - 1])
     prove clips + added == clips + added[..added.size - 1] + [last]
-    unfold weights_of(clips + added)
   }
 }

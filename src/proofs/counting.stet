@@ -1,6 +1,6 @@
 // Facts about counting plays and copies, which the proofs about dead ends share.
-import ../by_sound { are_positive, can_happen, copies_left, is_eligible, this_bag }
-import ../history { bag_start, bag_start_moves }
+import ../by_sound { are_positive, can_happen, copies_left }
+import ../history { bag_start_moves }
 import ../pool { Rule }
 
 // The last `count` plays, or all of them if there are fewer.
@@ -62,7 +62,6 @@ pub proof fn spacing_limits_count(heard: [Int], sound: Int, ban: Int, quiet: Int
 
   if heard.last() is some(last) {
     before = heard[..heard.size - 1]
-    prove heard.count_of(sound) == before.count_of(sound) + Int(last == sound)
     spacing_limits_count(before, sound, ban, if last == sound { ban } else { max(quiet - 1, 0) })
   }
 }

@@ -1,8 +1,6 @@
 // The rules that can leave nothing to play. Each proof supposes that the rule always goes on, and
 // steers it to where it can't, by the end of its first bag.
-import ../by_sound {
-  are_positive, can_get_stuck, can_happen, copies_left, is_banned, is_eligible, left_after,
-}
+import ../by_sound { are_positive, can_get_stuck, can_happen, is_banned, is_eligible, left_after }
 import ../history { History, bag_start }
 import ../pool { Rule }
 import ./counting { latest, live, spare }
@@ -19,11 +17,9 @@ pub proof fn ban_covers_all(weights: [Int], rule: Rule) {
     ones = weights.map(_ => 1)
     prove every sound in 0..weights.size { more.count_of(sound) <= 1 } by {
       counting.ban_spaces_plays(weights, rule, more, sound)
-      counting.spacing_limits_count(more, sound, weights.size, 0)
     }
 
     prove left_after(ones, more).sum() >= 0
-    prove ones.sum() == weights.size
   }
 }
 
@@ -51,11 +47,7 @@ pub proof fn copies_left_until_last(weights: [Int], rule: Rule, heavy: Int) {
   require 0 <= heavy < weights.size, weights[heavy] > 1
   claim can_get_stuck(weights, rule)
 
-  if not can_get_stuck(weights, rule) {
-    prove live(weights) == weights.size
-    prove weights.sum() > 0
-    few_are_live(weights, rule, [], heavy)
-  }
+  if not can_get_stuck(weights, rule) { few_are_live(weights, rule, [], heavy) }
 }
 
 spec fn is_in_first_bag(weights: [Int], rule: Rule, heard: [Int]) -> Bool {
@@ -70,9 +62,6 @@ proof fn play(weights: [Int], rule: Rule, heard: [Int], sound: Int) {
   claim can_happen(weights, rule, heard + [sound])
   claim left_after(weights, heard + [sound])
     == left_after(weights, heard).with_item_at(sound, left_after(weights, heard)[sound] - 1)
-
-  prove bag_start(weights.sum(), heard.size) == 0
-  prove is_eligible(weights, rule, heard, sound)
 }
 
 proof fn never_overdrawn(weights: [Int], rule: Rule, heard: [Int]) {
@@ -121,10 +110,8 @@ proof fn keep_one_of_each(weights: [Int], rule: Rule, heard: [Int]) {
   left = left_after(weights, heard)
   prove left.sum() > 0
   if left.find_where(copies => copies > 1) is some(sound) {
-    play(weights, rule, heard, sound)
     keep_one_of_each(weights, rule, heard + [sound])
   } else {
-    prove left.sum() == weights.size
     end_with_each(weights, rule, heard, 0)
   }
 }
@@ -139,15 +126,11 @@ proof fn end_with_each(weights: [Int], rule: Rule, heard: [Int], next: Int) {
   claim can_get_stuck(weights, rule)
 
   if next < weights.size {
-    play(weights, rule, heard, next)
     end_with_each(weights, rule, heard + [next], next + 1)
   } else {
+    // The bag has just been reshuffled, and its last plays ban every sound.
     prove bag_start(weights.sum(), heard.size) == heard.size
-    prove every sound in 0..weights.size { is_banned(weights, rule, heard, sound) } by {
-      prove heard[heard.size - next + sound] == sound
-    }
-
-    by_sound.is_stuck_by(weights, rule, History { plays: heard })
+    prove every sound in 0..weights.size { is_banned(weights, rule, heard, sound) }
   }
 }
 
@@ -167,7 +150,6 @@ proof fn copies_last(weights: [Int], rule: Rule, heard: [Int], count: Int, round
   prove every sound in 0..weights.size { more.count_of(sound) <= caps[sound] } by {
     counting.ban_spaces_plays(weights, rule, heard + more, sound)
     counting.spacing_limits_count(more, sound, rule.ban, 0)
-    prove more.count_of(sound) <= rounds
     prove left_after(weights, heard + more)[sound] >= 0
   }
 
@@ -199,8 +181,6 @@ proof fn enough_are_live(weights: [Int], rule: Rule, heard: [Int], heavy: Int) {
 
   left = left_after(weights, heard)
   never_overdrawn(weights, rule, heard)
-  prove capped(left, 1).sum() == live(left)
-  prove left.sum() > live(left)
   copies_last(weights, rule, heard, min(left.sum(), rule.ban + 1), 1)
 }
 

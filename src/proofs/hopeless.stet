@@ -1,8 +1,6 @@
 // The two reasons why no number of recordings can meet a target.
 import ../by_sound
-import ../history {
-  History, bag_size, bag_start, can_happen, can_repeat, is_banned, is_eligible, sound_of,
-}
+import ../history { History, bag_size, bag_start, can_happen, can_repeat, is_eligible, sound_of }
 import ../pool { Pool, Rule, is_well_formed, weights_of }
 import ./doomed
 import ./safe
@@ -29,10 +27,8 @@ proof fn larger_is_stuck(small: Pool, large: Pool) {
   require history.can_get_stuck(small), weights_of(small.clips).size >= small.rule.ban + 2
   claim history.can_get_stuck(large)
 
-  by_sound.weights_are_positive(small)
   by_sound.weights_are_positive(large)
   by_sound.same_dead_ends(small)
-  by_sound.same_dead_ends(large)
   if safe.bag_never_blocks(weights_of(small.clips), small.rule) {
     safe.one_sound_to_spare(weights_of(small.clips), small.rule)
   } else if weights_of(small.clips).find_where(weight => weight > 1) is some(heavy) {
@@ -85,23 +81,8 @@ proof fn last_of_bag_comes_back(pool: Pool, plays: [Int]) {
 
   if not (can_happen(pool, plays) and start > 0 and plays.size - start == pool.rule.ban) { return }
   clip = plays[start - 1]
-  prove every at in start..plays.size { sound_of(pool, plays[at]) != sound_of(pool, clip) } by {
-    same_bag(bag_size(pool), at, plays.size)
-    prove plays[..at][start - 1] == clip
-    prove not is_banned(pool, plays[..at], plays[at])
-  }
 
-  prove is_eligible(pool, plays[..start - 1], clip)
+  // Its ban kept its sound out of this bag, so it has all its copies and no later ban.
+  prove every at in start..plays.size { sound_of(pool, plays[at]) != sound_of(pool, clip) }
   prove not plays[start..].has(clip)
-}
-
-proof fn same_bag(size: Int, earlier: Int, later: Int) {
-  require size > 0, 0 <= earlier <= later, bag_start(size, later) <= earlier
-  decreases later
-  claim bag_start(size, earlier) == bag_start(size, later)
-
-  if earlier < later {
-    history.bag_start_moves(size, later - 1)
-    same_bag(size, earlier, later - 1)
-  }
 }

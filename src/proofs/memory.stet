@@ -1,21 +1,12 @@
 // Why counting the sounds in each condition is as good as listing them.
 part of memory
 
+// `Sound.order`, with no overflow to rule out.
 spec fn Sound.rank(self) -> (Int, Int, Int, Int) { (-@weight, -@left, @wait, @tag else -1) }
 
 // Whether the groups have just these sounds.
 spec fn counts(groups: [Group], sounds: [Condition]) -> Bool {
   every condition: Condition { tally(groups, condition) == sounds.count_of(condition) }
-}
-
-proof fn one_each(groups: [Group], sounds: [Condition]) {
-  require groups.size == sounds.size
-  require every at, group in groups { group.count == 1 and group.sound.condition() == sounds[at] }
-  claim counts(groups, sounds)
-
-  if groups.size > 0 {
-    one_each(groups[..groups.size - 1], sounds[..sounds.size - 1])
-  }
 }
 
 // Anything that's added up over the sounds can be added up over their groups.
@@ -27,12 +18,7 @@ proof fn sums_agree(groups: [Group], sounds: [Condition], value: fn(Condition) -
   if sounds.last() is some(last) {
     at = group_with(groups, last)
     fewer = groups.with_item_at(at, Group { ..groups[at], count: groups[at].count - 1 })
-    prove counts(fewer, sounds[..sounds.size - 1])
     sums_agree(fewer, sounds[..sounds.size - 1], value)
-  } else {
-    prove every group in groups { group.count == 0 } by {
-      prove tally(groups, group.sound.condition()) >= group.count
-    }
   }
 }
 
@@ -78,14 +64,6 @@ proof fn groups_have_the_odds(memory: Memory) {
     }
   } by {
     conditions.conditions_give_the_odds(run)
-    prove every sound in 0..run.weights.size {
-      any at, group in memory.groups {
-        memory.has_in(at, run, sound)
-          and group.sound.condition().tickets(run.rule) == run.tickets(sound)
-      }
-    } by {
-      prove memory.has_in(group_with(memory.groups, run.conditions()[sound]), run, sound)
-    }
   }
 }
 
@@ -102,14 +80,8 @@ proof fn group_has_the_odds(memory: Memory, run: Run, at: Int) {
     0
   })
 
-  prove tally(memory.groups.without(at), condition) == 0
   prove run.conditions().count_of(condition) == memory.groups[at].count
   each_adds(run.conditions(), condition, condition.tickets(run.rule))
-  sum_same(
-    range_list(0, run.weights.size),
-    sound => if memory.has_in(at, run, sound) { run.tickets(sound) } else { 0 },
-    sound => if run.conditions().get(sound) == condition { condition.tickets(run.rule) } else { 0 },
-  )
 }
 
 proof fn each_adds(sounds: [Condition], condition: Condition, value: Int) {
@@ -145,13 +117,11 @@ proof fn play_keeps_counts(memory: Memory, rule: Rule, group: Int, next: [Group]
       }
     }
   } by {
-    prove run.then(sound).heard[..run.heard.size] == run.heard
-    prove run.then(sound).conditions() == conditions.after_play(run.conditions(), rule, sound)
     prove every condition: Condition {
       tally(next, condition)
         == conditions.after_play(run.conditions(), rule, sound).count_of(condition)
     } by {
-      play_keeps_count(memory.groups, run.conditions(), rule, group, sound, next, condition)
+      tally_after_play(memory.groups, run.conditions(), rule, group, sound, next, condition)
     }
   }
 }
@@ -161,7 +131,7 @@ spec fn becomes(sound: Condition, is_empty: Bool, condition: Condition) -> Int {
   Int(sound.passed_over().refilled_if(is_empty) == condition)
 }
 
-proof fn play_keeps_count(
+proof fn tally_after_play(
   groups: [Group],
   sounds: [Condition],
   rule: Rule,

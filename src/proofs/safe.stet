@@ -1,8 +1,6 @@
 // The rules that always have something to play, however long they run.
-import ../by_sound {
-  are_positive, can_get_stuck, can_happen, copies_left, gets_stuck, is_eligible, this_bag,
-}
-import ../history { History, bag_start, bag_start_moves }
+import ../by_sound { are_positive, can_get_stuck, can_happen, copies_left, gets_stuck, this_bag }
+import ../history { History }
 import ../pool { Rule }
 import ./counting { latest, live, spare }
 
@@ -32,13 +30,11 @@ proof fn has_a_choice(weights: [Int], rule: Rule, heard: [Int]) {
     prove live(weights) == weights.size
     sound = spare(weights, latest(heard, rule.ban))
     prove not drawn.has(sound)
-    prove is_eligible(weights, rule, heard, sound)
   } else {
     // The bans from before the reshuffle have ended, so any copy in the bag will do.
     counting.bag_has_a_copy(weights, rule, heard)
     sound = spare(copies_left(weights, rule, heard), [])
     prove if rule.method is :bag and rule.ban > 0 { not drawn.has(sound) }
-    prove is_eligible(weights, rule, heard, sound)
   }
 }
 
@@ -63,10 +59,10 @@ proof fn cycle_goes_on(weights: [Int], rule: Rule, heard: [Int]) {
 
   sound = spare(weights, latest(heard, rule.ban))
   drawn = this_bag(weights, rule, heard)
+
+  // The one sound that isn't banned has had at most one turn in each full round of this bag.
   counting.ban_spaces_plays(weights, rule, heard, sound)
   counting.spacing_limits_count(drawn, sound, rule.ban, rule.ban)
   prove weights.sum() == weights[0] * (rule.ban + 1)
-  bag_start_moves(weights.sum(), heard.size)
   prove drawn.count_of(sound) < weights[0]
-  prove is_eligible(weights, rule, heard, sound)
 }
