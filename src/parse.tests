@@ -61,6 +61,13 @@ test "clips share a sound just when alike lines link them" (pairs: List<(ClipNum
   expect pools[0].sound_weights().all(weight => weight > 0)
 }
 
+// The proof starts from the lines as they're stored, so this checks that none loses a name.
+test "every name on a long alike line counts" {
+  clips = List.filled_by(9, at => "clip c{at}\n").join("")
+  pools = parse("pool p\nrule bag\nalike c8 c1 c1 c3 c5 c6 # c0\n{clips}alike c2 c7 c4")
+  expect pools[0].clips.map(clip => clip.sound) == [0, 1, 2, 1, 2, 1, 1, 2, 1]
+}
+
 fn refusal(text: [u8]) -> Text {
   _ = parse(text) catch e { return "{e.line}: {e.message}" }
   "accepted"
