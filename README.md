@@ -55,6 +55,10 @@ Names are single words. A word that begins with `#` starts a comment.
 With alike clips or weights above 1, `bag ban` is nearly always rejected, because two copies of one
 sound can be left until last. `bag seam` doesn't have that problem.
 
+To be exact, a rule has a dead end if its ban is at least the number of sounds. A shorter ban has
+one only under `bag ban`, when the ban isn't 0 and some sound has two copies or more. The one
+exception is a ban of all sounds but one, where every sound has the same number of copies.
+
 ## Options and exit codes
 With no file, it reads standard input.
 
@@ -74,19 +78,39 @@ under `weighted ban 4` take 2 s. A target takes about that again for each record
 A million states take about 0.8 GB with 14 different weights, and more in proportion with more.
 
 ## How sure the answers are
-**Proved**
-- Adding, subtracting, multiplying and comparing two fractions is exact, and a figure is rounded to
-  the nearest. Turning it into text is only tested.
-- Given the repeat figure for each number of added recordings, the number that's advised meets the
-  target, and every smaller one misses it or has a dead end. Those figures are only tested.
+src/history.stet states the rules above over the whole history of plays, and the proofs go by that.
+They hold for any pool and any length of play, but don't rule out a panic or giving up.
 
-**Checked on every run,** which stops with a panic sooner than print a wrong report
+**Proved**
+- A rule that can leave nothing to play never gets figures, and one that can't is never rejected.
+  Beside a rejection, the reason that's found for each clip is true.
+- The memory that's kept between plays, with all its shortcuts, gives each group of sounds just the
+  odds that the whole history does. Joining memories into a chain, and solving it, are only tested.
+- Clips that `alike` lines link are one sound, and no others are. A sound weighs what its clips do.
+  Reading the lines from the text is only tested.
+- Adding, subtracting, multiplying, comparing and totaling fractions is exact. A figure's text is
+  its exact value, or the nearest hundredth. A chance above zero is never written as 0%, nor one
+  below certainty as 100%. Putting each figure in its row and column is only tested.
+- The number of recordings that's advised meets the target, and every smaller one misses it or has
+  a dead end. Each is judged on your pool with just that many more clips, each of the stated weight
+  and unlike all the others. The repeat figure of each such pool is only tested.
+- When it says that recordings leave `bag ban` a dead end, every number of them has one or misses
+  the target, by the same figures.
+- When it says that 0% needs a longer ban, every number of recordings has a dead end, or has a
+  chance of a repeat at one fixed turn of every bag, or as regularly if there's no bag. That such a
+  chance comes to more than 0% in the long run is argued by hand.
+
+**Checked on every run,** which stops with a panic sooner than print a wrong report. It's proved that
+these checks can't be skipped, and that the first two test just what's said here.
 - The shares of all clips total exactly one.
-- The long-run chances of the memory states are left exactly as they were by one more play.
 - A rejection's sequence is one that the rule can play, and it leaves nothing eligible.
+- The long-run chances of the memory states are left exactly as they were by one more play.
 
 **Only tested**
-- That shares, gaps and advice follow the rules above, and that no dead end is missed. Small generated
-  pools are compared with a clip-by-clip model, and larger ones with simulated play.
-- That no number of recordings will do, when the report says so.
-- Reading the file, and the wording of the report.
+- The shares, gaps and repeat figures. They equal a clip-by-clip model's as exact fractions, on pools
+  of up to five clips, with weights of up to a billion for weighted picks and up to nine for bags.
+  The advice is compared with that model in floating point, and larger pools with simulated play.
+- That the search finds a sequence for a rule that has a dead end, and that it's a shortest one. If
+  finding any takes more than `--max-states`, the pool is NOT SOLVED.
+- Reading the file, the report's layout and wording, and the exit codes.
+- That fractions are in lowest terms.
