@@ -156,6 +156,18 @@ const endings: List<(Text, Text, Int, Text)> = [
     "No number of recordings meets it, as they leave `bag ban` a dead end. Try `bag seam`.",
   ),
   (
+    "alike a b; rule bag seam 1; target 0% within 1",
+    "--max-added 20",
+    0,
+    "No number of recordings meets it, as `bag seam` can play two copies of a sound in a row. Try `weighted ban 1`.",
+  ),
+  (
+    "alike a b; rule bag ban 2; target 0% within 2",
+    "",
+    1,
+    "No number of recordings meets it, as they leave `bag ban` a dead end. Try `weighted ban 2`.",
+  ),
+  (
     "rule bag; target 1% within 1",
     "--max-added 6",
     3,
