@@ -84,6 +84,16 @@ test "the advice is what the model finds by trying each number" (
   }
 }
 
+// Pools this small never need 40 recordings, so a search that gets there was never going to end.
+test "it never asks for a higher limit where no number of recordings will do" {
+  more = [SmallClip { weight: 1, is_like_previous: each(false, true) }]
+  small = model.small_pool(each(1, 2), more, each(Method.all), each(0, 1, 2, 3))
+  limit = ratio(each(0, 1), 5)
+  target = Target { limit, percent: "", within: each(1, 2, 3), weight: each(1, 2) }
+  found = fewest(small, target, Effort { ..plenty, max_added: 40 })
+  expect found is not :over_max_added | :over_max_states(_)
+}
+
 test "a dead end with sounds to spare is never cured by more" (
   first: SmallWeight,
   more: List<SmallClip>,
