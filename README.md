@@ -53,7 +53,8 @@ Names are single words. A word that begins with `#` starts a comment.
 | `target P% within N adding weight W` | The same, with a weight for new recordings. By default they have the lightest clip's. |
 
 With alike clips or weights above 1, `bag ban` is nearly always rejected, because two copies of one
-sound can be left until last. `bag seam` doesn't have that problem.
+sound can be left until last. `bag seam` doesn't have that problem, but it can play those two copies
+in a row, so it can't meet a target of 0%.
 
 To be exact, a rule has a dead end if its ban is at least the number of sounds. A shorter ban has
 one only under `bag ban`, when the ban isn't 0 and some sound has two copies or more. The one
@@ -96,9 +97,9 @@ They hold for any pool and any length of play, but don't rule out a panic or giv
   and unlike all the others. The repeat figure of each such pool is only tested.
 - When it says that recordings leave `bag ban` a dead end, every number of them has one or misses
   the target, by the same figures.
-- When it says that 0% needs a longer ban, every number of recordings has a dead end, or has a
-  chance of a repeat at one fixed turn of every bag, or as regularly if there's no bag. That such a
-  chance comes to more than 0% in the long run is argued by hand.
+- When it says that 0% needs a longer ban, or that `bag seam` can play two copies in a row, every
+  number of recordings has a dead end, or has a chance of a repeat in every bag, or as regularly if
+  there's no bag. That such a chance comes to more than 0% in the long run is argued by hand.
 
 **Checked on every run,** which stops with a panic sooner than print a wrong report. It's proved that
 these checks can't be skipped, and that the first two test just what's said here.

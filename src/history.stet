@@ -83,6 +83,31 @@ pub spec fn keeps_repeating(pool: Pool, within: Int) -> Bool {
   any turn in 0..bag_size(pool) { can_repeat_at(pool, turn, within) }
 }
 
+// Whether the last play was this sound's first since the reshuffle before it.
+pub spec fn is_first_in_bag(pool: Pool, plays: [Int], sound: Int) -> Bool {
+  last = plays.size - 1
+  last >= 0
+    and sound_of(pool, plays[last]) == sound
+    and every at in bag_start(bag_size(pool), last)..last { sound_of(pool, plays[at]) != sound }
+}
+
+// Whether this sound can be played again at once, each time that a bag first gives it.
+pub spec fn can_double(pool: Pool, sound: Int) -> Bool {
+  every past: History {
+    if can_happen(pool, past.plays) and is_first_in_bag(pool, past.plays, sound) {
+      any clip in 0..pool.clips.size {
+        sound_of(pool, clip) == sound and is_eligible(pool, past.plays, clip)
+      }
+    }
+  }
+}
+
+// Every bag gives every sound, so this too is a repeat that has a chance in every bag.
+pub spec fn keeps_doubling(pool: Pool) -> Bool {
+  opaque
+  pool.rule.method is not :weighted and any clip in pool.clips { can_double(pool, clip.sound) }
+}
+
 // A play leaves the bag's start where it was, unless it empties the bag.
 pub proof fn bag_start_moves(size: Int, played: Int) {
   require size > 0, played >= 0

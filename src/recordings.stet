@@ -13,6 +13,7 @@ pub data Effort { max_states: Int, max_added: Int }
 pub type Advice =
   | add(Int, Fraction)    // This many are the fewest, and this part of all plays then repeat.
   | ban_too_short         // No number will do: the target is 0% for longer than the ban lasts.
+  | copies_repeat         // No number will do: the target is 0%, and `bag seam` has copies to draw.
   | always_stuck          // No number will do: each misses the target or has a dead end.
   | over_max_added        // No number up to `max_added` will do.
   | over_max_states(Int)  // Fewer than this won't do, and this many couldn't be solved.
@@ -53,6 +54,14 @@ pub fn fewest(pool: Pool, target: Target, effort: Effort) -> Advice {
     }
   }
 
+  claim if result is :copies_repeat {
+    target.limit.top.value() == 0 and target.within > 0 and every count: Size {
+      if with_added(pool, target, count) returns larger {
+        history.can_get_stuck(larger) or history.keeps_doubling(larger)
+      }
+    }
+  }
+
   // It only stops short for the reason that it gives.
   claim (result is :ban_too_short) == (target.limit.is_zero() and target.within > pool.rule.ban)
   claim if result is :over_max_states(count) {
@@ -65,7 +74,17 @@ pub fn fewest(pool: Pool, target: Target, effort: Effort) -> Advice {
     return :ban_too_short
   }
 
-  sounds = pool.sound_weights().size
+  // A seam bans nothing that was drawn from this bag, so two copies can be drawn in a row. If the
+  // pool needs recordings to avoid a dead end, their copies count too.
+  weights = pool.sound_weights()
+  sounds = weights.size
+  has_copies = weights.any(weight => weight > 1)
+    or (sounds <= pool.rule.ban and added_weight(pool, target) > 1)
+  if target.limit.is_zero() and target.within > 0 and pool.rule.method is :seam and has_copies {
+    proof hopeless.seam_lets_copies_meet(pool.rule)
+    return :copies_repeat
+  }
+
   for count in 0..effort.max_added + 1 {
     match try_adding(pool, target, count, effort) {
       :repeats(chance) => if chance.is_at_most(target.limit) { return :add(count, chance) }

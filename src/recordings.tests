@@ -42,6 +42,14 @@ test "says when it can't be done, and when it gave up" {
     == :over_max_states(3)
 }
 
+test "a seam reaches 0% just when no sound in the bag has a second copy" {
+  two = "clip a; clip b; target 0% within 1"
+  expect advice("{two} adding weight 2; rule bag seam 1") == :add(0, ratio(0, 1))
+  expect advice("{two}; rule bag seam 2") == :add(1, ratio(0, 1))
+  expect advice("{two} adding weight 2; rule bag seam 2") == :copies_repeat
+  expect advice("{two}; clip c weight 2; rule bag seam 2") == :copies_repeat
+}
+
 // The model's part of all plays that repeat, or none for a dead end.
 fn model_repeats(small: Pool, count: Int, weight: Weight, within: Int) -> F64? {
   var larger = copy small
@@ -79,7 +87,7 @@ test "the advice is what the model finds by trying each number" (
     .find_where(found => found is some(chance) and chance <= F64(tenths) / 10.0 + 1e-10)
   match fewest(small, target, Effort { max_states: 100_000, max_added: 3 }) {
     :add(count, _) => expect expected == count
-    :ban_too_short | :always_stuck | :over_max_added => expect expected is none
+    :ban_too_short | :copies_repeat | :always_stuck | :over_max_added => expect expected is none
     :over_max_states(_) => panic("a small pool wasn't solved")
   }
 }

@@ -131,6 +131,8 @@ pub fn verdict(
     lines.add("{outcome}: {style.chance(chance)} do.\n")
   }
 
+  // Copies of a sound are what makes a bag hopeless, and with those a seam can't reach 0% either.
+  other_rule = if target.limit.is_zero() { "weighted ban {target.within}" } else { "bag seam" }
   weight = recordings.added_weight(pool, target)
   lines.add(match advice {
     :add(0, _) => "No recordings need to be added."
@@ -138,8 +140,11 @@ pub fn verdict(
       "Add {count_recordings(count, weight)}, and {style.chance(chance)} will. No fewer will do."
     :ban_too_short =>
       "No number of recordings meets it. 0% needs a ban of {count_plays(target.within)}."
+    :copies_repeat =>
+      "No number of recordings meets it, as `bag seam` can play two copies of a sound in a row. "
+        + "Try `{other_rule}`."
     :always_stuck =>
-      "No number of recordings meets it, as they leave `bag ban` a dead end. Try `bag seam`."
+      "No number of recordings meets it, as they leave `bag ban` a dead end. Try `{other_rule}`."
     :over_max_added =>
       "NOT SOLVED: up to {count_recordings(effort.max_added, weight)} won't do. Raise --max-added."
     :over_max_states(count) =>

@@ -35,6 +35,17 @@ pub proof fn bag_has_a_copy(weights: [Int], rule: Rule, heard: [Int]) {
   bag_start_moves(weights.sum(), heard.size)
 }
 
+// No sound is drawn more often than it has copies, in any bag.
+pub proof fn no_bag_is_overdrawn(weights: [Int], rule: Rule, heard: [Int]) {
+  require are_positive(weights), can_happen(weights, rule, heard)
+  claim every copies in copies_left(weights, rule, heard) { copies >= 0 }
+
+  if heard.size > 0 {
+    no_bag_is_overdrawn(weights, rule, heard[..heard.size - 1])
+    bag_start_moves(weights.sum(), heard.size - 1)
+  }
+}
+
 // Whether this sound never comes twice within `ban` plays.
 pub spec fn is_spaced(heard: [Int], sound: Int, ban: Int) -> Bool {
   every later in 0..heard.size {

@@ -1,7 +1,8 @@
-// The two reasons why no number of recordings can meet a target.
+// The three reasons why no number of recordings can meet a target.
 import ../by_sound
 import ../history { History, bag_size, bag_start, can_happen, can_repeat, is_eligible, sound_of }
 import ../pool { Pool, Rule, is_well_formed, weights_of }
+import ./counting
 import ./doomed
 import ./safe
 
@@ -85,4 +86,64 @@ proof fn last_of_bag_comes_back(pool: Pool, plays: [Int]) {
   // Its ban kept its sound out of this bag, so it has all its copies and no later ban.
   prove every at in start..plays.size { sound_of(pool, plays[at]) != sound_of(pool, clip) }
   prove not plays[start..].has(clip)
+}
+
+// Under a seam rule, a sound that has two copies can come twice running in every bag.
+pub proof fn seam_lets_copies_meet(rule: Rule) {
+  require rule.method is :seam
+  claim every pool: Pool {
+    if is_well_formed(pool.clips) and pool.rule == rule and has_copies_or_too_few(pool) {
+      history.can_get_stuck(pool) or history.keeps_doubling(pool)
+    }
+  } by {
+    copies_meet(pool)
+  }
+}
+
+pub spec fn has_copies_or_too_few(pool: Pool) -> Bool {
+  weights = weights_of(pool.clips)
+  weights.size <= pool.rule.ban or any weight in weights { weight > 1 }
+}
+
+proof fn copies_meet(pool: Pool) {
+  require is_well_formed(pool.clips), pool.rule.method is :seam, has_copies_or_too_few(pool)
+  claim history.can_get_stuck(pool) or history.keeps_doubling(pool)
+
+  by_sound.weights_are_positive(pool)
+  by_sound.same_dead_ends(pool)
+  weights = weights_of(pool.clips)
+  if pool.rule.ban >= weights.size {
+    doomed.ban_covers_all(weights, pool.rule)
+  } else if weights.find_where(weight => weight > 1) is some(heavy) {
+    prove every past: History {
+      if can_happen(pool, past.plays) and history.is_first_in_bag(pool, past.plays, heavy) {
+        any clip in 0..pool.clips.size {
+          sound_of(pool, clip) == heavy and is_eligible(pool, past.plays, clip)
+        }
+      }
+    } by {
+      by_sound.sounds_follow(pool, past.plays)
+      second_copy_is_free(weights, pool.rule, by_sound.sounds_of(pool, past.plays), heavy)
+      by_sound.same_choices(pool, past.plays, heavy)
+    }
+
+    prove history.can_double(pool, heavy)
+  }
+}
+
+// The first copy was past its ban and didn't empty the bag, so nothing stops the second.
+proof fn second_copy_is_free(weights: [Int], rule: Rule, heard: [Int], sound: Int) {
+  require by_sound.are_positive(weights), rule.method is :seam
+  require 0 <= sound < weights.size, weights[sound] > 1
+  require by_sound.can_happen(weights, rule, heard), heard.last() == sound
+  require not by_sound.this_bag(weights, rule, heard[..heard.size - 1]).has(sound)
+  claim by_sound.is_eligible(weights, rule, heard, sound)
+
+  before = heard[..heard.size - 1]
+  history.bag_start_moves(weights.sum(), before.size)
+  counting.no_bag_is_overdrawn(weights, rule, before)
+  left = by_sound.copies_left(weights, rule, before)
+  prove left[sound] >= 2
+  prove left.sum() >= 2
+  prove bag_start(weights.sum(), heard.size) == bag_start(weights.sum(), before.size)
 }
