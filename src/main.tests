@@ -92,6 +92,22 @@ test "a rejected pool doesn't stop the next one" with scenarios {
   })
 }
 
+test "a dead end is rejected even if its sequence takes too many states to find" with scenarios {
+  input = "{three_clips}rule weighted ban 3\ntarget 0% within 3"
+  expected = """
+    wood: 3 clips, 3 sounds, weighted picks, no repeat within 3 plays
+
+      REJECTED: it can leave nothing eligible to play.
+      Finding the sequence takes over 2 memory states. Raise --max-states.
+
+    """
+  with_tool(() => {
+    run = run_command("--max-states 2", input: input)
+    expect run.exit_code == 1 and run.stdout.starts_with(expected)
+    expect run.stdout.contains("Target: ")
+  })
+}
+
 test "a pool with too many states gets no figures" with scenarios {
   expected = """
     wood: 3 clips, 3 sounds, shuffled bag
