@@ -51,9 +51,8 @@ fn read_pools(file: cli.FileOrDash?) -> List<Pool> {
 fn examine(listed: Pool, options: Options) -> (Text, Status) {
   proved require is_well_formed(listed.clips)
 
-  // The exit code says "rejected" only for a dead end, and "solved" only if there's none.
-  claim if result.1 is :rejected { history.can_get_stuck(listed) }
-  claim if result.1 is :solved { not history.can_get_stuck(listed) }
+  // A pool is rejected just when it has a dead end, whatever the limits on the work.
+  claim (result.1 is :rejected) == history.can_get_stuck(listed)
 
   style = report.Style { gaps: options.gaps, is_exact: options.exact }
   effort = recordings.Effort { max_states: options.max_states, max_added: options.max_added }
