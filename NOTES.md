@@ -27,7 +27,8 @@
 - Bans start empty and the first bag starts full. A dead end counts if it can be reached from there,
   however unlikely that is. Figures leave out anything that can only happen during that start.
 - A rejection's sequence is a shortest one, unless finding that takes more than `--max-states`.
-- A rule that has a dead end is NOT SOLVED if no sequence to it is found within `--max-states`.
+- If no sequence at all is found within `--max-states`, the rule is still rejected, and the report
+  says to raise that limit to see one.
 - A rejected pool gets no figures, but if it has a target it's still told how many recordings to add.
 - A number of recordings that leaves the rule a dead end doesn't meet a target.
 - A target is met when the exact figure equals it.

@@ -83,8 +83,8 @@ src/history.stet states the rules above over the whole history of plays, and the
 They hold for any pool and any length of play, but don't rule out a panic or giving up.
 
 **Proved**
-- A rule that can leave nothing to play never gets figures, and one that can't is never rejected.
-  Beside a rejection, the reason that's found for each clip is true.
+- A rule is rejected just when it can leave nothing to play, whatever the limits on the work.
+  Beside a rejection's sequence, the reason that's found for each clip is true.
 - The memory that's kept between plays, with all its shortcuts, gives each group of sounds just the
   odds that the whole history does. Joining memories into a chain, and solving it, are only tested.
 - Clips that `alike` lines link are one sound, and no others are. A sound weighs what its clips do.
@@ -112,6 +112,6 @@ these checks can't be skipped, and that the first two test just what's said here
   of up to five clips, with weights of up to a billion for weighted picks and up to nine for bags.
   The advice is compared with that model in floating point, and larger pools with simulated play.
 - That the search finds a sequence for a rule that has a dead end, and that it's a shortest one. If
-  finding any takes more than `--max-states`, the pool is NOT SOLVED.
+  finding any takes more than `--max-states`, the rule is rejected without one.
 - Reading the file, the report's layout and wording, and the exit codes.
 - That fractions are in lowest terms.

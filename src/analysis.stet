@@ -3,6 +3,7 @@ import ./dead_end
 import ./fraction { Fraction, paper_sum }
 import ./gaps { Gaps }
 import ./history
+import ./memory { TooManyStates }
 import ./pool { Pool, is_well_formed }
 
 // All of these are for the long run.
@@ -14,18 +15,20 @@ pub type Figures {
   // The shares total exactly one.
   claim paper_sum(@shares).top == paper_sum(@shares).bottom
 
-// A rejection holds the clips that leave nothing to play.
-pub type Outcome = solved(Figures) | rejected(List<Size>)
+// A rejection holds the clips that leave nothing to play, or none if it takes too many states to
+// find them.
+pub type Outcome = solved(Figures) | rejected(List<Size>?)
 
 // Gaps are worked out as far as `horizon` plays.
 pub fn analyze(pool: Pool, horizon: Int, max_states: Int) -> Outcome {
   proved require is_well_formed(pool.clips)
 
   // A rule is rejected just when it can leave nothing to play, and with a sequence that does.
-  claim if succeeds { (result is :rejected(_)) == history.can_get_stuck(pool) }
-  claim if succeeds and result is :rejected(plays) { history.gets_stuck(pool, plays) }
+  claim (succeeds and result is :rejected(_)) == history.can_get_stuck(pool)
+  claim if succeeds and result is :rejected(some(plays)) { history.gets_stuck(pool, plays) }
 
-  if dead_end.find(pool, max_states) is some(plays) { return :rejected(plays) }
+  plays = dead_end.find(pool, max_states) catch TooManyStates(_) { return :rejected(none) }
+  if plays is not none { return :rejected(plays) }
   :solved(solve(pool, horizon, max_states))
 }
 

@@ -63,7 +63,8 @@ fn examine(listed: Pool, options: Options) -> (Text, Status) {
 
   (findings, status) = match outcome {
     :solved(figures) => (report.tables(listed, figures, style), Status.solved)
-    :rejected(plays) => (report.rejection(listed, plays), Status.rejected)
+    :rejected(some(plays)) => (report.rejection(listed, plays), Status.rejected)
+    :rejected(none) => (report.rejection_without_sequence(effort), Status.rejected)
   }
 
   target = listed.target else return (findings, status)

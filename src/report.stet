@@ -115,6 +115,13 @@ pub fn rejection(pool: Pool, plays: [Size]) -> Text {
     + section(unicode.format_table(rows, []))
 }
 
+pub fn rejection_without_sequence(effort: Effort) -> Text {
+  section(
+    "REJECTED: it can leave nothing eligible to play.\n"
+      + "Finding the sequence takes {too_many_states(effort)}"
+  )
+}
+
 // `now` is the part of all plays that repeat with no recordings added, or none for a rejected rule.
 pub fn verdict(
   pool: Pool,

@@ -33,6 +33,7 @@ pool "weighted ban 4" "$(seq 12)" "target 0% within 4" | expect 0 "Met: 0% do."
 pool "weighted ban 1" "1000000000 1000000000" | expect 0 "1/2"
 pool "weighted ban 1000000000" "1 2 3" "target 1% within 1" | expect 1 "c3 c2 c1"
 pool "bag ban 2" "$(seq 20)" | expect 1 "REJECTED"
+pool "bag seam 2" "1000000000 1" | expect 1 "Finding the sequence takes over 1,000,000"
 pool "weighted ban 9" "$(seq 14)" | expect 3 "over 1,000,000 memory states"
 
 if [ -w /dev/full ]; then
