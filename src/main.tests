@@ -62,6 +62,7 @@ test "--exact prints fractions, and the gaps stop at the longest" with scenarios
     """
   with_tool(() => {
     expect run_command("wood --exact").stdout.ends_with(expected)
+    expect run_command("wood --exact --gaps 1000000000").stdout.ends_with(expected)
   })
 }
 
