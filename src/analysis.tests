@@ -54,6 +54,24 @@ test "every figure matches the model, for each rule on pools of four" {
   compare_with_model(model.small_pool(each(1, 2, 3), more, each(Method.all), each(0, 1, 2, 3)))
 }
 
+test "looking past the longest gap changes nothing, however far" (
+  first: SmallWeight,
+  more: List<SmallClip>,
+  method: Method,
+  ban: SmallBan,
+) {
+  small = model.small_pool(first, more, method, ban)
+  :solved(near) = analyze(small, 15, 10_000) else return
+  if near.sounds().any(sound => sound.longest is none) { return }
+
+  far = solve(small, pool.max_number, 10_000)
+  for plays in 0..=15 {
+    expect far.repeats_within(plays) == near.repeats_within(plays)
+  }
+
+  expect far.repeats_within(pool.max_number).is_one()
+}
+
 type SoundLabel = Int where 0 <= it < 6
 
 // Clips with one label are alike, wherever they are in the list.
