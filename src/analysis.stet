@@ -63,6 +63,6 @@ pub fn Figures.sounds(self) -> List<Gaps> { @weights.map(weight => @by_weight[we
 pub fn Figures.repeats_within(self, plays: Int) -> Fraction {
   fraction.total(@by_weight.map((weight, sound) => {
     count = fraction.ratio(@weights.count(other => other == weight), 1)
-    count.mul(sound.share).mul(sound.within[plays])
+    count.mul(sound.share).mul(sound.within(plays))
   }))
 }

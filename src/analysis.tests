@@ -19,7 +19,7 @@ fn compare_with_model(small: Pool) {
   for sound, solved in figures.sounds() {
     by_gap = exact_model.gap_chances(small, states, chances, sound, far)
     for gap in 0..=far {
-      expect solved.share.mul(solved.within[gap]) == total(by_gap[..gap + 1])
+      expect solved.share.mul(solved.within(gap)) == total(by_gap[..gap + 1])
       repeats[gap] = repeats[gap].add(total(by_gap[..gap + 1]))
     }
 

@@ -7,15 +7,15 @@ import ./pool { Rule }
 import ./steady
 
 // All of these are for the long run.
-pub data Gaps {
-  share: Fraction,         // The part of all plays that are this sound.
-  within: List<Fraction>,  // `within[n]` is the part of its gaps that are at most n.
-  shortest: Int,
-  longest: Int?,  // This is none if a gap can be any length.
+pub type Gaps {
+  pub readonly share: Fraction,  // The part of all plays that are this sound.
+  pub readonly shortest: Int,
+  pub readonly longest: Int?,  // This is none if a gap can be any length.
+  at_most: List<Fraction>,     // `within` of each number, until the horizon or the longest gap.
 }
 
-// Solves the sound at `sound` in `weights`, with `within` filled in up to `horizon`. The rule
-// mustn't have a dead end.
+// Solves the sound at `sound` in `weights`, for gaps of up to `horizon`. The rule mustn't have a
+// dead end.
 pub fn solve(weights: [Int], sound: Size, rule: Rule, horizon: Int, max_states: Int) -> Gaps {
   // With no ban, the other sounds only matter by their total weight, and merging them saves states.
   rest = weights.sum() - weights[sound]
@@ -30,18 +30,24 @@ pub fn solve(weights: [Int], sound: Size, rule: Rule, horizon: Int, max_states: 
   silence = silent_moves(explored, starts)
   Gaps {
     share: just_heard.total(),
-    within: chances_within(explored, Spread.in_proportion(just_heard.parts), horizon),
     shortest: shortest_gap(explored, silence),
     longest: longest_gap(silence),
+    at_most: chances_within(explored, Spread.in_proportion(just_heard.parts), horizon),
   }
 }
 
 pub fn Gaps.average(self) -> Fraction { @share.inverse() }
 
-// Plays on from just after the sound, and drops whatever chance plays it again.
+// The part of its gaps that are at most `plays`, up to the horizon.
+pub fn Gaps.within(self, plays: Int) -> Fraction {
+  last = @at_most.size - 1
+  @at_most[if @at_most[last].is_one() { min(plays, last) } else { plays }]
+}
+
+// Plays on from just after the sound, and drops whatever chance plays it again, until none is left.
 fn chances_within(explored: Chain, take just_heard: Spread, horizon: Int) -> List<Fraction> {
   var unheard = just_heard, within: List<Fraction> = [fraction.ratio(0, 1)]
-  for _ in 0..horizon {
+  while within.size <= horizon and not unheard.parts.is_empty() {
     unheard = explored.step(unheard, move => not move.is_heard)
     within.push(fraction.ratio(1, 1).sub(unheard.total()))
   }

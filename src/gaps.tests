@@ -3,7 +3,7 @@
 fn summary(weights: [Int], rule: Rule, horizon: Int) -> Text {
   gaps = solve(weights, 0, rule, horizon, 1000)
   longest = gaps.longest.map(plays => "{plays}") else "any"
-  chances = gaps.within[1..].map(chance => chance.exact()).join(" ")
+  chances = List.filled_by(horizon, at => gaps.within(at + 1).exact()).join(" ")
   "{gaps.shortest}, {gaps.average().exact()}, {longest}: {chances}"
 }
 

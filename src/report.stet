@@ -63,7 +63,7 @@ fn sound_table(pool: Pool, figures: Figures, style: Style) -> Text {
       "{gaps.shortest}",
       style.number(gaps.average()),
       gaps.longest.map(plays => "{plays}") else "no limit",
-      style.chance(gaps.within[window]),
+      style.chance(gaps.within(window)),
     ])
   }
 
