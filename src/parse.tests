@@ -34,6 +34,16 @@ test "a file from a Windows editor is read" {
   expect parse("\u{feff}pool p\r\n\tclip a\r\n\trule bag\r\n") == parse("pool p\nclip a\nrule bag")
 }
 
+test "a weight that's pasted with no-break spaces is still a weight" {
+  expect parse("pool p\nclip a\u{a0}weight\u{a0}3\nrule bag")[0].clips
+    == [Clip { name: "a", weight: 3, sound: 0 }]
+}
+
+test "a comment that ends in a lone CR doesn't hide the next line" {
+  expect refusal("pool p\nclip a\nclip b\nrule bag # note\ralike a b")
+    == "4: the line has a line break that isn't LF or CR LF"
+}
+
 type ClipNumber = Int where 0 <= it < 6
 
 test "clips share a sound just when alike lines link them" (pairs: List<(ClipNumber, ClipNumber)>) {
