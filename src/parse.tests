@@ -44,6 +44,19 @@ test "a comment that ends in a lone CR doesn't hide the next line" {
     == "4: the line has a line break that isn't LF or CR LF"
 }
 
+test "whatever looks like a space parts words, and no line break is taken for one" {
+  blanks = List
+    .filled_by(0x3001, code => Char.of(u32(code)) else panic("not a character"))
+    .filter(c => c.is_space() and c != '\n')
+  blank = blanks[each(0..blanks.size)]
+  text = "pool p\nrule bag\nclip a{blank}weight{blank}3{blank}#{blank}clip{blank}b{blank}\n"
+  if blank is '\u{b}' | '\u{c}' | '\r' | '\u{85}' | '\u{2028}' | '\u{2029}' {
+    expect refusal(text) == "3: the line has a line break that isn't LF or CR LF"
+  } else {
+    expect parse(text) == parse("pool p\nrule bag\nclip a weight 3")
+  }
+}
+
 type ClipNumber = Int where 0 <= it < 6
 
 test "clips share a sound just when alike lines link them" (pairs: List<(ClipNumber, ClipNumber)>) {
