@@ -34,5 +34,7 @@
 - A target is met when the exact figure equals it.
 - A mistake anywhere in the file stops the run before anything is printed.
 - If pools end differently, a rejection's exit code wins over that of a pool that wasn't solved.
+- Any Unicode space parts words, even a no-break one. Lines end in LF or CR LF, and another kind of
+  line break inside a line is a mistake, even in a comment.
 - Names are case-sensitive, and a clip's name only has to be unique in its pool.
 - Whole numbers go up to 1,000,000,000, which keeps their sums from overflowing.

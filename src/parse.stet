@@ -1,6 +1,7 @@
 // Reads a designer's file. README.md describes the format.
 import big { Nat }
 import system
+import unicode
 import ./fraction { Fraction }
 import ./pool { Clip, Plays, Pool, Rule, Target, Weight, is_well_formed, max_number }
 
@@ -43,8 +44,17 @@ pub fn parse(input: [u8]) -> List<Pool> {
 
 // A comment begins at the start of a word, so that a clip can be called C#4.
 fn words_before_comment(line: Str) -> List<Str> {
-  words = line.words().list()
+  // An editor may show what follows one of these as a line of its own, which a comment would hide.
+  if unicode.trim(line).char_list().any(is_line_break) {
+    fail Mistake { message: "the line has a line break that isn't LF or CR LF" }
+  }
+
+  words = unicode.words(line)
   copy words[..words.find_where(word => word.starts_with("#")) else words.size]
+}
+
+fn is_line_break(c: Char) -> Bool {
+  c is '\u{b}' | '\u{c}' | '\r' | '\u{85}' | '\u{2028}' | '\u{2029}'
 }
 
 fn read_line(edit drafts: List<Draft>, line: Int, words: [Str]) {
