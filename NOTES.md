@@ -11,7 +11,12 @@
 - **What is an added recording like?** We take it to be alike to nothing, and as heavy as the
   pool's lightest clip unless the target gives a weight.
 - **How small is a small pool?** The spec gives no size, so no pool is refused for its size. The
-  work stops at `--max-states` and `--max-added`, says so, and the user can raise both.
+  work stops at `--max-states` and `--max-added`, says so, and the user can raise both. Neither
+  limits the time, and README.md lists small pools that take minutes. Should there be a time limit?
+- **Must a rejection give its sequence, however long?** We stop looking at `--max-states`, and
+  reject the rule without one. At the default, that takes a bag of many thousands of copies.
+- **May a rounded figure seem to contradict its verdict?** We round to hundredths and judge exactly,
+  so a target of 11.11% can be "Missed: 11.11% do." More digits could be shown where they matter.
 
 ## Rules that must always hold
 1. Every figure is exact. Only a printed decimal is rounded, and something that can happen is never

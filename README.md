@@ -78,6 +78,12 @@ there are and how long the ban is. A thousand equal clips take 0.1 s, and twelve
 under `weighted ban 4` take 2 s. A target takes about that again for each recording that it needs.
 A million states take about 0.8 GB with 14 different weights, and more in proportion with more.
 
+`--max-states` doesn't limit the time, and some pools take minutes well below it:
+- A long seam over uneven weights. Weights 1 to 6 take 1 s under `bag seam 3`, and 100 s under
+  `bag seam 5`, where the exact figures have over a thousand digits.
+- A bag of many copies. Weights 50, 30 and 20 are instant under `bag`, but 500, 300 and 200 take 25 s.
+- A `--gaps` or `within` in the tens of thousands, where gaps have no limit.
+
 ## How sure the answers are
 src/history.stet states the rules above over the whole history of plays, and the proofs go by that.
 They hold for any pool and any length of play, but don't rule out a panic or giving up.
@@ -102,7 +108,7 @@ They hold for any pool and any length of play, but don't rule out a panic or giv
   there's no bag. That such a chance comes to more than 0% in the long run is argued by hand.
 
 **Checked on every run,** which stops with a panic sooner than print a wrong report. It's proved that
-these checks can't be skipped, and that the first two test just what's said here.
+the first two can't be skipped, and that they test just what's said here.
 - The shares of all clips total exactly one.
 - A rejection's sequence is one that the rule can play, and it leaves nothing eligible.
 - The long-run chances of the memory states are left exactly as they were by one more play.
@@ -113,5 +119,6 @@ these checks can't be skipped, and that the first two test just what's said here
   The advice is compared with that model in floating point, and larger pools with simulated play.
 - That the search finds a sequence for a rule that has a dead end, and that it's a shortest one. If
   finding any takes more than `--max-states`, the rule is rejected without one.
-- Reading the file, the report's layout and wording, and the exit codes.
+- That the search for recordings only gives up where a higher limit would help.
+- Reading the file, the report's layout and wording, its "Met" or "Missed", and the exit codes.
 - That fractions are in lowest terms.
