@@ -81,7 +81,8 @@ A million states take about 0.8 GB with 14 different weights, and more in propor
 `--max-states` doesn't limit the time, and some pools take minutes well below it:
 - A long seam over uneven weights. Weights 1 to 6 take 1 s under `bag seam 3`, and 100 s under
   `bag seam 5`, where the exact figures have over a thousand digits.
-- A bag of many copies. Weights 50, 30 and 20 are instant under `bag`, but 500, 300 and 200 take 25 s.
+- A bag of many copies. Weights 50, 30 and 20 are instant under `bag`, but ten times those
+  take 25 s.
 - A `--gaps` or `within` in the tens of thousands, where gaps have no limit.
 
 ## How sure the answers are
