@@ -40,10 +40,7 @@ pub proof fn no_bag_is_overdrawn(weights: [Int], rule: Rule, heard: [Int]) {
   require are_positive(weights), can_happen(weights, rule, heard)
   claim every copies in copies_left(weights, rule, heard) { copies >= 0 }
 
-  if heard.size > 0 {
-    no_bag_is_overdrawn(weights, rule, heard[..heard.size - 1])
-    bag_start_moves(weights.sum(), heard.size - 1)
-  }
+  if heard.size > 0 { no_bag_is_overdrawn(weights, rule, heard[..heard.size - 1]) }
 }
 
 // Whether this sound never comes twice within `ban` plays.

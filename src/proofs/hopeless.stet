@@ -140,10 +140,8 @@ proof fn second_copy_is_free(weights: [Int], rule: Rule, heard: [Int], sound: In
   claim by_sound.is_eligible(weights, rule, heard, sound)
 
   before = heard[..heard.size - 1]
-  history.bag_start_moves(weights.sum(), before.size)
   counting.no_bag_is_overdrawn(weights, rule, before)
   left = by_sound.copies_left(weights, rule, before)
   prove left[sound] >= 2
-  prove left.sum() >= 2
   prove bag_start(weights.sum(), heard.size) == bag_start(weights.sum(), before.size)
 }
