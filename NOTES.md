@@ -1,42 +1,44 @@
 # Notes
 
 ## Open questions about the spec
-- **Is "alike" transitive?** We say yes. If a is alike to b, and b to c, all three are one *sound*.
-  That can only overstate repetition, and the report shows which clips were joined.
-- **Does a ban know which clips are alike?** We say yes: it bans the sound, and so every clip of it.
-  An engine that bans only the very clip that it played will repeat more than we report.
-- **What is a weight in a bag?** We take it as the number of copies of the clip in each bag.
-- **What is a repetition target?** We take it as "at most P% of plays repeat a sound that was heard
-  in the N plays before", in the long run.
-- **What is an added recording like?** We take it to be alike to nothing, and as heavy as the
-  pool's lightest clip unless the target gives a weight.
-- **How small is a small pool?** The spec gives no size, so no pool is refused for its size. The
-  work stops at `--max-states` and `--max-added`, says so, and the user can raise both. Neither
-  limits the time, and README.md lists small pools that take minutes. Should there be a time limit?
-- **Must a rejection give its sequence, however long?** We stop looking at `--max-states`, and
-  reject the rule without one. At the default, that takes a bag of many thousands of copies.
-- **May a rounded figure seem to contradict its verdict?** We round to hundredths and judge exactly,
-  so a target of 11.11% can be "Missed: 11.11% do." More digits could be shown where they matter.
+- **Under `bag seam N soft`, is a sound still banned once the ban has given way to it?** We say yes,
+  since "the next pick tries the whole ban again". Its second copy can then count as giving way too.
+- **With `by clip` or `soft`, should a hopeless 0% target still be told that no number will do?** We
+  say no. It always gets the search of N + 1 recordings and its last line, even if `within` is longer
+  than the ban or `bag ban` keeps its dead end.
 
 ## Rules that must always hold
 1. Every figure is exact. Only a printed decimal is rounded, and something that can happen is never
    shown as 0%.
 2. The long-run shares of all clips total exactly one.
-3. Clips that I marked as alike count as repeats of one another, in gaps, bans and targets.
+3. Clips that I marked as alike count as repeats of one another in gaps and targets, and in bans
+   unless the ban is `by clip`.
 4. A rule that can leave nothing to play is rejected, with a sequence that really causes it. A rule
-   that can't is never rejected.
+   that can't is never rejected, and a soft rule can't.
 5. A repeat across a reshuffle counts like any other.
 6. The number of recordings that I'm told to add meets my target, and no smaller number does.
+7. A soft ban gives way only when it must, and by no more than it must. Where the same rule without
+   `soft` has no dead end, every share and gap is the same.
+8. `by clip` and `soft` cost nothing to a pool that uses neither, in its report or in its time.
 
 ## Other rules
 - Bans start empty and the first bag starts full. A dead end counts if it can be reached from there,
   however unlikely that is. Figures leave out anything that can only happen during that start.
+- If the first plays lock a rule into one of several patterns, shares and chances are averaged by how
+  likely each is from a fresh start. The shortest and longest gaps are the extremes over them all.
+- An added recording is alike to nothing.
+- No pool is refused for its size, and there's no time limit.
+- A verdict goes by the exact figure and the report shows only hundredths, so a target of 11.11% can
+  be "Missed: 11.11% do."
 - A rejection's sequence is a shortest one, unless finding that takes more than `--max-states`.
 - If no sequence at all is found within `--max-states`, the rule is still rejected, and the report
   says to raise that limit to see one.
 - A rejected pool gets no figures, but if it has a target it's still told how many recordings to add.
 - A number of recordings that leaves the rule a dead end doesn't meet a target.
 - A target is met when the exact figure equals it.
+- With `by clip` or `soft` and a ban of N, a 0% target tries up to N + 1 recordings. Finding none
+  isn't giving up, unless `--max-added` is below N + 1 or a number has too many states.
+- With a ban of 0, `by clip` and `soft` change nothing in the report, not even the advice.
 - A mistake anywhere in the file stops the run before anything is printed.
 - If pools end differently, a rejection's exit code wins over that of a pool that wasn't solved.
 - Any Unicode space parts words, even a no-break one. Lines end in LF or CR LF, and another kind of
