@@ -16,11 +16,13 @@ pub fn obstacle(pool: Pool, plays: [Size], clip: Size) -> Obstacle? {
   claim (result == :used_up) == history.is_used_up(pool, plays, clip)
   claim if result == :banned { history.is_banned(pool, plays, clip) }
 
-  // A clip that's alike to one of the last `ban` is refused, unless the ban is only for the seam.
+  // One of the last `ban` clips is refused, and so is a clip that's alike to it unless the ban is
+  // by clip. A ban that's only for the seam may let either through.
   claim every at in 0..plays.size {
     is_recent = plays.size - at <= pool.rule.ban
     is_alike = pool.clips[plays[at]].sound == pool.clips[clip].sound
-    if is_recent and is_alike and pool.rule.method is not :seam { result is not none }
+    is_covered = plays[at] == clip or (is_alike and not pool.rule.is_by_clip)
+    if is_recent and is_covered and pool.rule.method is not :seam { result is not none }
   }
 
   bag_start = plays.size - plays.size % pool.clips.sum(each_clip => Int(each_clip.weight))
@@ -29,7 +31,7 @@ pub fn obstacle(pool: Pool, plays: [Size], clip: Size) -> Obstacle? {
 
   ban_end = if pool.rule.method is :seam { bag_start } else { plays.size }
   for at in max(plays.size - pool.rule.ban, 0)..ban_end {
-    if pool.clips[plays[at]].sound == pool.clips[clip].sound { return :banned }
+    if pool.unit(plays[at]) == pool.unit(clip) { return :banned }
   }
 
   none
@@ -60,7 +62,7 @@ pub fn exists(pool: Pool) -> Bool {
     by_sound.same_dead_ends(pool)
   }
 
-  weights = pool.sound_weights()
+  weights = pool.unit_weights()
   rule = pool.rule
   if rule.ban >= weights.size {
     proof doomed.ban_covers_all(weights, rule)
@@ -94,7 +96,7 @@ pub fn find(pool: Pool, max_states: Int) -> List<Size>? {
 
   if not exists(pool) { return none }
 
-  weights = pool.sound_weights()
+  weights = pool.unit_weights()
   some_path =
     search(weights, pool.rule, :depth_first, max_states) else panic("the search missed a dead end")
   shortest = search(weights, pool.rule, :breadth_first, max_states) catch TooManyStates(_) { none }
@@ -151,14 +153,14 @@ fn path_to(seen: Map<Memory, Arrival?>, end: Size) -> List<Sound> {
 
 // Replays a path with every sound tagged, to learn which sounds and clips can stand for its steps.
 fn name_clips(pool: Pool, path: [Sound]) -> List<Size> {
-  var current = Memory.start(pool.sound_weights(), at => Size(at)), plays = List<Size>()
+  var current = Memory.start(pool.unit_weights(), at => Size(at)), plays = List<Size>()
   for step in path {
     group = current.groups.find_where(group => Sound { ..group.sound, tag: none } == step)
       else panic("no sound is in the condition that the path needs")
-    sound = current.groups[group].sound.tag
+    unit = current.groups[group].sound.tag
     clips = List
       .filled_by(pool.clips.size, at => Size(at))
-      .filter(clip => pool.clips[clip].sound == sound and obstacle(pool, plays, clip) is none)
+      .filter(clip => pool.unit(clip) == unit and obstacle(pool, plays, clip) is none)
     plays.push(clips.first() else panic("an eligible sound has no eligible clip"))
     current = current.after(pool.rule, group)
   }

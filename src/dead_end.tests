@@ -62,7 +62,7 @@ test "finds a shortest dead end just when the model has one" (
   method: Method,
   ban: SmallBan,
 ) {
-  small = model.small_pool(first, more, method, ban)
+  small = model.worded(model.small_pool(first, more, method, ban), each(false, true))
   states = model.picks_by_state(small)
   found = find(small, 10_000)
   expect found.map(plays => plays.size) == model.plays_to_dead_end(states)

@@ -8,6 +8,11 @@ pub spec fn sound_of(pool: Pool, clip: Int) -> Int {
   if 0 <= clip < pool.clips.size { pool.clips[clip].sound } else { -1 }
 }
 
+// What a play of this clip bans: its sound, or under `by clip` only the clip itself.
+pub spec fn unit_of(pool: Pool, clip: Int) -> Int {
+  if pool.rule.is_by_clip { clip } else { sound_of(pool, clip) }
+}
+
 // The plays that came before the latest reshuffle, once there have been `played` in all.
 pub spec fn bag_start(bag_size: Int, played: Int) -> Int {
   claim if played >= 0 { 0 <= result <= played }
@@ -24,11 +29,11 @@ pub spec fn is_used_up(pool: Pool, plays: [Int], clip: Int) -> Bool {
     and plays[bag_start(bag_size(pool), plays.size)..].count_of(clip) >= pool.clips[clip].weight
 }
 
-// Whether this clip, or one that's alike, is among the last `ban` plays. Under a seam rule, only
-// the plays from before the latest reshuffle count.
+// Whether this clip's unit is among the last `ban` plays. Under a seam rule, only the plays from
+// before the latest reshuffle count.
 pub spec fn is_banned(pool: Pool, plays: [Int], clip: Int) -> Bool {
   any at in 0..plays.size {
-    sound_of(pool, plays[at]) == sound_of(pool, clip)
+    unit_of(pool, plays[at]) == unit_of(pool, clip)
       and plays.size - at <= pool.rule.ban
       and (pool.rule.method is not :seam or at < bag_start(bag_size(pool), plays.size))
   }

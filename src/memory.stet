@@ -3,6 +3,8 @@
 // A rule treats clips that are alike as one sound, and can't tell two sounds of one weight apart.
 // So a Memory only counts how many sounds are in each condition. That makes a bag of 20 equal clips
 // 20 states and not a million, and loses nothing. To keep track of one sound, give it a tag.
+//
+// A ban by clip doesn't know what's alike, so for that rule each "sound" here is a single clip.
 part proofs/memory
 
 import ./conditions { Condition, Run }

@@ -19,6 +19,11 @@ pub fn small_pool(first: SmallWeight, more: [SmallClip], method: Method, ban: Sm
   Pool { name: "small", clips, rule: Rule { method, ban } }
 }
 
+// The same pool, with words added to its rule.
+pub fn worded(take plain: Pool, is_by_clip: Bool) -> Pool {
+  Pool { ..plain, rule: Rule { ..plain.rule, is_by_clip } }
+}
+
 // `recent` has the latest play first, and `drawn` counts each clip's plays from this bag.
 data Player { recent: List<Int>, drawn: List<Int> }
 
@@ -30,7 +35,8 @@ fn Player.odds(self, pool: Pool, clip: Int) -> Int {
   for ago, heard in @recent {
     is_in_this_bag = ago < @drawn.sum()
     if pool.rule.method == :seam and is_in_this_bag { continue }
-    if pool.clips[heard].sound == pool.clips[clip].sound { return 0 }
+    if heard == clip { return 0 }
+    if not pool.rule.is_by_clip and pool.clips[heard].sound == pool.clips[clip].sound { return 0 }
   }
 
   pool.clips[clip].weight - @drawn[clip]

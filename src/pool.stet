@@ -15,8 +15,12 @@ pub type Method =
   | bag       // A bag holds `weight` copies of each clip, and is refilled once it's empty.
   | seam      // The same, but only plays from before the latest reshuffle ban anything.
 
-// A sound is banned if it was heard in the last `ban` plays.
-pub data Rule { method: Method, ban: Plays = 0 }
+// A *unit* is what one play bans, and it's banned if it was heard in the last `ban` plays.
+pub data Rule {
+  method: Method,
+  ban: Plays = 0,
+  is_by_clip: Bool = false,  // Each clip is a unit. Otherwise each sound is.
+}
 
 // At most the part `limit` of all plays may repeat a sound from the last `within` plays. `percent`
 // is that limit as it was written, and `weight` is for the recordings that may be added to meet it.
@@ -74,4 +78,23 @@ pub fn Pool.sound_weights(self) -> List<Int> {
   }
 
   weights
+}
+
+pub spec fn unit_weights_of(pool: Pool) -> [Int] {
+  if pool.rule.is_by_clip {
+    pool.clips.map(clip => Int(clip.weight))
+  } else {
+    weights_of(pool.clips)
+  }
+}
+
+pub fn Pool.unit_weights(self) -> List<Int> {
+  claim result == unit_weights_of(self)
+
+  if @rule.is_by_clip { @clips.map(clip => Int(clip.weight)) } else { @sound_weights() }
+}
+
+// The position in `unit_weights` of this clip's unit.
+pub fn Pool.unit(self, clip: Size) -> Size {
+  if @rule.is_by_clip { clip } else { @clips[clip].sound }
 }
