@@ -6,11 +6,14 @@ import ./history
 import ./memory { TooManyStates }
 import ./pool { Pool, is_well_formed }
 
+// The weights of a sound's units, in order.
+type Kind = List<Int>
+
 // All of these are for the long run.
 pub type Figures {
   pub readonly shares: List<Fraction>,  // The part of all plays that each clip has.
-  weights: List<Int>,                   // The weight of each sound.
-  by_weight: Map<Int, Gaps>,
+  kinds: List<Size>,                    // Each sound's position in `by_kind`.
+  by_kind: Map<Kind, Gaps>,
 }
   // The shares total exactly one.
   claim paper_sum(@shares).top == paper_sum(@shares).bottom
@@ -37,32 +40,53 @@ pub fn solve(pool: Pool, horizon: Int, max_states: Int) -> Figures {
   proved require not history.can_get_stuck(pool)
   claim if succeeds { result.shares.size == pool.clips.size }
 
-  // Sounds of one weight are interchangeable, so one of them is solved for all.
-  weights = pool.sound_weights()
-  var by_weight = Map<Int, Gaps>()
-  for sound, weight in weights {
-    if not by_weight.has(weight) {
-      by_weight[weight] = gaps.solve(weights, sound, pool.rule, horizon, max_states)
+  // Sounds whose units have the same weights are interchangeable, so one of them is solved for all.
+  weights = pool.unit_weights()
+  var by_kind = Map<Kind, Gaps>(), kinds = List<Size>()
+  for units in units_by_sound(pool) {
+    kind = units.map(unit => weights[unit]).sorted()
+    kinds.push(by_kind.position(kind) else by_kind.size)
+    if not by_kind.has(kind) {
+      by_kind[kind] = gaps.solve(weights, units, pool.rule, horizon, max_states)
     }
   }
 
-  shares = pool.clips.map(clip => {
-    weight = weights[clip.sound]
-    by_weight[weight].share.mul(fraction.ratio(clip.weight, weight))
+  // A unit that's only part of a sound has to be followed on its own, for its share.
+  var unit_shares = Map<Int, Fraction>()
+  for unit, weight in weights {
+    if unit_shares.has(weight) { continue }
+    unit_shares[weight] =
+      by_kind.get([weight])?.share else gaps.solve(weights, [unit], pool.rule, 0, max_states).share
+  }
+
+  shares = List.filled_by(pool.clips.size, clip => {
+    weight = weights[pool.unit(clip)]
+    unit_shares[weight].mul(fraction.ratio(pool.clips[clip].weight, weight))
   })
 
   // Each weight was solved on its own and nothing is scaled to fit, so this is a real check.
   if not fraction.total(shares).is_one() { panic("the shares don't total one") }
-  Figures { shares, weights, by_weight }
+  Figures { shares, kinds, by_kind }
+}
+
+fn units_by_sound(pool: Pool) -> List<List<Size>> {
+  var units = List<List<Size>>()
+  for at, clip in pool.clips {
+    units.grow_to(clip.sound + 1, [])
+    units[clip.sound].push_unique(pool.unit(at))
+  }
+
+  units
 }
 
 // The gaps of each sound.
-pub fn Figures.sounds(self) -> List<Gaps> { @weights.map(weight => @by_weight[weight]) }
+pub fn Figures.sounds(self) -> List<Gaps> { @kinds.map(kind => @by_kind.value_at(kind)) }
 
 // The part of all plays that repeat a sound from the last `plays` plays, up to the horizon.
 pub fn Figures.repeats_within(self, plays: Int) -> Fraction {
-  fraction.total(@by_weight.map((weight, sound) => {
-    count = fraction.ratio(@weights.count(other => other == weight), 1)
+  fraction.total(List.filled_by(@by_kind.size, kind => {
+    sound = @by_kind.value_at(kind)
+    count = fraction.ratio(@kinds.count(other => other == kind), 1)
     count.mul(sound.share).mul(sound.within(plays))
   }))
 }

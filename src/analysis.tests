@@ -54,6 +54,26 @@ test "every figure matches the model, for each rule on pools of four" {
   compare_with_model(model.small_pool(each(1, 2, 3), more, each(Method.all), each(0, 1, 2, 3)))
 }
 
+test "every figure by clip matches the model" (
+  first: SmallWeight,
+  more: List<SmallClip>,
+  method: Method,
+  ban: SmallBan,
+) {
+  compare_with_model(model.worded(model.small_pool(first, more, method, ban), true))
+}
+
+// A ban of 3 locks these into an order, and the weights make some orders likelier than others.
+test "every figure by clip matches the model, for each rule on pools of four" {
+  more = [
+    SmallClip { weight: 1, is_like_previous: true },
+    SmallClip { weight: each(1, 2), is_like_previous: false },
+    SmallClip { weight: 1, is_like_previous: each(false, true) },
+  ]
+  plain = model.small_pool(each(1, 2, 3), more, each(Method.all), each(0, 1, 2, 3))
+  compare_with_model(model.worded(plain, true))
+}
+
 test "looking past the longest gap changes nothing, however far" (
   first: SmallWeight,
   more: List<SmallClip>,
@@ -91,7 +111,7 @@ fn pool_of(listed: [(Weight, SoundLabel)], rule: Rule) -> Pool {
 type AnyClips = List<(Weight, SoundLabel)> where 1 <= it.size <= 4
 
 test "weighted picks match the model, whatever the weights" (clips: AnyClips, ban: SmallBan) {
-  compare_with_model(pool_of(clips, Rule { method: :weighted, ban }))
+  compare_with_model(pool_of(clips, Rule { method: :weighted, ban, is_by_clip: each(false, true) }))
 }
 
 test "weights that floats couldn't tell apart match the model" {

@@ -16,10 +16,11 @@ pub data Chain { states: List<State> }
 // The chance of being in each state is its part over the whole. States with no chance are left out.
 pub data Spread { parts: Map<Size, Nat>, whole: Nat }
 
-// Follows the sound at `followed` in `weights`. The rule mustn't have a dead end.
-pub fn Chain.explore(weights: [Int], followed: Size, rule: Rule, max_states: Int) -> Chain {
+// Follows the sound whose units are at `followed` in `weights`. The rule mustn't have a dead end.
+pub fn Chain.explore(weights: [Int], followed: [Size], rule: Rule, max_states: Int) -> Chain {
   var seen = Map<Memory, Bool>(), states = List<State>()
-  seen[Memory.start(weights, at => if at == followed { Size(at) } else { none })] = true
+  seen[Memory.start(weights, at => if followed.any(unit => unit == at) { Size(0) } else { none })] =
+    true
   while states.size < seen.size {
     if seen.size > max_states { fail TooManyStates {} }
     current = copy seen.key_at(states.size)

@@ -14,18 +14,19 @@ pub type Gaps {
   at_most: List<Fraction>,     // `within` of each number, until the horizon or the longest gap.
 }
 
-// Solves the sound at `sound` in `weights`, for gaps of up to `horizon`. The rule mustn't have a
-// dead end.
-pub fn solve(weights: [Int], sound: Size, rule: Rule, horizon: Int, max_states: Int) -> Gaps {
+// Solves the sound whose units are at `units` in `weights`, for gaps of up to `horizon`. The rule
+// mustn't have a dead end.
+pub fn solve(weights: [Int], units: [Size], rule: Rule, horizon: Int, max_states: Int) -> Gaps {
   // With no ban, the other sounds only matter by their total weight, and merging them saves states.
-  rest = weights.sum() - weights[sound]
+  own = units.sum(unit => weights[unit])
+  rest = weights.sum() - own
   explored = if rule.ban == 0 and rest > 0 {
-    Chain.explore([weights[sound], rest], 0, rule, max_states)
+    Chain.explore([own, rest], [0], rule, max_states)
   } else {
-    Chain.explore(weights, sound, rule, max_states)
+    Chain.explore(weights, units, rule, max_states)
   }
 
-  just_heard = explored.step(steady.solve(explored, rule, weights.sum()), move => move.is_heard)
+  just_heard = explored.step(steady.solve(explored, rule, weights), move => move.is_heard)
   starts = just_heard.parts.keys()
   silence = silent_moves(explored, starts)
   Gaps {

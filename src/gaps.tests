@@ -1,7 +1,7 @@
 // The first sound's shortest, average and longest gap, and its chance of a gap up to 1, 2 and so
 // on.
 fn summary(weights: [Int], rule: Rule, horizon: Int) -> Text {
-  gaps = solve(weights, 0, rule, horizon, 1000)
+  gaps = solve(weights, [0], rule, horizon, 1000)
   longest = gaps.longest.map(plays => "{plays}") else "any"
   chances = List.filled_by(horizon, at => gaps.within(at + 1).exact()).join(" ")
   "{gaps.shortest}, {gaps.average().exact()}, {longest}: {chances}"

@@ -5,11 +5,18 @@ import ./fraction { divide_exactly, nat }
 import ./markov
 import ./pool { Rule }
 
-// `bag_size` is the total of all weights.
-pub fn solve(chain: Chain, rule: Rule, bag_size: Int) -> Spread {
+// `weights` has the weight of each unit.
+pub fn solve(chain: Chain, rule: Rule, weights: [Int]) -> Spread {
   claim is_steady(chain, result)
 
-  spread = if rule.uses_bag() { for_bag(chain, bag_size) } else { for_weighted(chain, rule.ban) }
+  spread = if rule.uses_bag() {
+    over_round(chain, at_narrowest(chain, weights.sum()), weights.sum())
+  } else if rule.is_by_clip and rule.ban >= weights.size - 1 {
+    for_locked_order(chain, weights.size)
+  } else {
+    for_weighted(chain, rule.ban)
+  }
+
   if not is_steady(chain, spread) { panic("the long-run chances don't balance") }
   spread
 }
@@ -26,6 +33,9 @@ pub fn is_steady(chain: Chain, spread: Spread) -> Bool {
 // Weighted picks need no elimination. A row of banned sounds has a chance in proportion to the
 // product of their weights, times the weight that's left eligible. Those products are the tickets
 // along the first `ban` moves.
+//
+// If the ban locks an order, this counts all orders alike, though some are likelier. That only does
+// where each sound is one unit, and so comes once a round in every order.
 fn for_weighted(chain: Chain, ban: Int) -> Spread {
   var products = Spread.certain(0)
   for _ in 0..ban {
@@ -44,22 +54,27 @@ fn for_weighted(chain: Chain, ban: Int) -> Spread {
   )
 }
 
-// Every bag takes the same number of plays, so a state's share is its chance of coming up in that
-// many plays, starting from the long-run spread at any one point in the bag.
-fn for_bag(chain: Chain, bag_size: Int) -> Spread {
-  var positions = List<Spread>(), current = at_narrowest(chain, bag_size)
-  for _ in 0..bag_size {
+// With all units but one banned, weighted picks repeat the order of their first round for ever.
+fn for_locked_order(chain: Chain, units: Int) -> Spread {
+  over_round(chain, after_plays(chain, 0, units), units)
+}
+
+// Where play goes in rounds of one length, such as bags, a state's share is its chance of coming up
+// in that many plays, starting from the long-run spread at any one point in the round.
+fn over_round(chain: Chain, take start: Spread, plays: Int) -> Spread {
+  var positions = List<Spread>(), current = start
+  for _ in 0..plays {
     next = chain.step(current, _ => true)
     positions.push(replace(edit current, next))
   }
 
-  var parts = Map<Size, Nat>()
+  var round = Spread { parts: Map(), whole: nat(1) }
   for position in positions {
     scale = divide_exactly(current.whole, position.whole)
-    for state, part in position.parts { parts[state] = part.mul(scale) }
+    for state, part in position.parts { round.add(state, part.mul(scale)) }
   }
 
-  Spread.in_proportion(parts)
+  Spread.in_proportion(round.parts)
 }
 
 // The long-run spread at the point in the bag that has the fewest states. The chain that goes from
@@ -80,7 +95,12 @@ fn at_narrowest(chain: Chain, bag_size: Int) -> Spread {
 
 // The odds of being in each of `ends`, some plays after being in `from`.
 fn odds_after(chain: Chain, from: Size, plays: Int, ends: [Size]) -> List<Nat> {
+  spread = after_plays(chain, from, plays)
+  fraction.without_common_factor(ends.map(end => spread.parts.get(end) else nat(0)))
+}
+
+fn after_plays(chain: Chain, from: Size, plays: Int) -> Spread {
   var spread = Spread.certain(from)
   for _ in 0..plays { spread = chain.step(spread, _ => true) }
-  fraction.without_common_factor(ends.map(end => spread.parts.get(end) else nat(0)))
+  spread
 }

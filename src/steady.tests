@@ -1,6 +1,6 @@
 fn share_of_first(weights: [Int], rule: Rule) -> Text {
-  explored = Chain.explore(weights, 0, rule, 1000)
-  explored.step(solve(explored, rule, weights.sum()), move => move.is_heard).total().exact()
+  explored = Chain.explore(weights, [0], rule, 1000)
+  explored.step(solve(explored, rule, weights), move => move.is_heard).total().exact()
 }
 
 expect share_of_first([3, 2, 1], Rule { method: :weighted }) == "1/2"
@@ -18,8 +18,8 @@ test "a bag keeps the weights, whatever happens at the seam" {
 
 test "the check refuses a spread that a play changes, or that doesn't total one" {
   rule = Rule { method: :weighted, ban: 1 }
-  explored = Chain.explore([3, 2, 1], 0, rule, 1000)
-  right = solve(explored, rule, 6)
+  explored = Chain.explore([3, 2, 1], [0], rule, 1000)
+  right = solve(explored, rule, [3, 2, 1])
   even = Spread.in_proportion(Map.of_pairs(right.parts.map((state, _) => (state, nat(1)))))
   expect not is_steady(explored, even)
   expect not is_steady(explored, Spread.certain(0))
