@@ -185,6 +185,18 @@ const endings: List<(Text, Text, Int, Text)> = [
     "No number of recordings meets it, as they leave `bag ban` a dead end. Try `weighted ban 2`.",
   ),
   (
+    "alike a b; rule weighted ban 2 by clip; target 0% within 1",
+    "",
+    0,
+    "Up to 3 recordings of weight 1 won't do. Try `weighted ban 1`.",
+  ),
+  (
+    "clip d weight 2; rule bag ban 1 by clip; target 0% within 2 adding weight 3",
+    "",
+    1,
+    "Up to 2 recordings of weight 3 won't do. Try `weighted ban 2`.",
+  ),
+  (
     "rule bag; target 1% within 1",
     "--max-added 6",
     3,
@@ -306,5 +318,108 @@ test "a chance of one in a billion isn't shown as 0% anywhere" with scenarios {
     rows = run_command("", input: input).stdout.lines().map(line => line.words().list().join(" "))
     expect rows.has("b 1 <0.01% 1/1000000001") and rows.has("b 1 1000000001.00 no limit <0.01%")
     expect rows.has("over 8 <0.01%") and rows.has("Missed: >99.99% do.")
+  })
+}
+
+test "by clip, alike clips can repeat, and each has its true share" with scenarios {
+  input = """
+    pool gravel
+    clip heel weight 3
+    clip toe weight 2
+    clip scuff_1 weight 2
+    clip scuff_2
+    alike scuff_1 scuff_2
+    rule weighted ban 1 by clip
+    target 5% within 1
+    """
+  expected = """
+    gravel: 4 clips, 3 sounds, weighted picks, no repeat within 1 play, by clip
+
+      clip       weight   share  exactly
+      heel            3  32.61%    15/46
+      toe             2  26.09%     6/23
+      scuff_1         2  26.09%     6/23
+      scuff_2         1  15.22%     7/46
+      all clips       8    100%        1
+
+      sound              shortest gap  average   longest  within 1
+      heel                          2     3.07  no limit        0%
+      toe                           2     3.83  no limit        0%
+      scuff_1 = scuff_2             1     2.42  no limit    21.05%
+
+         gap   plays  this or less
+           1   8.70%         8.70%  #####
+           2  43.46%        52.15%  ######################
+           3  21.70%        73.85%  ###########
+           4  11.72%        85.57%  ######
+      over 4  14.43%
+
+      Target: at most 5% of plays repeat a sound within 1 play.
+      Missed: 8.70% do.
+      Add 2 recordings of weight 1, and 5.00% will. No fewer will do.
+
+    """
+  with_tool(() => {
+    expect run_command("--gaps 4", input: input) == CommandResult { stdout: expected }
+  })
+}
+
+test "locked orders count by how likely each is" with scenarios {
+  input = """
+    pool ring
+    clip a weight 3
+    clip b
+    clip c weight 2
+    clip d
+    alike a b
+    rule weighted ban 3 by clip
+    """
+  expected = """
+    ring: 4 clips, 3 sounds, weighted picks, no repeat within 3 plays, by clip
+
+      clip       weight   share  exactly
+      a               3  25.00%      1/4
+      b               1  25.00%      1/4
+      c               2  25.00%      1/4
+      d               1  25.00%      1/4
+      all clips       7    100%        1
+
+      sound  shortest gap  average  longest  within 8
+      a = b             1        2        3         1
+      c                 4        4        4         1
+      d                 4        4        4         1
+
+      gap  plays  this or less
+        1  13/80         13/80  #########
+        2   7/40         27/80  #########
+        3  13/80           1/2  #########
+        4    1/2             1  #########################
+
+    """
+  with_tool(() => {
+    expect run_command("--exact", input: input) == CommandResult { stdout: expected }
+  })
+}
+
+test "by clip, a dead end names the clip that would repeat" with scenarios {
+  input = """
+    pool door
+    clip slam weight 3
+    clip slam_far
+    alike slam slam_far
+    rule bag ban 1 by clip
+    """
+  expected = """
+    door: 2 clips, 1 sound, shuffled bag, no repeat within 1 play, by clip
+
+      REJECTED: nothing is eligible to play after this sequence:
+        slam_far slam
+
+      slam      would repeat this clip within 1 play
+      slam_far  has no copy left in the bag
+
+    """
+  with_tool(() => {
+    expect run_command("", input: input) == CommandResult { exit_code: 1, stdout: expected }
   })
 }

@@ -108,7 +108,20 @@ fn Draft.read_alike(edit self, line: Int, names: [Str]) {
 
 fn Draft.read_rule(edit self, words: [Str]) {
   if @rule is not none { fail Mistake { message: "pool {@name} already has a rule" } }
-  @rule = match words {
+  end = words.find_where(word => word is "by" | "clip") else words.size
+  plain = read_plain_rule(words[..end])
+  is_by_clip = match words[end..] {
+    [] => false
+    ["by", "clip"] if end == 3 => true
+    else => fail Mistake { message: "only a ban or a seam may end with `by clip`" }
+  }
+
+  // With nothing banned, there's nothing for the words to change.
+  @rule = if plain.ban == 0 { plain } else { Rule { ..plain, is_by_clip } }
+}
+
+fn read_plain_rule(words: [Str]) -> Rule {
+  match words {
     ["weighted"] => Rule { method: :weighted }
     ["weighted", "ban", plays] => Rule { method: :weighted, ban: read_plays(plays, least: 0) }
     ["bag"] => Rule { method: :bag }

@@ -111,6 +111,31 @@ expect refusal("pool p\nrule bag\nrule bag") == "3: pool p already has a rule"
 expect refusal("pool p\nrule weighted seam 1").starts_with("2: expected the rule `weighted`, ")
 expect refusal("pool p\nrule bag\nclip a\nalike a b") == "4: pool p has no clip called b"
 
+fn rule_of(words: Str) -> Rule { parse("pool p\nclip a\nrule {words}")[0].rule }
+
+test "a ban may end with its words, which a ban of 0 drops" {
+  ban = each("weighted ban", "bag ban", "bag seam")
+  expect rule_of("{ban} 2 by clip") == Rule { ..rule_of("{ban} 2"), is_by_clip: true }
+  expect rule_of("{ban} 0 by clip") == rule_of("{ban} 0")
+}
+
+test "any other use of those words is a mistake" {
+  rule = each(
+    "bag by clip",
+    "weighted by clip",
+    "bag ban 1 by",
+    "bag ban 0 clip",
+    "bag ban 1 by sound",
+    "bag seam 1 by clip by clip",
+  )
+  expect refusal("pool p\nrule {rule}") == "2: only a ban or a seam may end with `by clip`"
+}
+
+test "those words don't stand in for the rule or its number" {
+  rule = each("by clip", "bag ban by clip", "bag by clip ban 1", "weighted seam 1 by clip")
+  expect refusal("pool p\nrule {rule}").starts_with("2: ")
+}
+
 test "an alike line needs two clips" {
   expect refusal("pool p\nalike" + each("", " a", " a a"))
     == "2: expected `alike` and two or more different clips"

@@ -15,6 +15,7 @@ pub type Advice =
   | ban_too_short         // No number will do: the target is 0% for longer than the ban lasts.
   | copies_repeat         // No number will do: the target is 0%, and `bag seam` has copies to draw.
   | always_stuck          // No number will do: each misses the target or has a dead end.
+  | none_up_to(Int)       // No number up to this will do, and a 0% target looks no further.
   | over_max_added        // No number up to `max_added` will do.
   | over_max_states(Int)  // Fewer than this won't do, and this many couldn't be solved.
 
@@ -37,6 +38,12 @@ pub fn fewest(pool: Pool, target: Target, effort: Effort) -> Advice {
 
   claim if result is :over_max_added {
     every count in 0..=effort.max_added { is_miss(try_adding(pool, target, count, effort), target) }
+  }
+
+  claim if result is :none_up_to(most) {
+    most == pool.rule.ban + 1
+      and most <= effort.max_added
+      and every count in 0..=most { is_miss(try_adding(pool, target, count, effort), target) }
   }
 
   // When it says that no number will do, none will, however large.
@@ -63,24 +70,41 @@ pub fn fewest(pool: Pool, target: Target, effort: Effort) -> Advice {
   }
 
   // It only stops short for the reason that it gives.
-  claim (result is :ban_too_short) == (target.limit.is_zero() and target.within > pool.rule.ban)
+  claim (result is :ban_too_short)
+    == (target.limit.is_zero() and target.within > pool.rule.ban and pool.rule.is_plain())
   claim if result is :over_max_states(count) {
     try_adding(pool, target, count, effort) is :unsolved
   }
 
-  // Under any rule, some sound can come back as soon as its ban ends. In a bag, the last one can.
-  if target.limit.is_zero() and target.within > pool.rule.ban {
+  // A 0% target is searched to one past the ban just when the rule has a word after that ban.
+  claim if target.limit.is_zero() and not pool.rule.is_plain() {
+    match result {
+      :add(count, _) | :over_max_states(count) => count <= pool.rule.ban + 1
+      :over_max_added => effort.max_added <= pool.rule.ban
+      :none_up_to(_) => true
+      :ban_too_short | :copies_repeat | :always_stuck => false
+    }
+  } else {
+    result is not :none_up_to(_)
+  }
+
+  // The shortcuts for 0% are only for plain rules, so any other gets a short search in their place.
+  is_short = target.limit.is_zero() and not pool.rule.is_plain()
+  is_plain_zero = target.limit.is_zero() and pool.rule.is_plain()
+
+  // Some sound can come back as soon as its ban ends. In a bag, the last one can.
+  if is_plain_zero and target.within > pool.rule.ban {
     proof hopeless.ban_runs_out(pool.rule, target.within)
     return :ban_too_short
   }
 
   // A seam bans nothing that was drawn from this bag, so two copies can be drawn in a row. If the
   // pool needs recordings to avoid a dead end, their copies count too.
-  weights = pool.sound_weights()
-  sounds = weights.size
-  has_copies = weights.any(weight => weight > 1)
-    or (sounds <= pool.rule.ban and added_weight(pool, target) > 1)
-  if target.limit.is_zero() and target.within > 0 and pool.rule.method is :seam and has_copies {
+  weights = pool.unit_weights()
+  units = weights.size
+  has_copies =
+    weights.any(weight => weight > 1) or (units <= pool.rule.ban and added_weight(pool, target) > 1)
+  if is_plain_zero and target.within > 0 and pool.rule.method is :seam and has_copies {
     proof hopeless.seam_lets_copies_meet(pool.rule)
     return :copies_repeat
   }
@@ -90,13 +114,15 @@ pub fn fewest(pool: Pool, target: Target, effort: Effort) -> Advice {
       :repeats(chance) => if chance.is_at_most(target.limit) { return :add(count, chance) }
       :unsolved => return :over_max_states(count)
 
-      // With sounds to spare, the only dead end is under `bag ban`, where the copies of one sound
+      // With units to spare, the only dead end is under `bag ban`, where the copies of one unit
       // are left until last. Other recordings can always be played before them, so none will help.
-      :dead_end => if sounds + count >= pool.rule.ban + 2 {
+      :dead_end => if units + count >= pool.rule.ban + 2 and not is_short {
         proof hopeless.stays_stuck(with_added(pool, target, count))
         return :always_stuck
       }
     }
+
+    if is_short and count == pool.rule.ban + 1 { return :none_up_to(count) }
   }
 
   :over_max_added

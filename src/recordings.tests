@@ -50,6 +50,30 @@ test "a seam reaches 0% just when no sound in the bag has a second copy" {
   expect advice("{two}; clip c weight 2; rule bag seam 2") == :copies_repeat
 }
 
+test "by clip, a 0% target tries one more recording than the ban" {
+  alike = "clip a; clip b; alike a b; target 0% within 1"
+  method = each("weighted ban", "bag ban", "bag seam")
+  expect advice("{alike}; rule {method} 2 by clip") == :none_up_to(3)
+  expect advice("clip a; target 0% within 2; rule {method} 2 by clip") == :add(2, ratio(0, 1))
+
+  // A plain rule would be told that no number will do.
+  expect advice("clip a; target 0% within 3; rule {method} 2 by clip") == :none_up_to(3)
+  expect advice("{alike}; clip c weight 2; rule {method} 1 by clip") == :none_up_to(2)
+}
+
+test "a short search only gives up at a limit that it reaches first" {
+  pool = "clip a; clip b; alike a b; target 0% within 1; rule weighted ban 2 by clip"
+  expect advice(pool, Effort { ..plenty, max_added: 3 }) == :none_up_to(3)
+  expect advice(pool, Effort { ..plenty, max_added: 2 }) == :over_max_added
+  expect advice(pool, Effort { ..plenty, max_states: 1 }) == :over_max_states(1)
+}
+
+test "by clip, it's the clips that a bag needs to spare, and not the sounds" {
+  pool = "clip a weight 2; clip b weight 2; alike a b; rule bag ban 2 by clip"
+  expect advice("{pool}; target 100% within 1") is :add(1, _)
+  expect advice("{pool}; target 1% within 1", Effort { ..plenty, max_added: 2 }) == :always_stuck
+}
+
 // The model's part of all plays that repeat, or none for a dead end.
 fn model_repeats(small: Pool, count: Int, weight: Weight, within: Int) -> F64? {
   var larger = copy small
@@ -78,9 +102,10 @@ test "the advice is what the model finds by trying each number" (
   method: Method,
   ban: SmallBan,
   goal: (Tenths, Window, NewWeight),
+  is_by_clip: Bool,
 ) {
   (tenths, within, weight) = goal
-  small = model.small_pool(first, more.first_items(2), method, ban)
+  small = model.worded(model.small_pool(first, more.first_items(2), method, ban), is_by_clip)
   target = Target { limit: ratio(tenths, 10), percent: "", within, weight }
   expected = List
     .filled_by(4, count => model_repeats(small, count, weight, within))
@@ -88,6 +113,7 @@ test "the advice is what the model finds by trying each number" (
   match fewest(small, target, Effort { max_states: 100_000, max_added: 3 }) {
     :add(count, _) => expect expected == count
     :ban_too_short | :copies_repeat | :always_stuck | :over_max_added => expect expected is none
+    :none_up_to(most) => expect expected.map(count => count > most) != false
     :over_max_states(_) => panic("a small pool wasn't solved")
   }
 }
@@ -95,7 +121,8 @@ test "the advice is what the model finds by trying each number" (
 // Pools this small never need 40 recordings, so a search that gets there was never going to end.
 test "it never asks for a higher limit where no number of recordings will do" {
   more = [SmallClip { weight: 1, is_like_previous: each(false, true) }]
-  small = model.small_pool(each(1, 2), more, each(Method.all), each(0, 1, 2, 3))
+  plain = model.small_pool(each(1, 2), more, each(Method.all), each(0, 1, 2, 3))
+  small = model.worded(plain, each(false, true))
   limit = ratio(each(0, 1), 5)
   target = Target { limit, percent: "", within: each(1, 2, 3), weight: each(1, 2) }
   found = fewest(small, target, Effort { ..plenty, max_added: 40 })
@@ -109,7 +136,7 @@ test "a dead end with sounds to spare is never cured by more" (
   ban: SmallBan,
   weight: SmallWeight,
 ) {
-  small = model.small_pool(first, more, method, ban)
+  small = model.worded(model.small_pool(first, more, method, ban), each(false, true))
   target = Target { limit: ratio(1, 1), percent: "", within: 1, weight }
   if fewest(small, target, plenty) is not :always_stuck { return }
   for count in 0..12 { expect try_adding(small, target, count, plenty) == :dead_end }

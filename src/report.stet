@@ -31,7 +31,8 @@ fn describe(rule: Rule) -> Text {
   if rule.ban == 0 { return method }
 
   place = if rule.method is :seam { " across a reshuffle" } else { "" }
-  "{method}, no repeat within {count_plays(rule.ban)}{place}"
+  by_clip = if rule.is_by_clip { ", by clip" } else { "" }
+  "{method}, no repeat within {count_plays(rule.ban)}{place}{by_clip}"
 }
 
 fn count_plays(plays: Int) -> Text { plays.with_noun("play", "plays") }
@@ -101,11 +102,12 @@ pub fn rejection(pool: Pool, plays: [Size]) -> Text {
     if pool.rule.uses_bag() and (at + 1) % bag_size == 0 { sequence.add(" (reshuffle)") }
   }
 
+  repeated = if pool.rule.is_by_clip { "this clip" } else { "a sound" }
   var rows = List<List<Text>>()
   for at, clip in pool.clips {
     reason = match dead_end.obstacle(pool, plays, at) else panic("a dead end has a way out") {
       :used_up => "has no copy left in the bag"
-      :banned => "would repeat a sound within {count_plays(pool.rule.ban)}"
+      :banned => "would repeat {repeated} within {count_plays(pool.rule.ban)}"
     }
 
     rows.push([clip.name, reason])
@@ -152,6 +154,7 @@ pub fn verdict(
         + "Try `{other_rule}`."
     :always_stuck =>
       "No number of recordings meets it, as they leave `bag ban` a dead end. Try `{other_rule}`."
+    :none_up_to(count) => "Up to {count_recordings(count, weight)} won't do. Try `{other_rule}`."
     :over_max_added =>
       "NOT SOLVED: up to {count_recordings(effort.max_added, weight)} won't do. Raise --max-added."
     :over_max_states(count) =>
