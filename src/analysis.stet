@@ -82,6 +82,9 @@ fn units_by_sound(pool: Pool) -> List<List<Size>> {
 // The gaps of each sound.
 pub fn Figures.sounds(self) -> List<Gaps> { @kinds.map(kind => @by_kind.value_at(kind)) }
 
+// The part of all plays that need a shorter ban. Every sound's chain has the same.
+pub fn Figures.gives_way(self) -> Fraction { @by_kind.value_at(0).gives_way }
+
 // The part of all plays that repeat a sound from the last `plays` plays, up to the horizon.
 pub fn Figures.repeats_within(self, plays: Int) -> Fraction {
   fraction.total(List.filled_by(@by_kind.size, kind => {

@@ -15,6 +15,8 @@ fn compare_with_model(small: Pool) {
   expect figures.shares
     == List.filled_by(small.clips.size, clip => exact_model.share(states, chances, clip))
 
+  expect figures.gives_way() == exact_model.gives_way(states, chances)
+
   var repeats = List.filled(far + 1, ratio(0, 1))
   for sound, solved in figures.sounds() {
     by_gap = exact_model.gap_chances(small, states, chances, sound, far)
@@ -74,6 +76,48 @@ test "every figure by clip matches the model, for each rule on pools of four" {
   compare_with_model(model.worded(plain, true))
 }
 
+test "every figure of a soft rule matches the model" (
+  first: SmallWeight,
+  more: List<SmallClip>,
+  method: Method,
+  ban: SmallBan,
+  is_by_clip: Bool,
+) {
+  compare_with_model(model.worded(model.small_pool(first, more, method, ban), is_by_clip, true))
+}
+
+// A seam only gives way where its ban covers every unit, and the longest here outlast a whole bag.
+test "every figure of a soft rule matches the model, for each rule on pools of three" {
+  more = [
+    SmallClip { weight: each(1, 2), is_like_previous: each(false, true) },
+    SmallClip { weight: 1, is_like_previous: false },
+  ]
+  plain = model.small_pool(each(1, 3), more, each(Method.all), 0)
+  rule = Rule { ..plain.rule, ban: each(1..=6), is_by_clip: each(false, true), is_soft: true }
+  compare_with_model(Pool { ..plain, rule })
+}
+
+test "`soft` changes no figure of a rule that has no dead end, and saves any that has" (
+  first: SmallWeight,
+  more: List<SmallClip>,
+  method: Method,
+  ban: SmallBan,
+  is_by_clip: Bool,
+) {
+  plain = model.small_pool(first, more, method, ban)
+  :solved(soft) = analyze(model.worded(plain, is_by_clip, true), 15, 10_000)
+    else panic("a soft rule was rejected")
+  :solved(hard) = analyze(model.worded(plain, is_by_clip), 15, 10_000) else return
+  expect soft == hard and soft.gives_way().is_zero()
+}
+
+test "a soft ban of a billion plays is solved like one of a few bags" {
+  clips: List<(Weight, SoundLabel)> = [(3, 0), (1, 0), (2, 1), (1, 2)]
+  rule = Rule { method: each(Method.all), ban: 21, is_by_clip: each(false, true), is_soft: true }
+  expect solve(pool_of(clips, Rule { ..rule, ban: pool.max_number }), 15, 10_000)
+    == solve(pool_of(clips, rule), 15, 10_000)
+}
+
 test "looking past the longest gap changes nothing, however far" (
   first: SmallWeight,
   more: List<SmallClip>,
@@ -111,7 +155,12 @@ fn pool_of(listed: [(Weight, SoundLabel)], rule: Rule) -> Pool {
 type AnyClips = List<(Weight, SoundLabel)> where 1 <= it.size <= 4
 
 test "weighted picks match the model, whatever the weights" (clips: AnyClips, ban: SmallBan) {
-  compare_with_model(pool_of(clips, Rule { method: :weighted, ban, is_by_clip: each(false, true) }))
+  compare_with_model(pool_of(clips, Rule {
+    method: :weighted,
+    ban,
+    is_by_clip: each(false, true),
+    is_soft: each(false, true),
+  }))
 }
 
 test "weights that floats couldn't tell apart match the model" {

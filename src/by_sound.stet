@@ -146,7 +146,7 @@ proof fn same_copies(pool: Pool, drawn: [Int], sound: Int) {
 }
 
 proof fn same_bans(pool: Pool, plays: [Int], clip: Int) {
-  claim history.is_banned(pool, plays, clip)
+  claim history.is_banned(pool, plays, clip, pool.rule.ban)
     == is_banned(weights_of(pool.clips), pool.rule, sounds_of(pool, plays), sound_of(pool, clip))
 }
 
@@ -164,7 +164,8 @@ pub proof fn same_choices(pool: Pool, plays: [Int], sound: Int) {
   if not 0 <= sound < weights.size { return }
   prove every clip in 0..pool.clips.size {
     if sound_of(pool, clip) == sound {
-      history.is_banned(pool, plays, clip) == is_banned(weights, pool.rule, heard, sound)
+      history.is_banned(pool, plays, clip, pool.rule.ban)
+        == is_banned(weights, pool.rule, heard, sound)
     }
   } by {
     same_bans(pool, plays, clip)

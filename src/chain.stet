@@ -7,8 +7,8 @@ import ./pool { Rule }
 // Its chance is its tickets over those of its state. `is_heard` if it plays the followed sound.
 pub data Move { to: Size, tickets: Int, is_heard: Bool }
 
-// `drawn` counts the plays since the latest reshuffle.
-pub data State { moves: List<Move>, tickets: Nat, drawn: Size }
+// `drawn` counts the plays since the latest reshuffle. `gives_way` if its moves need a shorter ban.
+pub data State { moves: List<Move>, tickets: Nat, drawn: Size, gives_way: Bool }
 
 // State 0 is the fresh start.
 pub data Chain { states: List<State> }
@@ -32,7 +32,12 @@ pub fn Chain.explore(weights: [Int], followed: [Size], rule: Rule, max_states: I
 
     if moves.is_empty() { panic("a rule with a dead end should have been rejected") }
     tickets = nat(moves.sum(move => move.tickets))
-    states.push(State { moves, tickets, drawn: current.drawn() })
+    states.push(State {
+      moves,
+      tickets,
+      drawn: current.drawn(),
+      gives_way: current.slack(rule) > 0,
+    })
   }
 
   Chain { states }
@@ -59,6 +64,13 @@ pub fn Chain.step(self, spread: Spread, is_kept: fn(Move) -> Bool) -> Spread {
   }
 
   next
+}
+
+// The chance that the next play needs a shorter ban.
+pub fn Chain.chance_of_giving_way(self, spread: Spread) -> Fraction {
+  parts =
+    spread.parts.filter_map((state, part) => if @states[state].gives_way { part } else { none })
+  Fraction.of(fraction.sum(parts), spread.whole)
 }
 
 pub fn Spread.certain(state: Size) -> Spread {

@@ -8,13 +8,13 @@ import ./proofs/safe
 
 pub type Obstacle = used_up | banned
 
-// Why a clip can't come after `plays`, which are positions in the pool's clips. This reads the rule
-// straight from the history, so that it can check what the search finds among memory states.
+// Why a clip can't come after `plays` under the whole ban. They're positions in the pool's clips.
+// This reads the history, so that it can check what the search finds among memory states.
 pub fn obstacle(pool: Pool, plays: [Size], clip: Size) -> Obstacle? {
   require clip < pool.clips.size, every play in plays { play < pool.clips.size }
-  claim (result is none) == history.is_eligible(pool, plays, clip)
+  claim (result is none) == history.is_allowed(pool, plays, clip, pool.rule.ban)
   claim (result == :used_up) == history.is_used_up(pool, plays, clip)
-  claim if result == :banned { history.is_banned(pool, plays, clip) }
+  claim if result == :banned { history.is_banned(pool, plays, clip, pool.rule.ban) }
 
   // One of the last `ban` clips is refused, and so is a clip that's alike to it unless the ban is
   // by clip. A ban that's only for the seam may let either through.
@@ -39,6 +39,7 @@ pub fn obstacle(pool: Pool, plays: [Size], clip: Size) -> Obstacle? {
 
 // Whether the rule allows each of these plays, and then nothing more.
 fn is_dead_end(pool: Pool, plays: [Size]) -> Bool {
+  proved require not pool.rule.is_soft
   claim result == history.gets_stuck(pool, plays)
 
   for at, clip in plays {
@@ -56,6 +57,7 @@ fn is_dead_end(pool: Pool, plays: [Size]) -> Bool {
 pub fn exists(pool: Pool) -> Bool {
   proved require is_well_formed(pool.clips)
   claim result == history.can_get_stuck(pool)
+  claim if pool.rule.is_soft { not result }
 
   proof {
     by_sound.weights_are_positive(pool)
@@ -64,6 +66,7 @@ pub fn exists(pool: Pool) -> Bool {
 
   weights = pool.unit_weights()
   rule = pool.rule
+  if rule.is_soft { return false }
   if rule.ban >= weights.size {
     proof doomed.ban_covers_all(weights, rule)
     return true

@@ -84,6 +84,14 @@ pub fn share(states: [List<Pick>], chances: [Fraction], clip: Int) -> Fraction {
   fraction.total(play(states, chances, played => played == clip))
 }
 
+// The part of all plays that need a shorter ban.
+pub fn gives_way(states: [List<Pick>], chances: [Fraction]) -> Fraction {
+  fraction.total(List.filled_by(states.size, state => {
+    picks = states[state].filter(pick => pick.gave_way)
+    chances[state].mul(fraction.total(picks.map(pick => chance_of(pick))))
+  }))
+}
+
 // At each gap from 0 to `horizon`, the chance that a play is this sound and has that gap after it.
 pub fn gap_chances(
   pool: Pool,

@@ -11,7 +11,9 @@ pub type Gaps {
   pub readonly share: Fraction,  // The part of all plays that are this sound.
   pub readonly shortest: Int,
   pub readonly longest: Int?,  // This is none if a gap can be any length.
-  at_most: List<Fraction>,     // `within` of each number, until the horizon or the longest gap.
+  // The part of all plays, of any sound, that need a shorter ban.
+  pub readonly gives_way: Fraction,
+  at_most: List<Fraction>,  // `within` of each number, until the horizon or the longest gap.
 }
 
 // Solves the sound whose units are at `units` in `weights`, for gaps of up to `horizon`. The rule
@@ -26,13 +28,15 @@ pub fn solve(weights: [Int], units: [Size], rule: Rule, horizon: Int, max_states
     Chain.explore(weights, units, rule, max_states)
   }
 
-  just_heard = explored.step(steady.solve(explored, rule, weights), move => move.is_heard)
+  long_run = steady.solve(explored, rule, weights)
+  just_heard = explored.step(long_run, move => move.is_heard)
   starts = just_heard.parts.keys()
   silence = silent_moves(explored, starts)
   Gaps {
     share: just_heard.total(),
     shortest: shortest_gap(explored, silence),
     longest: longest_gap(silence),
+    gives_way: explored.chance_of_giving_way(long_run),
     at_most: chances_within(explored, Spread.in_proportion(just_heard.parts), horizon),
   }
 }

@@ -31,18 +31,31 @@ pub spec fn is_used_up(pool: Pool, plays: [Int], clip: Int) -> Bool {
 
 // Whether this clip's unit is among the last `ban` plays. Under a seam rule, only the plays from
 // before the latest reshuffle count.
-pub spec fn is_banned(pool: Pool, plays: [Int], clip: Int) -> Bool {
+pub spec fn is_banned(pool: Pool, plays: [Int], clip: Int, ban: Int) -> Bool {
   any at in 0..plays.size {
     unit_of(pool, plays[at]) == unit_of(pool, clip)
-      and plays.size - at <= pool.rule.ban
+      and plays.size - at <= ban
       and (pool.rule.method is not :seam or at < bag_start(bag_size(pool), plays.size))
   }
 }
 
-pub spec fn is_eligible(pool: Pool, plays: [Int], clip: Int) -> Bool {
+// Whether this clip could be played under a ban of this length.
+pub spec fn is_allowed(pool: Pool, plays: [Int], clip: Int, ban: Int) -> Bool {
   0 <= clip < pool.clips.size
     and not is_used_up(pool, plays, clip)
-    and not is_banned(pool, plays, clip)
+    and not is_banned(pool, plays, clip, ban)
+}
+
+pub spec fn leaves_nothing(pool: Pool, plays: [Int], ban: Int) -> Bool {
+  every clip in 0..pool.clips.size { not is_allowed(pool, plays, clip, ban) }
+}
+
+// A soft rule may go by a shorter ban, if a ban of even one play more would leave nothing.
+pub spec fn is_eligible(pool: Pool, plays: [Int], clip: Int) -> Bool {
+  is_allowed(pool, plays, clip, pool.rule.ban)
+    or (pool.rule.is_soft and any shorter in 0..pool.rule.ban {
+      is_allowed(pool, plays, clip, shorter) and leaves_nothing(pool, plays, shorter + 1)
+    })
 }
 
 // Whether each play was eligible in its turn.

@@ -14,6 +14,7 @@ pub data Sound {
   weight: Int,
   left: Int,      // Its copies in the bag. With no bag, this stays equal to `weight`.
   wait: Int = 0,  // The plays until its ban ends.
+  owed: Int = 0,  // Once it's drawn under a seam, what's left of its ban from the bag before.
   tag: Size? = none,
 }
 
@@ -116,12 +117,12 @@ fn Memory.of(take groups: List<Group>) -> Memory {
   Memory { groups: merged }
 }
 
-fn Sound.order(self) -> (Int, Int, Int, Int) { (-@weight, -@left, @wait, @tag else -1) }
+fn Sound.order(self) -> (Int, Int, Int, Int, Int) { (-@weight, -@left, @wait, @owed, @tag else -1) }
 
-fn Sound.is_eligible(self, rule: Rule) -> Bool {
-  // A sound that's been drawn from this bag owes its wait to this bag, and not to the one before.
-  is_let_off = rule.method is :seam and @left < @weight
-  @left > 0 and (@wait == 0 or is_let_off)
+// How many plays shorter the ban would have to be, for this sound to be played now.
+fn Sound.delay(self, rule: Rule) -> Int {
+  // Under a seam, a sound that's been drawn from this bag only has its wait for the next bag.
+  if rule.method is :seam and @left < @weight { @owed } else { @wait }
 }
 
 // A sound just after it's played, when the bag has `in_bag` copies of all sounds left.
@@ -131,7 +132,17 @@ fn Sound.played(self, rule: Rule, in_bag: Int) -> Sound {
   // A ban that would end before it could matter isn't remembered, which saves many states.
   only_matters_in_next_bag = rule.method is :seam or left == 0
   wait = if only_matters_in_next_bag and rule.ban <= in_bag { 0 } else { rule.ban }
-  Sound { ..self, left, wait }
+
+  // A seam that gives way to one copy still bans the others.
+  owed = if rule.method is :seam and left > 0 { max(@delay(rule) - 1, 0) } else { 0 }
+  Sound { ..self, left, wait, owed }
+}
+
+// How many plays the ban gives way by, for the next pick.
+pub fn Memory.slack(self, rule: Rule) -> Int {
+  if not rule.is_soft { return 0 }
+  delays = @groups.filter(group => group.sound.left > 0).map(group => group.sound.delay(rule))
+  delays.min() else panic("a bag is empty")
 }
 
 // This is empty if nothing is eligible.
@@ -161,6 +172,7 @@ pub fn Memory.choices(self, rule: Rule) -> List<Choice> {
       and every earlier in 0..later { result[earlier].group < result[later].group }
   }
 
+  slack = @slack(rule)
   var choices = List<Choice>()
   for at, group in @groups {
     invariant every done in 0..at {
@@ -169,7 +181,7 @@ pub fn Memory.choices(self, rule: Rule) -> List<Choice> {
       }
     }
 
-    if group.sound.is_eligible(rule) {
+    if group.sound.left > 0 and group.sound.delay(rule) <= slack {
       choices.push(Choice { group: at, tickets: group.count * group.sound.left })
     }
   }
@@ -197,6 +209,7 @@ pub fn Memory.after(self, rule: Rule, group: Size) -> Memory {
   var groups = copy @groups
   for edit other in groups {
     if other.sound.wait > 0 { other.sound.wait -= 1 }
+    if other.sound.owed > 0 { other.sound.owed -= 1 }
   }
 
   groups[group].count -= 1

@@ -41,6 +41,27 @@ test "a seam rule only bans what was heard before the reshuffle" {
   expect tickets_after([2, 1, 1], rule, [0, 0, 1, 2, 0]) == [1, 1, 0]
 }
 
+test "a soft ban gives way to the sound that was heard longest ago, for one pick" {
+  rule = Rule { method: :bag, ban: 2, is_soft: true }
+  expect tickets_after([3, 2, 1], rule, [2, 0, 1]) == [2, 0, 0]
+  expect tickets_after([3, 2, 1], rule, [2, 0, 1, 0]) == [0, 1, 0]
+}
+
+test "a soft ban never refills the bag early" {
+  expect tickets_after([3, 1], Rule { method: :bag, ban: 1, is_soft: true }, [1, 0]) == [2, 0]
+}
+
+test "a seam that gives way to one copy has to give way again for the next" {
+  rule = Rule { method: :seam, ban: 4, is_soft: true }
+  var memory = Memory.start([3], _ => none), slacks = List<Int>()
+  for _ in 0..7 {
+    slacks.push(memory.slack(rule))
+    memory = memory.after(rule, 0)
+  }
+
+  expect slacks == [0, 0, 0, 4, 3, 2, 4]
+}
+
 test "sounds of one weight are counted together" {
   rule = Rule { method: :bag, ban: 1 }
   start = Memory.start([1, 1, 1, 1], _ => none)

@@ -20,19 +20,19 @@ pub fn small_pool(first: SmallWeight, more: [SmallClip], method: Method, ban: Sm
 }
 
 // The same pool, with words added to its rule.
-pub fn worded(take plain: Pool, is_by_clip: Bool) -> Pool {
-  Pool { ..plain, rule: Rule { ..plain.rule, is_by_clip } }
+pub fn worded(take plain: Pool, is_by_clip: Bool, is_soft: Bool = false) -> Pool {
+  Pool { ..plain, rule: Rule { ..plain.rule, is_by_clip, is_soft } }
 }
 
 // `recent` has the latest play first, and `drawn` counts each clip's plays from this bag.
 data Player { recent: List<Int>, drawn: List<Int> }
 
-pub data Pick { clip: Int, odds: Int, all_odds: Int, next: Int }
+pub data Pick { clip: Int, odds: Int, all_odds: Int, next: Int, gave_way: Bool }
 
 fn Pick.chance(self) -> F64 { F64(@odds) / F64(@all_odds) }
 
-fn Player.odds(self, pool: Pool, clip: Int) -> Int {
-  for ago, heard in @recent {
+fn Player.odds(self, pool: Pool, clip: Int, ban: Int) -> Int {
+  for ago, heard in @recent.first_items(ban) {
     is_in_this_bag = ago < @drawn.sum()
     if pool.rule.method == :seam and is_in_this_bag { continue }
     if heard == clip { return 0 }
@@ -58,12 +58,24 @@ pub fn picks_by_state(pool: Pool) -> List<List<Pick>> {
   players[Player { recent: [], drawn: List.filled(pool.clips.size, 0) }] = true
   while states.size < players.size {
     player = copy players.key_at(states.size)
-    odds = List.filled_by(pool.clips.size, clip => player.odds(pool, clip))
+    var ban: Int = pool.rule.ban
+    var odds = List.filled_by(pool.clips.size, clip => player.odds(pool, clip, ban))
+    while pool.rule.is_soft and odds.sum() == 0 {
+      ban -= 1
+      odds = List.filled_by(pool.clips.size, clip => player.odds(pool, clip, ban))
+    }
+
     var picks = List<Pick>()
     for clip, own in odds {
       if own == 0 { continue }
       next = players.position_or_insert(player.after(pool, clip), true)
-      picks.push(Pick { clip, odds: own, all_odds: odds.sum(), next })
+      picks.push(Pick {
+        clip,
+        odds: own,
+        all_odds: odds.sum(),
+        next,
+        gave_way: ban < pool.rule.ban,
+      })
     }
 
     states.push(picks)

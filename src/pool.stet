@@ -20,6 +20,7 @@ pub data Rule {
   method: Method,
   ban: Plays = 0,
   is_by_clip: Bool = false,  // Each clip is a unit. Otherwise each sound is.
+  is_soft: Bool = false,     // If the ban leaves nothing to play, it's shortened for that one pick.
 }
 
 // At most the part `limit` of all plays may repeat a sound from the last `within` plays. `percent`
@@ -31,7 +32,7 @@ pub data Pool { name: Text, clips: List<Clip>, rule: Rule, target: Target? = non
 pub fn Rule.uses_bag(self) -> Bool { @method is not :weighted }
 
 // Whether it has no word after its ban.
-pub fn Rule.is_plain(self) -> Bool { not @is_by_clip }
+pub fn Rule.is_plain(self) -> Bool { not @is_by_clip and not @is_soft }
 
 // One more than the highest sound.
 pub spec fn sound_count(clips: [Clip]) -> Int {

@@ -11,7 +11,7 @@ pub fn solve(chain: Chain, rule: Rule, weights: [Int]) -> Spread {
 
   spread = if rule.uses_bag() {
     over_round(chain, at_narrowest(chain, weights.sum()), weights.sum())
-  } else if rule.is_by_clip and rule.ban >= weights.size - 1 {
+  } else if not rule.is_plain() and rule.ban >= weights.size - 1 {
     for_locked_order(chain, weights.size)
   } else {
     for_weighted(chain, rule.ban)
@@ -55,6 +55,8 @@ fn for_weighted(chain: Chain, ban: Int) -> Spread {
 }
 
 // With all units but one banned, weighted picks repeat the order of their first round for ever.
+// So they do under a longer ban that's soft, as it gives way to the unit that was heard longest
+// ago.
 fn for_locked_order(chain: Chain, units: Int) -> Spread {
   over_round(chain, after_plays(chain, 0, units), units)
 }

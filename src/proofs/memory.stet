@@ -2,7 +2,9 @@
 part of memory
 
 // `Sound.order`, with no overflow to rule out.
-spec fn Sound.rank(self) -> (Int, Int, Int, Int) { (-@weight, -@left, @wait, @tag else -1) }
+spec fn Sound.rank(self) -> (Int, Int, Int, Int, Int) {
+  (-@weight, -@left, @wait, @owed, @tag else -1)
+}
 
 // Whether the groups have just these sounds.
 spec fn counts(groups: [Group], sounds: [Condition]) -> Bool {
