@@ -21,7 +21,13 @@ import ./report
 //     rule weighted ban 1
 //     target 10% within 2
 //
-// A rule is `weighted`, `weighted ban N`, `bag`, `bag ban N` or `bag seam N`.
+// A rule is `weighted`, `weighted ban N`, `bag`, `bag ban N` or `bag seam N`. After N may
+// come `by clip`, `soft` or `by clip soft`.
+//
+// With `by clip`, a play bans only that clip. Clips that are alike still count as repeats.
+//
+// With `soft`, a ban that leaves nothing to play is shortened for that one pick, by as little as it
+// can be. The rule is never rejected, and the report says how often the ban gives way.
 data Options {
   file: cli.FileOrDash?,
   gaps: Count = 8,                // list gaps of up to N plays

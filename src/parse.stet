@@ -108,16 +108,21 @@ fn Draft.read_alike(edit self, line: Int, names: [Str]) {
 
 fn Draft.read_rule(edit self, words: [Str]) {
   if @rule is not none { fail Mistake { message: "pool {@name} already has a rule" } }
-  end = words.find_where(word => word is "by" | "clip") else words.size
+  end = words.find_where(word => word is "by" | "clip" | "soft") else words.size
   plain = read_plain_rule(words[..end])
-  is_by_clip = match words[end..] {
-    [] => false
-    ["by", "clip"] if end == 3 => true
-    else => fail Mistake { message: "only a ban or a seam may end with `by clip`" }
+  has_number = end == 3
+  (is_by_clip, is_soft) = match words[end..] {
+    [] => (false, false)
+    ["by", "clip"] if has_number => (true, false)
+    ["soft"] if has_number => (false, true)
+    ["by", "clip", "soft"] if has_number => (true, true)
+    else => fail Mistake {
+      message: "only `ban N` or `seam N` may be followed by `by clip`, `soft` or `by clip soft`",
+    }
   }
 
   // With nothing banned, there's nothing for the words to change.
-  @rule = if plain.ban == 0 { plain } else { Rule { ..plain, is_by_clip } }
+  @rule = if plain.ban == 0 { plain } else { Rule { ..plain, is_by_clip, is_soft } }
 }
 
 fn read_plain_rule(words: [Str]) -> Rule {

@@ -116,7 +116,9 @@ fn rule_of(words: Str) -> Rule { parse("pool p\nclip a\nrule {words}")[0].rule }
 test "a ban may end with its words, which a ban of 0 drops" {
   ban = each("weighted ban", "bag ban", "bag seam")
   expect rule_of("{ban} 2 by clip") == Rule { ..rule_of("{ban} 2"), is_by_clip: true }
-  expect rule_of("{ban} 0 by clip") == rule_of("{ban} 0")
+  expect rule_of("{ban} 2 soft") == Rule { ..rule_of("{ban} 2"), is_soft: true }
+  expect rule_of("{ban} 2 by clip soft") == Rule { ..rule_of("{ban} 2 soft"), is_by_clip: true }
+  expect rule_of("{ban} 0 " + each("by clip", "soft", "by clip soft")) == rule_of("{ban} 0")
 }
 
 test "any other use of those words is a mistake" {
@@ -127,12 +129,30 @@ test "any other use of those words is a mistake" {
     "bag ban 0 clip",
     "bag ban 1 by sound",
     "bag seam 1 by clip by clip",
+    "bag soft",
+    "weighted by clip soft",
+    "bag ban 1 soft by clip",
+    "bag ban 0 soft soft",
+    "weighted ban 1 soft 2",
   )
-  expect refusal("pool p\nrule {rule}") == "2: only a ban or a seam may end with `by clip`"
+  expect refusal("pool p\nrule {rule}")
+    == "2: only `ban N` or `seam N` may be followed by `by clip`, `soft` or `by clip soft`"
+}
+
+test "those words are still names" {
+  clips = parse("pool soft\nclip soft\nclip by\nrule bag ban 1 soft")[0].clips
+  expect clips.map(clip => clip.name) == ["soft", "by"]
 }
 
 test "those words don't stand in for the rule or its number" {
-  rule = each("by clip", "bag ban by clip", "bag by clip ban 1", "weighted seam 1 by clip")
+  rule = each(
+    "by clip",
+    "soft",
+    "bag ban soft",
+    "bag ban by clip",
+    "bag by clip ban 1",
+    "weighted seam 1 by clip",
+  )
   expect refusal("pool p\nrule {rule}").starts_with("2: ")
 }
 

@@ -74,6 +74,14 @@ test "by clip, it's the clips that a bag needs to spare, and not the sounds" {
   expect advice("{pool}; target 1% within 1", Effort { ..plenty, max_added: 2 }) == :always_stuck
 }
 
+test "a soft rule has no dead end at any number of recordings" {
+  pool = "clip a weight 2; clip b; target 10% within 1; rule bag ban 1"
+  expect advice(pool) == :always_stuck
+
+  // With one more, every bag comes to end in `a`, and a third of the next leave both until last.
+  expect advice("{pool} soft") == :add(1, ratio(1, 12))
+}
+
 // The model's part of all plays that repeat, or none for a dead end.
 fn model_repeats(small: Pool, count: Int, weight: Weight, within: Int) -> F64? {
   var larger = copy small
@@ -102,10 +110,10 @@ test "the advice is what the model finds by trying each number" (
   method: Method,
   ban: SmallBan,
   goal: (Tenths, Window, NewWeight),
-  is_by_clip: Bool,
 ) {
   (tenths, within, weight) = goal
-  small = model.worded(model.small_pool(first, more.first_items(2), method, ban), is_by_clip)
+  plain = model.small_pool(first, more.first_items(2), method, ban)
+  small = model.worded(plain, each(false, true), each(false, true))
   target = Target { limit: ratio(tenths, 10), percent: "", within, weight }
   expected = List
     .filled_by(4, count => model_repeats(small, count, weight, within))
@@ -122,7 +130,7 @@ test "the advice is what the model finds by trying each number" (
 test "it never asks for a higher limit where no number of recordings will do" {
   more = [SmallClip { weight: 1, is_like_previous: each(false, true) }]
   plain = model.small_pool(each(1, 2), more, each(Method.all), each(0, 1, 2, 3))
-  small = model.worded(plain, each(false, true))
+  small = model.worded(plain, each(false, true), each(false, true))
   limit = ratio(each(0, 1), 5)
   target = Target { limit, percent: "", within: each(1, 2, 3), weight: each(1, 2) }
   found = fewest(small, target, Effort { ..plenty, max_added: 40 })

@@ -32,13 +32,16 @@ fn describe(rule: Rule) -> Text {
 
   place = if rule.method is :seam { " across a reshuffle" } else { "" }
   by_clip = if rule.is_by_clip { ", by clip" } else { "" }
-  "{method}, no repeat within {count_plays(rule.ban)}{place}{by_clip}"
+  soft = if rule.is_soft { ", soft" } else { "" }
+  "{method}, no repeat within {count_plays(rule.ban)}{place}{by_clip}{soft}"
 }
 
 fn count_plays(plays: Int) -> Text { plays.with_noun("play", "plays") }
 
 pub fn tables(pool: Pool, figures: Figures, style: Style) -> Text {
-  clip_table(pool, figures) + sound_table(pool, figures, style) + gap_table(figures, style)
+  text = clip_table(pool, figures) + sound_table(pool, figures, style) + gap_table(figures, style)
+  if not pool.rule.is_soft { return text }
+  text + section("The ban gives way on {style.chance(figures.gives_way())} of plays.")
 }
 
 // Shares are always given exactly too, since rounded ones needn't add up.
