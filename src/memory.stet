@@ -10,11 +10,12 @@ part proofs/memory
 import ./conditions { Condition, Run }
 import ./pool { Rule }
 
+// The two bans are narrow because a search holds millions of these.
 pub data Sound {
   weight: Int,
   left: Int,      // Its copies in the bag. With no bag, this stays equal to `weight`.
-  wait: Int = 0,  // The plays until its ban ends.
-  owed: Int = 0,  // Once it's drawn under a seam, what's left of its ban from the bag before.
+  wait: i32 = 0,  // The plays until its ban ends.
+  owed: i32 = 0,  // Once it's drawn under a seam, what's left of its ban from the bag before.
   tag: Size? = none,
 }
 
@@ -135,7 +136,7 @@ fn Sound.played(self, rule: Rule, in_bag: Int) -> Sound {
 
   // A seam that gives way to one copy still bans the others.
   owed = if rule.method is :seam and left > 0 { max(@delay(rule) - 1, 0) } else { 0 }
-  Sound { ..self, left, wait, owed }
+  Sound { ..self, left, wait: i32(wait), owed: i32(owed) }
 }
 
 // How many plays the ban gives way by, for the next pick.
