@@ -1,9 +1,10 @@
 // The rules of history.stet again, for a history of sounds and not of clips. The program works
 // with sounds, and `same_choices` and `same_dead_ends` show that this loses nothing.
 //
-// `weights` has each sound's weight, and `heard` lists positions in it, from a fresh start.
-import ./history { History, bag_start, sound_of }
-import ./pool { Pool, Rule, is_well_formed, weights_of }
+// `weights` has each sound's weight, and `heard` lists positions in it, from a fresh start. To be
+// exact these are the rule's units, so under `by clip` each clip stands as a sound of its own.
+import ./history { History, bag_start, sound_of, unit_of }
+import ./pool { Pool, Rule, is_well_formed, unit_weights_of, weights_of }
 
 // What's been drawn since the latest reshuffle.
 pub spec fn this_bag(weights: [Int], rule: Rule, heard: [Int]) -> [Int] {
@@ -27,18 +28,55 @@ pub spec fn copies_left(weights: [Int], rule: Rule, heard: [Int]) -> [Int] {
   left_after(weights, this_bag(weights, rule, heard))
 }
 
-pub spec fn is_banned(weights: [Int], rule: Rule, heard: [Int], sound: Int) -> Bool {
+pub spec fn is_banned(weights: [Int], rule: Rule, heard: [Int], sound: Int, ban: Int) -> Bool {
   any at in 0..heard.size {
     heard[at] == sound
-      and heard.size - at <= rule.ban
+      and heard.size - at <= ban
       and (rule.method is not :seam or at < bag_start(weights.sum(), heard.size))
   }
 }
 
-pub spec fn is_eligible(weights: [Int], rule: Rule, heard: [Int], sound: Int) -> Bool {
+pub spec fn is_allowed(weights: [Int], rule: Rule, heard: [Int], sound: Int, ban: Int) -> Bool {
   0 <= sound < weights.size
     and copies_left(weights, rule, heard)[sound] > 0
-    and not is_banned(weights, rule, heard, sound)
+    and not is_banned(weights, rule, heard, sound, ban)
+}
+
+pub spec fn leaves_nothing(weights: [Int], rule: Rule, heard: [Int], ban: Int) -> Bool {
+  opaque
+  every sound in 0..weights.size { not is_allowed(weights, rule, heard, sound, ban) }
+}
+
+// Whether it's allowed by a shorter ban, where one play more would leave nothing.
+pub spec fn is_let_through(weights: [Int], rule: Rule, heard: [Int], sound: Int) -> Bool {
+  opaque
+
+  claim if result {
+    0 <= sound < weights.size and copies_left(weights, rule, heard)[sound] > 0
+  }
+
+  any shorter in 0..rule.ban {
+    is_allowed(weights, rule, heard, sound, shorter)
+      and leaves_nothing(weights, rule, heard, shorter + 1)
+  }
+}
+
+pub spec fn is_eligible(weights: [Int], rule: Rule, heard: [Int], sound: Int) -> Bool {
+  is_allowed(weights, rule, heard, sound, rule.ban)
+    or (rule.is_soft and is_let_through(weights, rule, heard, sound))
+}
+
+// What's eligible is what the longest ban that leaves something allows, or else the whole ban.
+pub proof fn goes_by_longest_ban(weights: [Int], rule: Rule, heard: [Int], sound: Int, ban: Int) {
+  require 0 <= ban <= rule.ban
+  require if rule.is_soft { not leaves_nothing(weights, rule, heard, ban) } else { ban == rule.ban }
+  require every longer in ban + 1..=rule.ban { leaves_nothing(weights, rule, heard, longer) }
+  claim is_eligible(weights, rule, heard, sound) == is_allowed(weights, rule, heard, sound, ban)
+
+  if not rule.is_soft { return }
+  prove every shorter in 0..ban { not leaves_nothing(weights, rule, heard, shorter + 1) }
+  prove every longer in ban + 1..=rule.ban { not is_allowed(weights, rule, heard, sound, longer) }
+  unfold is_let_through(weights, rule, heard, sound)
 }
 
 pub spec fn can_happen(weights: [Int], rule: Rule, heard: [Int]) -> Bool {
@@ -67,11 +105,14 @@ pub spec fn are_positive(weights: [Int]) -> Bool {
 
 pub proof fn weights_are_positive(pool: Pool) {
   require is_well_formed(pool.clips)
-  claim are_positive(weights_of(pool.clips))
+  claim are_positive(weights_of(pool.clips)) and are_positive(unit_weights_of(pool))
+  claim unit_weights_of(pool).sum() == history.bag_size(pool)
   claim history.bag_size(pool) > 0
 }
 
-pub spec fn sounds_of(pool: Pool, plays: [Int]) -> [Int] { plays.map(clip => sound_of(pool, clip)) }
+spec fn sounds_of(pool: Pool, plays: [Int]) -> [Int] { plays.map(clip => sound_of(pool, clip)) }
+
+pub spec fn units_of(pool: Pool, plays: [Int]) -> [Int] { plays.map(clip => unit_of(pool, clip)) }
 
 // No clip is drawn more often than it has copies.
 proof fn never_overdrawn(pool: Pool, plays: [Int], clip: Int) {
@@ -145,64 +186,128 @@ proof fn same_copies(pool: Pool, drawn: [Int], sound: Int) {
   }
 }
 
-proof fn same_bans(pool: Pool, plays: [Int], clip: Int) {
-  claim history.is_banned(pool, plays, clip, pool.rule.ban)
-    == is_banned(weights_of(pool.clips), pool.rule, sounds_of(pool, plays), sound_of(pool, clip))
-}
-
-// A sound is eligible just when one of its clips is.
-pub proof fn same_choices(pool: Pool, plays: [Int], sound: Int) {
+// A unit has a copy left just when one of its clips has.
+proof fn same_bag(pool: Pool, plays: [Int], unit: Int) {
   require is_well_formed(pool.clips), history.can_happen(pool, plays)
-  claim is_eligible(weights_of(pool.clips), pool.rule, sounds_of(pool, plays), sound)
+  require 0 <= unit < unit_weights_of(pool).size
+  claim (copies_left(unit_weights_of(pool), pool.rule, units_of(pool, plays))[unit] > 0)
     == any clip in 0..pool.clips.size {
-      sound_of(pool, clip) == sound and history.is_eligible(pool, plays, clip)
+      unit_of(pool, clip) == unit and not history.is_used_up(pool, plays, clip)
     }
 
   weights_are_positive(pool)
-  weights = weights_of(pool.clips)
-  heard = sounds_of(pool, plays)
-  if not 0 <= sound < weights.size { return }
-  prove every clip in 0..pool.clips.size {
-    if sound_of(pool, clip) == sound {
-      history.is_banned(pool, plays, clip, pool.rule.ban)
-        == is_banned(weights, pool.rule, heard, sound)
-    }
-  } by {
-    same_bans(pool, plays, clip)
-  }
-
   if pool.rule.method is not :weighted {
     drawn = plays[bag_start(history.bag_size(pool), plays.size)..]
-    prove every at, clip in pool.clips { drawn.count_of(at) <= clip.weight } by {
-      never_overdrawn(pool, plays, at)
+    prove this_bag(unit_weights_of(pool), pool.rule, units_of(pool, plays)) == units_of(pool, drawn)
+    if pool.rule.is_by_clip {
+      prove units_of(pool, drawn) == drawn
+    } else {
+      prove every at, clip in pool.clips { drawn.count_of(at) <= clip.weight } by {
+        never_overdrawn(pool, plays, at)
+      }
+
+      same_copies(pool, drawn, unit)
+      prove units_of(pool, drawn) == sounds_of(pool, drawn)
+    }
+  }
+}
+
+proof fn same_bans(pool: Pool, plays: [Int], clip: Int, ban: Int) {
+  require is_well_formed(pool.clips)
+  claim history.is_banned(pool, plays, clip, ban)
+    == is_banned(unit_weights_of(pool), pool.rule, units_of(pool, plays), unit_of(pool, clip), ban)
+
+  weights_are_positive(pool)
+}
+
+// Under a ban of any length, a unit is allowed just when one of its clips is.
+proof fn same_allowed(pool: Pool, plays: [Int], unit: Int, ban: Int) {
+  require is_well_formed(pool.clips), history.can_happen(pool, plays)
+  claim is_allowed(unit_weights_of(pool), pool.rule, units_of(pool, plays), unit, ban)
+    == any clip in 0..pool.clips.size {
+      unit_of(pool, clip) == unit and history.is_allowed(pool, plays, clip, ban)
     }
 
-    same_copies(pool, drawn, sound)
-    prove this_bag(weights, pool.rule, heard) == sounds_of(pool, drawn)
+  weights = unit_weights_of(pool)
+  if not 0 <= unit < weights.size { return }
+  prove every clip in 0..pool.clips.size {
+    if unit_of(pool, clip) == unit {
+      history.is_banned(pool, plays, clip, ban)
+        == is_banned(weights, pool.rule, units_of(pool, plays), unit, ban)
+    }
+  } by {
+    same_bans(pool, plays, clip, ban)
   }
 
-  prove (copies_left(weights, pool.rule, heard)[sound] > 0) == any clip in 0..pool.clips.size {
-    sound_of(pool, clip) == sound and not history.is_used_up(pool, plays, clip)
+  same_bag(pool, plays, unit)
+}
+
+// So a soft ban gives way for units just when it does for clips.
+pub proof fn same_need(pool: Pool, plays: [Int], ban: Int) {
+  require is_well_formed(pool.clips), history.can_happen(pool, plays)
+  claim leaves_nothing(unit_weights_of(pool), pool.rule, units_of(pool, plays), ban)
+    == history.leaves_nothing(pool, plays, ban)
+
+  weights = unit_weights_of(pool)
+  heard = units_of(pool, plays)
+  if leaves_nothing(weights, pool.rule, heard, ban) {
+    prove every clip in 0..pool.clips.size { not history.is_allowed(pool, plays, clip, ban) } by {
+      same_allowed(pool, plays, unit_of(pool, clip), ban)
+    }
+  } else if history.leaves_nothing(pool, plays, ban) {
+    prove every unit in 0..weights.size {
+      not is_allowed(weights, pool.rule, heard, unit, ban)
+    } by {
+      same_allowed(pool, plays, unit, ban)
+    }
   }
+}
+
+// A unit is eligible just when one of its clips is.
+pub proof fn same_choices(pool: Pool, plays: [Int], unit: Int) {
+  require is_well_formed(pool.clips), history.can_happen(pool, plays)
+  claim is_eligible(unit_weights_of(pool), pool.rule, units_of(pool, plays), unit)
+    == any clip in 0..pool.clips.size {
+      unit_of(pool, clip) == unit and history.is_eligible(pool, plays, clip)
+    }
+
+  same_allowed(pool, plays, unit, pool.rule.ban)
+  if not pool.rule.is_soft { return }
+  weights = unit_weights_of(pool)
+  heard = units_of(pool, plays)
+  prove every shorter in 0..pool.rule.ban {
+    (is_allowed(weights, pool.rule, heard, unit, shorter)
+        and leaves_nothing(weights, pool.rule, heard, shorter + 1))
+      == any clip in 0..pool.clips.size {
+        unit_of(pool, clip) == unit
+          and history.is_allowed(pool, plays, clip, shorter)
+          and history.leaves_nothing(pool, plays, shorter + 1)
+      }
+  } by {
+    same_allowed(pool, plays, unit, shorter)
+    same_need(pool, plays, shorter + 1)
+  }
+
+  unfold is_let_through(weights, pool.rule, heard, unit)
 }
 
 // What can happen to clips can happen to their sounds.
 pub proof fn sounds_follow(pool: Pool, plays: [Int]) {
   require is_well_formed(pool.clips), history.can_happen(pool, plays)
-  claim can_happen(weights_of(pool.clips), pool.rule, sounds_of(pool, plays))
+  claim can_happen(unit_weights_of(pool), pool.rule, units_of(pool, plays))
 
   if plays.last() is some(last) {
     before = plays[..plays.size - 1]
     sounds_follow(pool, before)
-    same_choices(pool, before, sound_of(pool, last))
+    same_choices(pool, before, unit_of(pool, last))
   }
 }
 
 // What can happen to sounds can happen to some of their clips.
 proof fn clips_follow(pool: Pool, heard: [Int]) {
-  require is_well_formed(pool.clips), can_happen(weights_of(pool.clips), pool.rule, heard)
+  require is_well_formed(pool.clips), can_happen(unit_weights_of(pool), pool.rule, heard)
   claim history.can_happen(pool, clips_for(pool, heard))
-    and sounds_of(pool, clips_for(pool, heard)) == heard
+    and units_of(pool, clips_for(pool, heard)) == heard
 
   if heard.last() is some(last) {
     clips_follow(pool, heard[..heard.size - 1])
@@ -214,21 +319,21 @@ spec fn clips_for(pool: Pool, heard: [Int]) -> [Int] {
   last = heard.last() else return []
   before = clips_for(pool, heard[..heard.size - 1])
   next = range_list(0, pool.clips.size)
-    .find_where(clip => sound_of(pool, clip) == last and history.is_eligible(pool, before, clip))
+    .find_where(clip => unit_of(pool, clip) == last and history.is_eligible(pool, before, clip))
   before + [next else 0]
 }
 
 proof fn stuck_together(pool: Pool, plays: [Int]) {
   require is_well_formed(pool.clips), history.can_happen(pool, plays)
   claim history.gets_stuck(pool, plays)
-    == gets_stuck(weights_of(pool.clips), pool.rule, sounds_of(pool, plays))
+    == gets_stuck(unit_weights_of(pool), pool.rule, units_of(pool, plays))
 
   sounds_follow(pool, plays)
-  weights = weights_of(pool.clips)
+  weights = unit_weights_of(pool)
 
-  if gets_stuck(weights, pool.rule, sounds_of(pool, plays)) {
+  if gets_stuck(weights, pool.rule, units_of(pool, plays)) {
     prove every clip in 0..pool.clips.size { not history.is_eligible(pool, plays, clip) } by {
-      same_choices(pool, plays, sound_of(pool, clip))
+      same_choices(pool, plays, unit_of(pool, clip))
     }
   }
 }
@@ -240,9 +345,9 @@ pub proof fn is_stuck_by(weights: [Int], rule: Rule, past: History) {
 // A pool's clips can get stuck just when its sounds can.
 pub proof fn same_dead_ends(pool: Pool) {
   require is_well_formed(pool.clips)
-  claim history.can_get_stuck(pool) == can_get_stuck(weights_of(pool.clips), pool.rule)
+  claim history.can_get_stuck(pool) == can_get_stuck(unit_weights_of(pool), pool.rule)
 
-  weights = weights_of(pool.clips)
+  weights = unit_weights_of(pool)
   prove every past: History {
     if history.gets_stuck(pool, past.plays) { can_get_stuck(weights, pool.rule) }
   } by {

@@ -1,11 +1,13 @@
 // What memory.stet keeps of each sound, and the proof that it's enough. A sound's condition is
 // updated one play at a time and forgets some bans, yet always agrees with the whole history.
-import ./by_sound { are_positive, can_happen, copies_left, is_banned, is_eligible, this_bag }
+import ./by_sound {
+  are_positive, can_happen, copies_left, is_allowed, is_banned, is_eligible, leaves_nothing,
+}
 import ./history { bag_start, bag_start_moves }
 import ./pool { Rule }
 
 // A `memory.Sound`, with no limit on its numbers.
-pub spec data Condition { weight: Int, left: Int, wait: Int, tag: Size? }
+pub spec data Condition { weight: Int, left: Int, wait: Int, owed: Int, tag: Size? }
 
 // Some sounds with their tags, and all that a rule has played of them.
 pub spec data Run { weights: List<Int>, tags: List<Size?>, rule: Rule, heard: List<Int> }
@@ -25,22 +27,55 @@ pub spec fn Run.tickets(self, sound: Int) -> Int {
   }
 }
 
-// The same, read from its condition.
-pub spec fn Condition.tickets(self, rule: Rule) -> Int {
-  is_let_off = rule.method is :seam and @left < @weight
-  if @left > 0 and (@wait == 0 or is_let_off) { @left } else { 0 }
+// Whether the next pick's ban is `slack` plays short. Only a soft ban gives way, and then by just
+// enough to leave something.
+pub spec fn Run.gives_way_by(self, slack: Int) -> Bool {
+  ban = @rule.ban - slack
+  if @rule.is_soft {
+    0 <= ban <= @rule.ban
+      and not leaves_nothing(@weights, @rule, @heard, ban)
+      and every longer in ban + 1..=@rule.ban { leaves_nothing(@weights, @rule, @heard, longer) }
+  } else {
+    slack == 0
+  }
+}
+
+// How many plays shorter the ban would have to be, to allow this sound.
+pub spec fn Condition.delay(self, rule: Rule) -> Int {
+  if rule.method is :seam and @left < @weight { @owed } else { @wait }
+}
+
+// Whether this is the least delay of any sound that has a copy left, or 0 for a ban that's not
+// soft.
+pub spec fn is_slack(sounds: [Condition], rule: Rule, slack: Int) -> Bool {
+  if rule.is_soft {
+    (any sound in sounds { sound.left > 0 and sound.delay(rule) == slack })
+      and every sound in sounds { sound.left <= 0 or sound.delay(rule) >= slack }
+  } else {
+    slack == 0
+  }
+}
+
+// A sound's odds of being next, read from its condition.
+pub spec fn Condition.tickets(self, rule: Rule, slack: Int) -> Int {
+  if @left > 0 and @delay(rule) <= slack { @left } else { 0 }
 }
 
 // A sound's condition after it's played, when that leaves `in_bag` copies of all sounds.
 pub spec fn Condition.played(self, rule: Rule, in_bag: Int) -> Condition {
   left = if rule.method is :weighted { @left } else { @left - 1 }
   is_forgotten = (rule.method is :seam or left == 0) and rule.ban <= in_bag
-  Condition { ..self, left, wait: if is_forgotten { 0 } else { rule.ban } }
+  owed = if rule.method is :seam and left > 0 { max(@delay(rule) - 1, 0) } else { 0 }
+  Condition { ..self, left, wait: if is_forgotten { 0 } else { rule.ban }, owed }
 }
 
 // Its condition after another sound is played.
 pub spec fn Condition.passed_over(self) -> Condition {
-  Condition { ..self, wait: if @wait > 0 { @wait - 1 } else { @wait } }
+  Condition {
+    ..self,
+    wait: if @wait > 0 { @wait - 1 } else { @wait },
+    owed: if @owed > 0 { @owed - 1 } else { @owed },
+  }
 }
 
 pub spec fn Condition.refilled_if(self, is_empty: Bool) -> Condition {
@@ -68,7 +103,7 @@ pub spec fn Run.conditions(self) -> [Condition] {
   claim every at, sound in result { sound.weight == @weights[at] and sound.tag == @tag(at) }
 
   last = @heard.last() else return range_list(0, @weights.size).map(at => {
-    Condition { weight: @weights[at], left: @weights[at], wait: 0, tag: @tag(at) }
+    Condition { weight: @weights[at], left: @weights[at], wait: 0, owed: 0, tag: @tag(at) }
   })
 
   before = Run { ..self, heard: @heard[..@heard.size - 1] }.conditions()
@@ -80,15 +115,20 @@ pub spec fn Run.tag(self, sound: Int) -> Size? {
 }
 
 // The shortcuts lose nothing: each sound's condition gives the odds that the history does.
-pub proof fn conditions_give_the_odds(run: Run) {
-  require run.can_happen()
-  claim every at, sound in run.conditions() { sound.tickets(run.rule) == run.tickets(at) } by {
-    always_agree(run)
-    odds_agree(run.weights, run.rule, run.heard, at, sound)
-  }
-
+pub proof fn conditions_give_the_odds(run: Run, slack: Int) {
+  require run.can_happen(), is_slack(run.conditions(), run.rule, slack)
+  claim run.gives_way_by(slack)
+  claim every at, sound in run.conditions() { sound.tickets(run.rule, slack) == run.tickets(at) }
   claim every at, sound in run.conditions() {
     sound.left == copies_left(run.weights, run.rule, run.heard)[at]
+  }
+
+  always_agree(run)
+  slack_agrees(run, slack)
+  prove every at, sound in run.conditions() {
+    sound.tickets(run.rule, slack) == run.tickets(at)
+  } by {
+    odds_agree(run, slack, at, sound)
   }
 }
 
@@ -103,6 +143,12 @@ spec fn ban_left(ban: Int, heard: [Int], sound: Int) -> Int {
   if last == sound { ban } else { max(ban_left(ban, heard[..heard.size - 1], sound) - 1, 0) }
 }
 
+// The same, of the plays that ban anything now. Under a seam, those came before the reshuffle.
+spec fn delay_of(weights: [Int], rule: Rule, heard: [Int], sound: Int) -> Int {
+  end = if rule.method is :seam { bag_start(weights.sum(), heard.size) } else { heard.size }
+  max(ban_left(rule.ban, heard[..end], sound) - (heard.size - end), 0)
+}
+
 spec fn agrees(weights: [Int], rule: Rule, heard: [Int], at: Int, sound: Condition) -> Bool {
   left = copies_left(weights, rule, heard)
   wait = ban_left(rule.ban, heard, at)
@@ -114,17 +160,53 @@ spec fn agrees(weights: [Int], rule: Rule, heard: [Int], at: Int, sound: Conditi
     and sound.weight == weights[at]
     and sound.left == left[at]
     and (sound.wait == wait or (sound.wait == 0 and may_forget))
-    and not (rule.method is :seam and is_drawn and is_banned(weights, rule, heard, at))
+    and (sound.left <= 0 or sound.delay(rule) == delay_of(weights, rule, heard, at))
 }
 
-proof fn odds_agree(weights: [Int], rule: Rule, heard: [Int], at: Int, sound: Condition) {
-  require agrees(weights, rule, heard, at, sound)
-  claim (sound.tickets(rule) > 0) == is_eligible(weights, rule, heard, at)
+proof fn bans_agree(weights: [Int], rule: Rule, heard: [Int], at: Int, sound: Condition, ban: Int) {
+  require agrees(weights, rule, heard, at, sound), 0 <= ban <= rule.ban
+  claim is_allowed(weights, rule, heard, at, ban) == (sound.tickets(rule, rule.ban - ban) > 0)
 
-  if rule.method is not :seam or sound.left == sound.weight {
-    prove rule.method is not :seam or not this_bag(weights, rule, heard).has(at)
-    prove is_banned(weights, rule, heard, at) == (ban_left(rule.ban, heard, at) > 0)
+  prove is_banned(weights, rule, heard, at, ban)
+    == (delay_of(weights, rule, heard, at) > rule.ban - ban)
+}
+
+// A soft ban leaves nothing just when it's shortened by less than the slack.
+proof fn need_agrees(run: Run, slack: Int, ban: Int) {
+  require run.can_happen(), run.rule.is_soft, is_slack(run.conditions(), run.rule, slack)
+  require 0 <= ban <= run.rule.ban
+  claim leaves_nothing(run.weights, run.rule, run.heard, ban) == (run.rule.ban - ban < slack)
+
+  always_agree(run)
+  prove every at, sound in run.conditions() {
+    is_allowed(run.weights, run.rule, run.heard, at, ban)
+      == (sound.tickets(run.rule, run.rule.ban - ban) > 0)
+  } by {
+    bans_agree(run.weights, run.rule, run.heard, at, sound, ban)
   }
+}
+
+proof fn slack_agrees(run: Run, slack: Int) {
+  require run.can_happen(), is_slack(run.conditions(), run.rule, slack)
+  claim run.gives_way_by(slack)
+
+  if run.rule.is_soft {
+    always_agree(run)
+    prove 0 <= slack <= run.rule.ban
+    prove every ban in 0..=run.rule.ban {
+      leaves_nothing(run.weights, run.rule, run.heard, ban) == (run.rule.ban - ban < slack)
+    } by {
+      need_agrees(run, slack, ban)
+    }
+  }
+}
+
+proof fn odds_agree(run: Run, slack: Int, at: Int, sound: Condition) {
+  require run.gives_way_by(slack), agrees(run.weights, run.rule, run.heard, at, sound)
+  claim sound.tickets(run.rule, slack) == run.tickets(at)
+
+  bans_agree(run.weights, run.rule, run.heard, at, sound, run.rule.ban - slack)
+  by_sound.goes_by_longest_ban(run.weights, run.rule, run.heard, at, run.rule.ban - slack)
 }
 
 // A play takes one copy from the bag, and the last copy starts a new one.

@@ -66,7 +66,11 @@ pub fn exists(pool: Pool) -> Bool {
 
   weights = pool.unit_weights()
   rule = pool.rule
-  if rule.is_soft { return false }
+  if rule.is_soft {
+    proof safe.soft_goes_on(weights, rule)
+    return false
+  }
+
   if rule.ban >= weights.size {
     proof doomed.ban_covers_all(weights, rule)
     return true

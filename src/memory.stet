@@ -29,7 +29,7 @@ pub type Memory { pub readonly groups: List<Group> }
   }
 
 pub spec fn Sound.condition(self) -> Condition {
-  Condition { weight: @weight, left: @left, wait: @wait, tag: @tag }
+  Condition { weight: @weight, left: @left, wait: @wait, owed: @owed, tag: @tag }
 }
 
 // The number of sounds that these groups have in one condition.
@@ -141,9 +141,18 @@ fn Sound.played(self, rule: Rule, in_bag: Int) -> Sound {
 
 // How many plays the ban gives way by, for the next pick.
 pub fn Memory.slack(self, rule: Rule) -> Int {
+  // It gives way only when the history says that it must, and by no more than it must.
+  claim every run: Run {
+    if @stands_for(run) and run.rule == rule { run.gives_way_by(result) }
+  }
+
+  claim is_slack_of(self, rule, result)
+
   if not rule.is_soft { return 0 }
   delays = @groups.filter(group => group.sound.left > 0).map(group => group.sound.delay(rule))
-  delays.min() else panic("a bag is empty")
+  least = delays.min() else panic("a bag is empty")
+  proof groups_have_the_slack(self, rule, least)
+  least
 }
 
 // This is empty if nothing is eligible.
@@ -176,8 +185,16 @@ pub fn Memory.choices(self, rule: Rule) -> List<Choice> {
   slack = @slack(rule)
   var choices = List<Choice>()
   for at, group in @groups {
+    invariant every choice in choices {
+      choice.group < at
+        and choice.tickets > 0
+        and choice.tickets
+          == @groups[choice.group].count
+            * @groups[choice.group].sound.condition().tickets(rule, slack)
+    }
+
     invariant every done in 0..at {
-      if @groups[done].sound.condition().tickets(rule) > 0 {
+      if @groups[done].sound.condition().tickets(rule, slack) > 0 {
         any choice in choices { choice.group == done }
       }
     }
@@ -187,7 +204,7 @@ pub fn Memory.choices(self, rule: Rule) -> List<Choice> {
     }
   }
 
-  proof groups_have_the_odds(self)
+  proof groups_have_the_odds(self, rule, slack)
   choices
 }
 

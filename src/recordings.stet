@@ -4,7 +4,7 @@ import ./dead_end
 import ./fraction { Fraction }
 import ./history
 import ./memory { TooManyStates }
-import ./pool { Clip, Pool, Target, Weight, is_well_formed, weights_of }
+import ./pool { Clip, Pool, Target, Weight, is_well_formed, unit_weights_of, weights_of }
 import ./proofs/hopeless
 
 // How far to search before giving up.
@@ -183,6 +183,8 @@ fn with_added(pool: Pool, target: Target, count: Int) -> Pool {
   claim is_well_formed(result.clips)
   claim weights_of(result.clips)
     == weights_of(pool.clips) + result.clips[pool.clips.size..].map(clip => Int(clip.weight))
+  claim unit_weights_of(result)
+    == unit_weights_of(pool) + result.clips[pool.clips.size..].map(clip => Int(clip.weight))
 
   sounds = pool.sound_weights().size
   weight = added_weight(pool, target)

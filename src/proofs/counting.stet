@@ -53,7 +53,7 @@ pub spec fn is_spaced(heard: [Int], sound: Int, ban: Int) -> Bool {
 }
 
 pub proof fn ban_spaces_plays(weights: [Int], rule: Rule, heard: [Int], sound: Int) {
-  require rule.method is not :seam, can_happen(weights, rule, heard)
+  require rule.method is not :seam, not rule.is_soft, can_happen(weights, rule, heard)
   claim is_spaced(heard, sound, rule.ban)
 
   if heard.size > 0 {

@@ -7,7 +7,7 @@ import ./counting { latest, live, spare }
 
 // A ban that can cover every sound at once.
 pub proof fn ban_covers_all(weights: [Int], rule: Rule) {
-  require are_positive(weights), rule.ban >= weights.size
+  require are_positive(weights), not rule.is_soft, rule.ban >= weights.size
   claim can_get_stuck(weights, rule)
 
   if rule.method is :seam {
@@ -25,7 +25,7 @@ pub proof fn ban_covers_all(weights: [Int], rule: Rule) {
 
 // A ban of all sounds but one makes a fixed cycle, in which the lightest sound runs out too soon.
 pub proof fn uneven_cycle(weights: [Int], rule: Rule) {
-  require are_positive(weights), rule.method is :bag, weights.size == rule.ban + 1
+  require are_positive(weights), not rule.is_soft, rule.method is :bag, weights.size == rule.ban + 1
   require any weight in weights { weight != weights[0] }
   claim can_get_stuck(weights, rule)
 
@@ -43,7 +43,10 @@ pub proof fn uneven_cycle(weights: [Int], rule: Rule) {
 
 // With more sounds than that, two copies of one sound can be left until too few others remain.
 pub proof fn copies_left_until_last(weights: [Int], rule: Rule, heavy: Int) {
-  require are_positive(weights), rule.method is :bag, 1 <= rule.ban <= weights.size - 2
+  require are_positive(weights),
+    not rule.is_soft,
+    rule.method is :bag,
+    1 <= rule.ban <= weights.size - 2
   require 0 <= heavy < weights.size, weights[heavy] > 1
   claim can_get_stuck(weights, rule)
 
@@ -101,7 +104,7 @@ spec fn next_sound(weights: [Int], rule: Rule, heard: [Int]) -> Int {
 
 // A seam bans nothing in the first bag, so that bag can end with one copy of each sound.
 proof fn keep_one_of_each(weights: [Int], rule: Rule, heard: [Int]) {
-  require are_positive(weights), rule.method is :seam, rule.ban >= weights.size
+  require are_positive(weights), not rule.is_soft, rule.method is :seam, rule.ban >= weights.size
   require can_happen(weights, rule, heard),
     every copies in left_after(weights, heard) { copies > 0 }
   decreases max(weights.sum() - heard.size, 0)
@@ -117,7 +120,7 @@ proof fn keep_one_of_each(weights: [Int], rule: Rule, heard: [Int]) {
 }
 
 proof fn end_with_each(weights: [Int], rule: Rule, heard: [Int], next: Int) {
-  require are_positive(weights), rule.method is :seam, rule.ban >= weights.size
+  require are_positive(weights), not rule.is_soft, rule.method is :seam, rule.ban >= weights.size
   require can_happen(weights, rule, heard), 0 <= next <= min(weights.size, heard.size)
   require heard.size - next == weights.sum() - weights.size
   require every sound in 0..next { heard[heard.size - next + sound] == sound }
@@ -130,7 +133,7 @@ proof fn end_with_each(weights: [Int], rule: Rule, heard: [Int], next: Int) {
   } else {
     // The bag has just been reshuffled, and its last plays ban every sound.
     prove bag_start(weights.sum(), heard.size) == heard.size
-    prove every sound in 0..weights.size { is_banned(weights, rule, heard, sound) }
+    prove every sound in 0..weights.size { is_banned(weights, rule, heard, sound, rule.ban) }
   }
 }
 
@@ -139,7 +142,10 @@ spec fn capped(left: [Int], most: Int) -> [Int] { left.map(copies => min(copies,
 // In some rounds of `ban + 1` plays, no sound comes more than once a round. So a bag that goes on
 // for `count` more plays must have that many copies, when each sound's are capped at `rounds`.
 proof fn copies_last(weights: [Int], rule: Rule, heard: [Int], count: Int, rounds: Int) {
-  require are_positive(weights), rule.method is :bag, not can_get_stuck(weights, rule)
+  require are_positive(weights),
+    not rule.is_soft,
+    rule.method is :bag,
+    not can_get_stuck(weights, rule)
   require can_happen(weights, rule, heard), heard.size + count <= weights.sum()
   require 0 <= count <= rounds * (rule.ban + 1)
   claim capped(left_after(weights, heard), rounds).sum() >= count
@@ -174,7 +180,10 @@ proof fn sum_above(weights: [Int], least: Int) {
 
 // While some sound has two copies left, more than `ban` sounds have one.
 proof fn enough_are_live(weights: [Int], rule: Rule, heard: [Int], heavy: Int) {
-  require are_positive(weights), rule.method is :bag, not can_get_stuck(weights, rule)
+  require are_positive(weights),
+    not rule.is_soft,
+    rule.method is :bag,
+    not can_get_stuck(weights, rule)
   require can_happen(weights, rule, heard), heard.size <= weights.sum()
   require 0 <= heavy < weights.size, left_after(weights, heard)[heavy] > 1
   claim live(left_after(weights, heard)) > rule.ban
@@ -188,6 +197,7 @@ proof fn enough_are_live(weights: [Int], rule: Rule, heard: [Int], heavy: Int) {
 // question off by a play, or use up two sounds and leave too few.
 proof fn few_are_live(weights: [Int], rule: Rule, heard: [Int], heavy: Int) {
   require are_positive(weights),
+    not rule.is_soft,
     rule.method is :bag,
     rule.ban >= 1,
     not can_get_stuck(weights, rule)

@@ -1,7 +1,7 @@
 // The three reasons why no number of recordings can meet a target.
 import ../by_sound
 import ../history { History, bag_size, bag_start, can_happen, can_repeat, is_eligible, sound_of }
-import ../pool { Pool, Rule, is_well_formed, weights_of }
+import ../pool { Pool, Rule, is_well_formed, unit_weights_of, weights_of }
 import ./counting
 import ./doomed
 import ./safe
@@ -9,7 +9,7 @@ import ./safe
 // With two sounds to spare, a dead end comes from a sound's own copies, and more sounds can't help.
 pub proof fn stays_stuck(small: Pool) {
   require is_well_formed(small.clips)
-  require history.can_get_stuck(small), weights_of(small.clips).size >= small.rule.ban + 2
+  require history.can_get_stuck(small), unit_weights_of(small).size >= small.rule.ban + 2
   claim every large: Pool {
     if has_more_sounds(small, large) { history.can_get_stuck(large) }
   } by {
@@ -20,26 +20,28 @@ pub proof fn stays_stuck(small: Pool) {
 pub spec fn has_more_sounds(small: Pool, large: Pool) -> Bool {
   is_well_formed(large.clips)
     and large.rule == small.rule
-    and weights_of(small.clips).is_prefix_of(weights_of(large.clips))
+    and unit_weights_of(small).is_prefix_of(unit_weights_of(large))
 }
 
 proof fn larger_is_stuck(small: Pool, large: Pool) {
   require is_well_formed(small.clips), has_more_sounds(small, large)
-  require history.can_get_stuck(small), weights_of(small.clips).size >= small.rule.ban + 2
+  require history.can_get_stuck(small), unit_weights_of(small).size >= small.rule.ban + 2
   claim history.can_get_stuck(large)
 
   by_sound.weights_are_positive(large)
   by_sound.same_dead_ends(small)
-  if safe.bag_never_blocks(weights_of(small.clips), small.rule) {
-    safe.one_sound_to_spare(weights_of(small.clips), small.rule)
-  } else if weights_of(small.clips).find_where(weight => weight > 1) is some(heavy) {
-    doomed.copies_left_until_last(weights_of(large.clips), large.rule, heavy)
+  if small.rule.is_soft {
+    safe.soft_goes_on(unit_weights_of(small), small.rule)
+  } else if safe.bag_never_blocks(unit_weights_of(small), small.rule) {
+    safe.one_sound_to_spare(unit_weights_of(small), small.rule)
+  } else if unit_weights_of(small).find_where(weight => weight > 1) is some(heavy) {
+    doomed.copies_left_until_last(unit_weights_of(large), large.rule, heavy)
   }
 }
 
-// A rule that has no dead end lets some clip come back as soon as its ban ends.
+// A plain rule that has no dead end lets some clip come back as soon as its ban ends.
 pub proof fn ban_runs_out(rule: Rule, within: Int) {
-  require within > rule.ban
+  require rule.is_plain(), within > rule.ban
   claim every pool: Pool {
     if is_well_formed(pool.clips) and pool.rule == rule {
       history.can_get_stuck(pool) or history.keeps_repeating(pool, within)
@@ -50,7 +52,7 @@ pub proof fn ban_runs_out(rule: Rule, within: Int) {
 }
 
 proof fn repeats_after_ban(pool: Pool, within: Int) {
-  require is_well_formed(pool.clips), within > pool.rule.ban
+  require is_well_formed(pool.clips), pool.rule.is_plain(), within > pool.rule.ban
   claim history.can_get_stuck(pool) or history.keeps_repeating(pool, within)
 
   by_sound.weights_are_positive(pool)
@@ -75,6 +77,8 @@ proof fn repeats_after_ban(pool: Pool, within: Int) {
 
 // It's the last clip of the bag before, which has been banned ever since the reshuffle.
 proof fn last_of_bag_comes_back(pool: Pool, plays: [Int]) {
+  require pool.rule.is_plain()
+
   start = bag_start(bag_size(pool), plays.size)
   claim if can_happen(pool, plays) and start > 0 and plays.size - start == pool.rule.ban {
     is_eligible(pool, plays, plays[start - 1])
@@ -88,9 +92,9 @@ proof fn last_of_bag_comes_back(pool: Pool, plays: [Int]) {
   prove not plays[start..].has(clip)
 }
 
-// Under a seam rule, a sound that has two copies can come twice running in every bag.
+// Under a plain seam rule, a sound that has two copies can come twice running in every bag.
 pub proof fn seam_lets_copies_meet(rule: Rule) {
-  require rule.method is :seam
+  require rule.is_plain(), rule.method is :seam
   claim every pool: Pool {
     if is_well_formed(pool.clips) and pool.rule == rule and has_copies_or_too_few(pool) {
       history.can_get_stuck(pool) or history.keeps_doubling(pool)
@@ -106,7 +110,10 @@ pub spec fn has_copies_or_too_few(pool: Pool) -> Bool {
 }
 
 proof fn copies_meet(pool: Pool) {
-  require is_well_formed(pool.clips), pool.rule.method is :seam, has_copies_or_too_few(pool)
+  require is_well_formed(pool.clips),
+    pool.rule.is_plain(),
+    pool.rule.method is :seam,
+    has_copies_or_too_few(pool)
   claim history.can_get_stuck(pool) or history.keeps_doubling(pool)
 
   by_sound.weights_are_positive(pool)
@@ -123,7 +130,7 @@ proof fn copies_meet(pool: Pool) {
       }
     } by {
       by_sound.sounds_follow(pool, past.plays)
-      second_copy_is_free(weights, pool.rule, by_sound.sounds_of(pool, past.plays), heavy)
+      second_copy_is_free(weights, pool.rule, by_sound.units_of(pool, past.plays), heavy)
       by_sound.same_choices(pool, past.plays, heavy)
     }
 
@@ -133,7 +140,7 @@ proof fn copies_meet(pool: Pool) {
 
 // The first copy was past its ban and didn't empty the bag, so nothing stops the second.
 proof fn second_copy_is_free(weights: [Int], rule: Rule, heard: [Int], sound: Int) {
-  require by_sound.are_positive(weights), rule.method is :seam
+  require by_sound.are_positive(weights), rule.is_plain(), rule.method is :seam
   require 0 <= sound < weights.size, weights[sound] > 1
   require by_sound.can_happen(weights, rule, heard), heard.last() == sound
   require not by_sound.this_bag(weights, rule, heard[..heard.size - 1]).has(sound)

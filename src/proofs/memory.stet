@@ -40,42 +40,76 @@ spec fn group_with(groups: [Group], condition: Condition) -> Int {
   }
 }
 
-proof fn groups_have_the_odds(memory: Memory) {
+// `conditions.is_slack`, of the groups.
+spec fn is_slack_of(memory: Memory, rule: Rule, slack: Int) -> Bool {
+  conditions.is_slack(memory.groups.map(group => group.sound.condition()), rule, slack)
+}
+
+// The groups and the sounds have the same conditions, and so the same least delay.
+proof fn same_slack(memory: Memory, run: Run, slack: Int) {
+  require memory.stands_for(run), is_slack_of(memory, run.rule, slack)
+  claim conditions.is_slack(run.conditions(), run.rule, slack)
+
+  prove every group in memory.groups { run.conditions().has(group.sound.condition()) } by {
+    prove tally(memory.groups, group.sound.condition()) > 0
+  }
+
+  prove every sound in run.conditions() {
+    any group in memory.groups { group.sound.condition() == sound }
+  } by {
+    prove memory.groups[group_with(memory.groups, sound)].sound.condition() == sound
+  }
+}
+
+proof fn groups_have_the_slack(memory: Memory, rule: Rule, slack: Int) {
+  require is_slack_of(memory, rule, slack)
   claim every run: Run {
-    if memory.stands_for(run) {
+    if memory.stands_for(run) and run.rule == rule { run.gives_way_by(slack) }
+  } by {
+    same_slack(memory, run, slack)
+    conditions.conditions_give_the_odds(run, slack)
+  }
+}
+
+proof fn groups_have_the_odds(memory: Memory, rule: Rule, slack: Int) {
+  require is_slack_of(memory, rule, slack)
+  claim every run: Run {
+    if memory.stands_for(run) and run.rule == rule {
       every at, group in memory.groups {
-        memory.tickets_of(at, run) == group.count * group.sound.condition().tickets(run.rule)
+        memory.tickets_of(at, run) == group.count * group.sound.condition().tickets(run.rule, slack)
       }
     }
   } by {
     prove every at, group in memory.groups {
-      memory.tickets_of(at, run) == group.count * group.sound.condition().tickets(run.rule)
+      memory.tickets_of(at, run) == group.count * group.sound.condition().tickets(run.rule, slack)
     } by {
-      group_has_the_odds(memory, run, at)
+      group_has_the_odds(memory, run, slack, at)
     }
   }
 
   claim every run: Run {
-    if memory.stands_for(run) {
+    if memory.stands_for(run) and run.rule == rule {
       every sound in 0..run.weights.size {
         any at, group in memory.groups {
           memory.has_in(at, run, sound)
-            and group.sound.condition().tickets(run.rule) == run.tickets(sound)
+            and group.sound.condition().tickets(run.rule, slack) == run.tickets(sound)
         }
       }
     }
   } by {
-    conditions.conditions_give_the_odds(run)
+    same_slack(memory, run, slack)
+    conditions.conditions_give_the_odds(run, slack)
   }
 }
 
-proof fn group_has_the_odds(memory: Memory, run: Run, at: Int) {
-  require memory.stands_for(run), 0 <= at < memory.groups.size
+proof fn group_has_the_odds(memory: Memory, run: Run, slack: Int, at: Int) {
+  require memory.stands_for(run), is_slack_of(memory, run.rule, slack), 0 <= at < memory.groups.size
 
   condition = memory.groups[at].sound.condition()
-  claim memory.tickets_of(at, run) == memory.groups[at].count * condition.tickets(run.rule)
+  claim memory.tickets_of(at, run) == memory.groups[at].count * condition.tickets(run.rule, slack)
 
-  conditions.conditions_give_the_odds(run)
+  same_slack(memory, run, slack)
+  conditions.conditions_give_the_odds(run, slack)
   sum_without(memory.groups, at, group => if group.sound.condition() == condition {
     group.count
   } else {
@@ -83,7 +117,7 @@ proof fn group_has_the_odds(memory: Memory, run: Run, at: Int) {
   })
 
   prove run.conditions().count_of(condition) == memory.groups[at].count
-  each_adds(run.conditions(), condition, condition.tickets(run.rule))
+  each_adds(run.conditions(), condition, condition.tickets(run.rule, slack))
 }
 
 proof fn each_adds(sounds: [Condition], condition: Condition, value: Int) {

@@ -1,5 +1,6 @@
 // The rules that always have something to play, however long they run.
 import ../by_sound { are_positive, can_get_stuck, can_happen, copies_left, gets_stuck, this_bag }
+import ../by_sound { is_allowed, is_eligible, leaves_nothing }
 import ../history { History }
 import ../pool { Rule }
 import ./counting { latest, live, spare }
@@ -40,7 +41,7 @@ proof fn has_a_choice(weights: [Int], rule: Rule, heard: [Int]) {
 
 // A ban of all sounds but one makes a fixed cycle, which empties a bag of equal weights evenly.
 pub proof fn even_cycle(weights: [Int], rule: Rule) {
-  require are_positive(weights), rule.method is :bag, weights.size == rule.ban + 1
+  require are_positive(weights), not rule.is_soft, rule.method is :bag, weights.size == rule.ban + 1
   require every weight in weights { weight == weights[0] }
   claim not can_get_stuck(weights, rule)
 
@@ -50,7 +51,7 @@ pub proof fn even_cycle(weights: [Int], rule: Rule) {
 }
 
 proof fn cycle_goes_on(weights: [Int], rule: Rule, heard: [Int]) {
-  require are_positive(weights), rule.method is :bag, weights.size == rule.ban + 1
+  require are_positive(weights), not rule.is_soft, rule.method is :bag, weights.size == rule.ban + 1
   require every weight in weights { weight == weights[0] }
   require can_happen(weights, rule, heard)
   claim not gets_stuck(weights, rule, heard)
@@ -65,4 +66,34 @@ proof fn cycle_goes_on(weights: [Int], rule: Rule, heard: [Int]) {
   counting.spacing_limits_count(drawn, sound, rule.ban, rule.ban)
   prove weights.sum() == weights[0] * (rule.ban + 1)
   prove drawn.count_of(sound) < weights[0]
+}
+
+// A bag is never empty and a ban of 0 bans nothing, so some ban always leaves something.
+pub proof fn soft_goes_on(weights: [Int], rule: Rule) {
+  require are_positive(weights), rule.is_soft
+  claim not can_get_stuck(weights, rule)
+
+  prove every past: History { not gets_stuck(weights, rule, past.plays) } by {
+    if can_happen(weights, rule, past.plays) {
+      counting.bag_has_a_copy(weights, rule, past.plays)
+      prove is_allowed(
+        weights,
+        rule,
+        past.plays,
+        spare(copies_left(weights, rule, past.plays), []),
+        0,
+      )
+      longest_ban_will_do(weights, rule, past.plays, 0)
+    }
+  }
+}
+
+proof fn longest_ban_will_do(weights: [Int], rule: Rule, heard: [Int], ban: Int) {
+  require rule.is_soft, 0 <= ban <= rule.ban, not leaves_nothing(weights, rule, heard, ban)
+  decreases rule.ban - ban
+  claim any sound in 0..weights.size { is_eligible(weights, rule, heard, sound) }
+
+  if ban < rule.ban and not leaves_nothing(weights, rule, heard, ban + 1) {
+    longest_ban_will_do(weights, rule, heard, ban + 1)
+  }
 }
