@@ -66,19 +66,6 @@ pub spec fn is_eligible(weights: [Int], rule: Rule, heard: [Int], sound: Int) ->
     or (rule.is_soft and is_let_through(weights, rule, heard, sound))
 }
 
-// What's eligible is what the longest ban that leaves something allows, or else the whole ban.
-pub proof fn goes_by_longest_ban(weights: [Int], rule: Rule, heard: [Int], sound: Int, ban: Int) {
-  require 0 <= ban <= rule.ban
-  require if rule.is_soft { not leaves_nothing(weights, rule, heard, ban) } else { ban == rule.ban }
-  require every longer in ban + 1..=rule.ban { leaves_nothing(weights, rule, heard, longer) }
-  claim is_eligible(weights, rule, heard, sound) == is_allowed(weights, rule, heard, sound, ban)
-
-  if not rule.is_soft { return }
-  prove every shorter in 0..ban { not leaves_nothing(weights, rule, heard, shorter + 1) }
-  prove every longer in ban + 1..=rule.ban { not is_allowed(weights, rule, heard, sound, longer) }
-  unfold is_let_through(weights, rule, heard, sound)
-}
-
 pub spec fn can_happen(weights: [Int], rule: Rule, heard: [Int]) -> Bool {
   claim if result {
     every sound in heard { 0 <= sound < weights.size }
@@ -147,7 +134,6 @@ proof fn copies_add_up(pool: Pool, drawn: [Int], sound: Int) {
   if drawn.last() is some(last) {
     before = drawn[..drawn.size - 1]
     copies_add_up(pool, before, sound)
-    prove every at in all { drawn.count_of(at) == before.count_of(at) + Int(at == last) }
     if 0 <= last < pool.clips.size {
       sum_differs_at(
         all,
@@ -212,14 +198,6 @@ proof fn same_bag(pool: Pool, plays: [Int], unit: Int) {
   }
 }
 
-proof fn same_bans(pool: Pool, plays: [Int], clip: Int, ban: Int) {
-  require is_well_formed(pool.clips)
-  claim history.is_banned(pool, plays, clip, ban)
-    == is_banned(unit_weights_of(pool), pool.rule, units_of(pool, plays), unit_of(pool, clip), ban)
-
-  weights_are_positive(pool)
-}
-
 // Under a ban of any length, a unit is allowed just when one of its clips is.
 proof fn same_allowed(pool: Pool, plays: [Int], unit: Int, ban: Int) {
   require is_well_formed(pool.clips), history.can_happen(pool, plays)
@@ -235,8 +213,6 @@ proof fn same_allowed(pool: Pool, plays: [Int], unit: Int, ban: Int) {
       history.is_banned(pool, plays, clip, ban)
         == is_banned(weights, pool.rule, units_of(pool, plays), unit, ban)
     }
-  } by {
-    same_bans(pool, plays, clip, ban)
   }
 
   same_bag(pool, plays, unit)
@@ -253,12 +229,6 @@ pub proof fn same_need(pool: Pool, plays: [Int], ban: Int) {
   if leaves_nothing(weights, pool.rule, heard, ban) {
     prove every clip in 0..pool.clips.size { not history.is_allowed(pool, plays, clip, ban) } by {
       same_allowed(pool, plays, unit_of(pool, clip), ban)
-    }
-  } else if history.leaves_nothing(pool, plays, ban) {
-    prove every unit in 0..weights.size {
-      not is_allowed(weights, pool.rule, heard, unit, ban)
-    } by {
-      same_allowed(pool, plays, unit, ban)
     }
   }
 }
@@ -284,7 +254,6 @@ pub proof fn same_choices(pool: Pool, plays: [Int], unit: Int) {
           and history.leaves_nothing(pool, plays, shorter + 1)
       }
   } by {
-    same_allowed(pool, plays, unit, shorter)
     same_need(pool, plays, shorter + 1)
   }
 

@@ -167,6 +167,7 @@ proof fn bans_agree(weights: [Int], rule: Rule, heard: [Int], at: Int, sound: Co
   require agrees(weights, rule, heard, at, sound), 0 <= ban <= rule.ban
   claim is_allowed(weights, rule, heard, at, ban) == (sound.tickets(rule, rule.ban - ban) > 0)
 
+  // A shorter ban still covers the sound just when it's shorter by less than the sound's delay.
   prove is_banned(weights, rule, heard, at, ban)
     == (delay_of(weights, rule, heard, at) > rule.ban - ban)
 }
@@ -178,12 +179,6 @@ proof fn need_agrees(run: Run, slack: Int, ban: Int) {
   claim leaves_nothing(run.weights, run.rule, run.heard, ban) == (run.rule.ban - ban < slack)
 
   always_agree(run)
-  prove every at, sound in run.conditions() {
-    is_allowed(run.weights, run.rule, run.heard, at, ban)
-      == (sound.tickets(run.rule, run.rule.ban - ban) > 0)
-  } by {
-    bans_agree(run.weights, run.rule, run.heard, at, sound, ban)
-  }
 }
 
 proof fn slack_agrees(run: Run, slack: Int) {
@@ -192,7 +187,6 @@ proof fn slack_agrees(run: Run, slack: Int) {
 
   if run.rule.is_soft {
     always_agree(run)
-    prove 0 <= slack <= run.rule.ban
     prove every ban in 0..=run.rule.ban {
       leaves_nothing(run.weights, run.rule, run.heard, ban) == (run.rule.ban - ban < slack)
     } by {
@@ -206,7 +200,6 @@ proof fn odds_agree(run: Run, slack: Int, at: Int, sound: Condition) {
   claim sound.tickets(run.rule, slack) == run.tickets(at)
 
   bans_agree(run.weights, run.rule, run.heard, at, sound, run.rule.ban - slack)
-  by_sound.goes_by_longest_ban(run.weights, run.rule, run.heard, at, run.rule.ban - slack)
 }
 
 // A play takes one copy from the bag, and the last copy starts a new one.

@@ -59,10 +59,7 @@ pub fn exists(pool: Pool) -> Bool {
   claim result == history.can_get_stuck(pool)
   claim if pool.rule.is_soft { not result }
 
-  proof {
-    by_sound.weights_are_positive(pool)
-    by_sound.same_dead_ends(pool)
-  }
+  proof by_sound.same_dead_ends(pool)
 
   weights = pool.unit_weights()
   rule = pool.rule

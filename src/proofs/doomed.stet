@@ -1,6 +1,6 @@
 // The rules that can leave nothing to play. Each proof supposes that the rule always goes on, and
 // steers it to where it can't, by the end of its first bag.
-import ../by_sound { are_positive, can_get_stuck, can_happen, is_banned, is_eligible, left_after }
+import ../by_sound { are_positive, can_get_stuck, can_happen, is_eligible, left_after }
 import ../history { History, bag_start }
 import ../pool { Rule }
 import ./counting { latest, live, spare }
@@ -133,7 +133,6 @@ proof fn end_with_each(weights: [Int], rule: Rule, heard: [Int], next: Int) {
   } else {
     // The bag has just been reshuffled, and its last plays ban every sound.
     prove bag_start(weights.sum(), heard.size) == heard.size
-    prove every sound in 0..weights.size { is_banned(weights, rule, heard, sound, rule.ban) }
   }
 }
 

@@ -89,7 +89,6 @@ proof fn last_of_bag_comes_back(pool: Pool, plays: [Int]) {
 
   // Its ban kept its sound out of this bag, so it has all its copies and no later ban.
   prove every at in start..plays.size { sound_of(pool, plays[at]) != sound_of(pool, clip) }
-  prove not plays[start..].has(clip)
 }
 
 // Under a plain seam rule, a sound that has two copies can come twice running in every bag.

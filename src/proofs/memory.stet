@@ -50,14 +50,8 @@ proof fn same_slack(memory: Memory, run: Run, slack: Int) {
   require memory.stands_for(run), is_slack_of(memory, run.rule, slack)
   claim conditions.is_slack(run.conditions(), run.rule, slack)
 
-  prove every group in memory.groups { run.conditions().has(group.sound.condition()) } by {
-    prove tally(memory.groups, group.sound.condition()) > 0
-  }
-
   prove every sound in run.conditions() {
     any group in memory.groups { group.sound.condition() == sound }
-  } by {
-    prove memory.groups[group_with(memory.groups, sound)].sound.condition() == sound
   }
 }
 

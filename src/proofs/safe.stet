@@ -1,6 +1,6 @@
 // The rules that always have something to play, however long they run.
 import ../by_sound { are_positive, can_get_stuck, can_happen, copies_left, gets_stuck, this_bag }
-import ../by_sound { is_allowed, is_eligible, leaves_nothing }
+import ../by_sound { is_eligible, leaves_nothing }
 import ../history { History }
 import ../pool { Rule }
 import ./counting { latest, live, spare }
@@ -64,8 +64,14 @@ proof fn cycle_goes_on(weights: [Int], rule: Rule, heard: [Int]) {
   // The one sound that isn't banned has had at most one turn in each full round of this bag.
   counting.ban_spaces_plays(weights, rule, heard, sound)
   counting.spacing_limits_count(drawn, sound, rule.ban, rule.ban)
+  sum_of_equals(weights, weights[0])
   prove weights.sum() == weights[0] * (rule.ban + 1)
   prove drawn.count_of(sound) < weights[0]
+}
+
+proof fn sum_of_equals(weights: [Int], each_weight: Int) {
+  require every weight in weights { weight == each_weight }
+  claim weights.sum() == each_weight * weights.size
 }
 
 // A bag is never empty and a ban of 0 bans nothing, so some ban always leaves something.
@@ -76,13 +82,6 @@ pub proof fn soft_goes_on(weights: [Int], rule: Rule) {
   prove every past: History { not gets_stuck(weights, rule, past.plays) } by {
     if can_happen(weights, rule, past.plays) {
       counting.bag_has_a_copy(weights, rule, past.plays)
-      prove is_allowed(
-        weights,
-        rule,
-        past.plays,
-        spare(copies_left(weights, rule, past.plays), []),
-        0,
-      )
       longest_ban_will_do(weights, rule, past.plays, 0)
     }
   }
