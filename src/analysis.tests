@@ -192,6 +192,12 @@ test "bags with many copies match the model" {
   compare_with_model(pool_of(clips, Rule { method: each(:bag, :seam), ban: each(0, 1, 2) }))
 }
 
+test "soft bags with many copies match the model" {
+  clips: List<(Weight, SoundLabel)> = [(each(4, 9), 0), (2, 1), (1, each(0, 2))]
+  plain = pool_of(clips, Rule { method: each(:bag, :seam), ban: each(1, 2, 3) })
+  compare_with_model(model.worded(plain, each(false, true), true))
+}
+
 test "the small pool with the most states matches the model" {
   clips: List<(Weight, SoundLabel)> = [(2, 0), (2, 1), (1, 2), (1, 3), (1, 4)]
   compare_with_model(pool_of(clips, Rule { method: :seam, ban: 3 }))

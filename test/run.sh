@@ -36,6 +36,21 @@ pool "bag ban 2" "$(seq 20)" | expect 1 "REJECTED"
 pool "bag seam 2" "1000000000 1" | expect 1 "Finding the sequence takes over 1,000,000"
 pool "weighted ban 9" "$(seq 14)" | expect 3 "over 1,000,000 memory states"
 
+pairs="alike c1 c2
+alike c3 c4"
+for rule in "weighted ban" "bag ban" "bag seam"; do
+  for words in "by clip" "soft" "by clip soft"; do
+    pool "$rule 3 $words" "$(yes 1 | head -n 12)" "$pairs
+target 1% within 3" | expect 0 "Target: "
+  done
+done
+
+pool "weighted ban 3 by clip" "1 1 1 1 1 1" "$pairs
+target 0% within 3" | expect 0 "Missed: 40.00% do."
+pool "bag ban 3 by clip" "$(yes 1 | head -n 1000)" "$pairs" | expect 0 "1/1000"
+pool "weighted ban 1000000000 soft" "1 2 3" "target 0% within 5" | expect 0 "Add 3 recordings"
+pool "bag ban 1 soft" "1000000000 1" | expect 3 "over 1,000,000 memory states"
+
 if [ -w /dev/full ]; then
   code=0
   pool bag "1 1" | "$PROGRAM" > /dev/full 2> err || code=$?

@@ -14,26 +14,32 @@ GAPS = 12
 TOLERANCE = 0.005  # Over five standard deviations, and the seed is fixed.
 
 
-def play(weights, sounds, method, ban):
-    """Returns the clips that are played, by number."""
+def play(weights, sounds, method, ban, words):
+    """Returns the clips that are played, by number, and how many of them needed a shorter ban."""
     rng = random.Random(1)
-    played, bag, bag_start = [], [], 0
+    units = range(len(weights)) if "by clip" in words else sounds
+    played, bag, bag_start, gave_way = [], [], 0, 0
     while len(played) < PLAYS:
         if not bag:
             bag = [clip for clip, weight in enumerate(weights) for _ in range(weight)]
             bag_start = len(played)
         end = bag_start if method == "bag seam" else len(played)
-        banned = {sounds[clip] for clip in played[max(len(played) - ban, 0):end]}
-        clip = rng.choice([clip for clip in bag if sounds[clip] not in banned])
+        for length in range(ban, -1, -1) if "soft" in words else [ban]:
+            banned = {units[clip] for clip in played[max(len(played) - length, 0):end]}
+            eligible = [clip for clip in bag if units[clip] not in banned]
+            if eligible:
+                break
+        gave_way += length < ban
+        clip = rng.choice(eligible)
         if method != "weighted ban":
             bag.remove(clip)
         played.append(clip)
-    return played
+    return played, gave_way
 
 
-def solve(weights, sounds, method, ban):
-    """Returns the program's share for each clip, and its chance for each gap."""
-    lines = ["pool p", f"rule {method} {ban}"]
+def solve(weights, sounds, method, ban, words):
+    """Returns the program's share for each clip, its chance for each gap, and that of giving way."""
+    lines = ["pool p", f"rule {method} {ban} {words}"]
     for clip, weight in enumerate(weights):
         lines.append(f"clip c{clip} weight {weight}")
         if sounds.index(sounds[clip]) != clip:
@@ -42,16 +48,23 @@ def solve(weights, sounds, method, ban):
         [os.environ["PROGRAM"], "--exact", "--gaps", str(GAPS)],
         input="\n".join(lines), capture_output=True, text=True, check=True,
     ).stdout
-    _, clips, _, gaps = ([row.split() for row in part.splitlines()] for part in report.split("\n\n"))
-    return [Fraction(row[3]) for row in clips[1:-1]], [Fraction(row[1]) for row in gaps[1:GAPS + 1]]
+    parts = [[row.split() for row in part.splitlines()] for part in report.split("\n\n")]
+    assert len(parts) == 4 + ("soft" in words), report
+    shares = [Fraction(row[3]) for row in parts[1][1:-1]]
+    gaps = [Fraction(row[1]) for row in parts[3][1:GAPS + 1]]
+    if sum(gaps) == 1:  # The table stops at the longest gap.
+        gaps += [0] * (GAPS - len(gaps))
+    return shares, gaps, Fraction(parts[4][0][5]) if "soft" in words else 0
 
 
-def check(weights, sounds, method, ban):
-    shares, gaps = solve(weights, sounds, method, ban)
+def check(weights, sounds, method, ban, words=""):
+    shares, gaps, gives_way = solve(weights, sounds, method, ban, words)
     assert len(shares) == len(weights) and len(gaps) == GAPS
     assert sum(shares) == 1, shares
 
-    played = play(weights, sounds, method, ban)
+    played, gave_way = play(weights, sounds, method, ban, words)
+    assert abs(gave_way / PLAYS - gives_way) < TOLERANCE, (method, "giving way")
+
     last_heard, heard_gaps = {}, Counter()
     for at, clip in enumerate(played):
         if sounds[clip] in last_heard:
@@ -69,3 +82,7 @@ check([9, 7, 5, 4, 3, 2, 2, 1, 1], "abcdefagg", "weighted ban", 3)
 check([3, 2, 2, 1, 1, 1, 1, 1, 1], "abcddefgh", "bag seam", 4)
 check([5, 3, 2, 1, 1], "abcdd", "bag ban", 0)
 check([1] * 12, "abcdefghijkl", "bag ban", 5)
+check([9, 7, 5, 4, 3, 2, 2, 1, 1], "abcdefagg", "weighted ban", 3, "by clip")
+check([1] * 12, "aabbcdefghij", "bag ban", 3, "soft")
+check([3, 2, 2, 1, 1, 1, 1, 1], "abcaddef", "bag ban", 3, "by clip soft")
+check([4, 3, 2, 1], "abcc", "bag seam", 5, "by clip soft")
