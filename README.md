@@ -49,6 +49,8 @@ Names are single words. A word that begins with `#` starts a comment.
 | `rule bag` | A bag holds `weight` copies of each clip. It's drawn at random, and refilled when empty. |
 | `rule bag ban N` | Each draw is from the copies whose sound wasn't heard in the last N plays. |
 | `rule bag seam N` | The same, but of those N plays only the ones before the reshuffle ban anything. |
+| `rule … N by clip` | A play bans only that clip, and not those that are alike. |
+| `rule … N soft`, `rule … N by clip soft` | If the ban leaves nothing to play, it gives way. |
 | `target P% within N` | Optional. At most P% of plays may repeat a sound from the last N plays. |
 | `target P% within N adding weight W` | The same, with a weight for new recordings. By default they have the lightest clip's. |
 
@@ -56,9 +58,36 @@ With alike clips or weights above 1, `bag ban` is nearly always rejected, becaus
 sound can be left until last. `bag seam` doesn't have that problem, but it can play those two copies
 in a row, so it can't meet a target of 0%.
 
-To be exact, a rule has a dead end if its ban is at least the number of sounds. A shorter ban has
-one only under `bag ban`, when the ban isn't 0 and some sound has two copies or more. The one
-exception is a ban of all sounds but one, where every sound has the same number of copies.
+To be exact, a rule that isn't `soft` has a dead end if its ban is at least the number of sounds. A
+shorter ban has one only under `bag ban`, when the ban isn't 0 and some sound has two copies or more.
+The one exception is a ban of all sounds but one, where every sound has the same number of copies.
+
+## Bans as engines apply them
+`weighted ban N`, `bag ban N` and `bag seam N` may end with `by clip`, `soft`, or both in that
+order. If N is 0, they change nothing.
+
+**`by clip`** is for an engine that bans only the very clip that it played, with all its copies.
+Alike clips still count as repeats in gaps and targets. Six equal clips with two alike pairs repeat
+0% within 3 under `weighted ban 3`, but 40% under `weighted ban 3 by clip`. A clip's share need not
+be in proportion to its weight within its sound. The rule can still have a dead end, by the test
+above with "clip" in place of "sound".
+
+**`soft`** is for an engine that plays something anyway. When the ban leaves nothing eligible, that
+one pick is made as if N were the largest smaller number that leaves something. The next pick tries
+the whole ban again, and a bag is never refilled early. So a soft rule is never rejected, and its
+report says what part of all plays needed a shorter ban. Under `bag ban 1 soft`, the same six
+clips get:
+
+    The ban gives way on 1.43% of plays.
+
+The first plays can lock a rule into one of several patterns for ever, as a ban of all clips but one
+does. Shares and chances are then averaged by how likely each pattern is from a fresh start, so any
+one session may do better or worse. The shortest and longest gaps are the extremes over them all.
+
+With either word, a 0% target tries up to N + 1 recordings. If none will do, the report ends like
+this, which isn't giving up:
+
+    Up to 2 recordings of weight 1 won't do. Try `weighted ban 1`.
 
 ## Options and exit codes
 With no file, it reads standard input.
@@ -80,10 +109,13 @@ A million states take about 0.8 GB with 14 different weights, and more in propor
 
 `--max-states` doesn't limit the time, and some pools take minutes well below it:
 - A long seam over uneven weights. Weights 1 to 6 take 1 s under `bag seam 3`, and 100 s under
-  `bag seam 5`, where the exact figures have over a thousand digits.
+  `bag seam 5`, where the exact figures have over a thousand digits. A seam of most of the bag is slow
+  even for twelve equal clips with two alike pairs, and `soft` allows longer ones.
 - A bag of many copies. Weights 50, 30 and 20 are instant under `bag`, but ten times those
   take 25 s.
 - A `--gaps` or `within` in the tens of thousands, where gaps have no limit.
+- A 0% target that can't be met, under a soft ban of a hundred plays or more. Each number of
+  recordings up to N + 1 is solved in turn.
 
 ## How sure the answers are
 src/history.stet states the rules above over the whole history of plays, and the proofs go by that.
@@ -91,9 +123,14 @@ They hold for any pool and any length of play, but don't rule out a panic or giv
 
 **Proved**
 - A rule is rejected just when it can leave nothing to play, whatever the limits on the work.
-  Beside a rejection's sequence, the reason that's found for each clip is true.
+  Beside a rejection's sequence, the reason that's found for each clip is true. A soft rule is never
+  rejected.
 - The memory that's kept between plays, with all its shortcuts, gives each group of sounds just the
-  odds that the whole history does. Joining memories into a chain, and solving it, are only tested.
+  odds that the whole history does, by clip and soft too. Joining memories into a chain, and solving
+  it, are only tested.
+- In that memory, a soft ban gives way only when it must, and by no more than it must. Where the
+  rule without `soft` has no dead end, both leave the same clips eligible after every history. That
+  their figures are then the same is only tested.
 - Clips that `alike` lines link are one sound, and no others are. A sound weighs what its clips do.
   Reading the lines from the text is only tested.
 - Adding, subtracting, multiplying, comparing and totaling fractions is exact. A figure's text is
@@ -102,6 +139,8 @@ They hold for any pool and any length of play, but don't rule out a panic or giv
 - The number of recordings that's advised meets the target, and every smaller one misses it or has
   a dead end. Each is judged on your pool with just that many more clips, each of the stated weight
   and unlike all the others. The repeat figure of each such pool is only tested.
+- With `by clip` or `soft`, a 0% target is searched no further than N + 1 recordings. When it says
+  that up to that many won't do, each misses the target or has a dead end, by the same figures.
 - When it says that recordings leave `bag ban` a dead end, every number of them has one or misses
   the target, by the same figures.
 - When it says that 0% needs a longer ban, or that `bag seam` can play two copies in a row, every
@@ -115,9 +154,10 @@ the first two can't be skipped, and that they test just what's said here.
 - The long-run chances of the memory states are left exactly as they were by one more play.
 
 **Only tested**
-- The shares, gaps and repeat figures. They equal a clip-by-clip model's as exact fractions, on pools
-  of up to five clips, with weights of up to a billion for weighted picks and up to nine for bags.
-  The advice is compared with that model in floating point, and larger pools with simulated play.
+- The shares, gaps and repeat figures, with locked patterns, and how often a ban gives way. They
+  equal a clip-by-clip model's as exact fractions, on pools of up to five clips, with weights of up
+  to a billion for weighted picks and up to nine for bags. The advice is compared with that model in
+  floating point, and larger pools with simulated play.
 - That the search finds a sequence for a rule that has a dead end, and that it's a shortest one. If
   finding any takes more than `--max-states`, the rule is rejected without one.
 - That the search for recordings only gives up where a higher limit would help.
