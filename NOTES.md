@@ -1,11 +1,11 @@
 # Notes
 
 ## Open questions about the spec
-- **Under `bag seam N soft`, is a sound still banned once the ban has given way to it?** We say yes,
-  since "the next pick tries the whole ban again". Its second copy can then count as giving way too.
-- **With `by clip` or `soft`, should a hopeless 0% target still be told that no number will do?** We
-  say no. It always gets the search of N + 1 recordings and its last line, even if `within` is longer
-  than the ban or `bag ban` keeps its dead end.
+- **What should `in sets of K` say when the rounded number misses the target, or leaves a dead end?**
+  More isn't always better. One clip of weight 2 under `bag ban 1 soft` repeats 0% within 1 with one
+  more recording, but 1.85% with two, and without `soft` two leave a dead end. "Add 2" would break
+  rule 6, so the line says "that's 2 recordings (1 set), but they miss the target: 1.85% will repeat"
+  or "but they leave the rule a dead end". That isn't giving up, and no further set is tried.
 
 ## Rules that must always hold
 1. Every figure is exact. Only a printed decimal is rounded, and something that can happen is never
@@ -16,10 +16,13 @@
 4. A rule that can leave nothing to play is rejected, with a sequence that really causes it. A rule
    that can't is never rejected, and a soft rule can't.
 5. A repeat across a reshuffle counts like any other.
-6. The number of recordings that I'm told to add meets my target, and no smaller number does.
+6. The number of recordings that I'm told to add meets my target, and no smaller number does. If
+   I'm also told to add whole sets, they meet it too, and no fewer sets do.
 7. A soft ban gives way only when it must, and by no more than it must. Where the same rule without
    `soft` has no dead end, every share and gap is the same.
 8. `by clip` and `soft` cost nothing to a pool that uses neither, in its report or in its time.
+9. Asking for sets changes no line that the report already has.
+10. `in sets of` costs nothing to a target without it, in its report or in its time.
 
 ## Other rules
 - Bans start empty and the first bag starts full. A dead end counts if it can be reached from there,
@@ -38,10 +41,15 @@
 - A target is met when the exact figure equals it.
 - With `by clip` or `soft` and a ban of N, a 0% target tries up to N + 1 recordings. Finding none
   isn't giving up, unless `--max-added` is below N + 1 or a number has too many states.
+  It gets that search and its last line even if `within` is longer than the ban, or `bag ban` keeps
+  its dead end. Rounding up to whole sets may go past N + 1.
+- Under `bag seam N soft`, a sound is still banned once the ban has given way to it, so its second
+  copy can count as giving way too.
+- A rounded number that's over `--max-added` is given up on, even if it would leave a dead end.
 - With a ban of 0, `by clip` and `soft` change nothing in the report, not even the advice.
 - A mistake anywhere in the file stops the run before anything is printed.
 - If pools end differently, a rejection's exit code wins over that of a pool that wasn't solved.
 - Any Unicode space parts words, even a no-break one. Lines end in LF or CR LF, and another kind of
   line break inside a line is a mistake, even in a comment.
 - Names are case-sensitive, and a clip's name only has to be unique in its pool.
-- Whole numbers go up to 1,000,000,000, which keeps their sums from overflowing.
+- Whole numbers go up to 1,000,000,000, which keeps their sums from overflowing. So does a set's size.
