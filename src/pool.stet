@@ -6,6 +6,7 @@ pub const max_number = 1_000_000_000
 
 pub type Weight = Int where 1 <= it <= max_number
 pub type Plays = Int where 0 <= it <= max_number
+pub type SetSize = Int where 2 <= it <= max_number
 
 // Clips that are alike have the same `sound`. A pool's sounds are numbered from 0, with no holes.
 pub data Clip { name: Text, weight: Weight, sound: Size }
@@ -25,7 +26,13 @@ pub data Rule {
 
 // At most the part `limit` of all plays may repeat a sound from the last `within` plays. `percent`
 // is that limit as it was written, and `weight` is for the recordings that may be added to meet it.
-pub data Target { limit: Fraction, percent: Text, within: Plays, weight: Weight? = none }
+pub data Target {
+  limit: Fraction,
+  percent: Text,
+  within: Plays,
+  weight: Weight? = none,
+  set_size: SetSize? = none,  // Those recordings come in sets of this many.
+}
 
 pub data Pool { name: Text, clips: List<Clip>, rule: Rule, target: Target? = none }
 

@@ -4,7 +4,7 @@ import ./dead_end
 import ./fraction { Fraction }
 import ./history
 import ./memory { TooManyStates }
-import ./pool { Clip, Pool, Target, Weight, is_well_formed, unit_weights_of, weights_of }
+import ./pool { Clip, Pool, SetSize, Target, Weight, is_well_formed, unit_weights_of, weights_of }
 import ./proofs/hopeless
 
 // How far to search before giving up.
@@ -18,6 +18,17 @@ pub type Advice =
   | none_up_to(Int)       // No number up to this will do, and a 0% target looks no further.
   | over_max_added        // No number up to `max_added` will do.
   | over_max_states(Int)  // Fewer than this won't do, and this many couldn't be solved.
+
+// The advice, rounded up to `count` recordings in whole sets of `size`.
+pub data Sets { size: SetSize, count: Int, outcome: SetsOutcome }
+
+// More isn't always better, so whole sets can fail where fewer recordings would do.
+pub type SetsOutcome =
+  | meets(Fraction)   // This part of all plays then repeat.
+  | misses(Fraction)  // The same, but it's over the target.
+  | dead_end
+  | over_max_added
+  | over_max_states
 
 // What comes of adding some number of recordings.
 type Trial = repeats(Fraction) | dead_end | unsolved
@@ -126,6 +137,27 @@ pub fn fewest(pool: Pool, target: Target, effort: Effort) -> Advice {
   }
 
   :over_max_added
+}
+
+// Rounds up what `fewest` advised, if the target asks for sets and there's a number to add.
+pub fn in_sets(pool: Pool, target: Target, advice: Advice, effort: Effort) -> Sets? {
+  proved require is_well_formed(pool.clips)
+
+  size = try target.set_size
+  :add(needed, figure) = advice else return none
+  if needed <= 0 { return none }
+
+  count = needed.round_up(size)
+  if count == needed { return Sets { size, count, outcome: :meets(figure) } }
+  if count > effort.max_added { return Sets { size, count, outcome: :over_max_added } }
+  outcome: SetsOutcome = match try_adding(pool, target, count, effort) {
+    :repeats(chance) if chance.is_at_most(target.limit) => :meets(chance)
+    :repeats(chance) => :misses(chance)
+    :dead_end => :dead_end
+    :unsolved => :over_max_states
+  }
+
+  Sets { size, count, outcome }
 }
 
 spec fn is_over(chance: Fraction, target: Target) -> Bool {

@@ -154,3 +154,82 @@ test "a run of dead ends is passed over quickly" {
   expect advice("clip a; clip b weight 2; rule weighted ban 1000; target 0% within 3")
     == :over_max_added
 }
+
+// The number of recordings in whole sets, and what comes of adding them.
+fn rounded(lines: Str, set_size: SetSize?, effort: Effort = plenty) -> (Int, SetsOutcome)? {
+  listed = copy parse.parse("pool p\n{lines.replace("; ", "\n")}")[0]
+  target = Target { ..listed.target else panic("no target"), set_size }
+  sets = try in_sets(listed, target, fewest(listed, target, effort), effort)
+  (sets.count, sets.outcome)
+}
+
+const needs_nine = "clip a; rule bag; target 1% within 1"
+
+test "the advice is rounded up to whole sets" {
+  expect rounded(needs_nine, 2) == (10, :meets(ratio(1, 121)))
+  expect rounded(needs_nine, each(3, 9)) == (9, :meets(ratio(1, 100)))
+  expect rounded(needs_nine, each(8, 16)) == (16, :meets(ratio(1, 289)))
+}
+
+test "nothing is rounded without sets, or without a number to add" {
+  expect rounded(needs_nine, none) is none
+  expect rounded(needs_nine, 2, Effort { ..plenty, max_added: 8 }) is none
+  expect rounded(needs_nine, 2, Effort { ..plenty, max_states: 6 }) is none
+  expect rounded("clip a; rule bag; target {each("100%", "0%")} within 1", 2) is none
+}
+
+test "whole sets are given up on only past a limit" {
+  expect rounded(needs_nine, 4, Effort { ..plenty, max_added: 12 }) == (12, :meets(ratio(1, 169)))
+  expect rounded(needs_nine, 4, Effort { ..plenty, max_added: 11 }) == (12, :over_max_added)
+  expect rounded(needs_nine, 1_000_000_000) == (1_000_000_000, :over_max_added)
+  expect rounded(needs_nine, 50, Effort { ..plenty, max_states: 30 }) == (50, :over_max_states)
+}
+
+test "whole sets can miss the target, or leave a dead end, where fewer recordings don't" {
+  pool = "clip a weight 2; rule bag ban 1"
+  expect rounded("{pool}; target 1% within 1", 2) == (2, :dead_end)
+  expect rounded("{pool} soft; target 1% within 1", 2) == (2, :misses(ratio(1, 54)))
+  expect rounded("{pool} soft; target 1.1% within 1", 3) == (3, :meets(ratio(19, 1800)))
+}
+
+test "whole sets may go past the short search for 0%" {
+  expect rounded("clip a; rule weighted ban 1 soft; target 0% within 1", 5)
+    == (5, :meets(ratio(0, 1)))
+}
+
+test "whole sets come to what the model finds" (
+  first: SmallWeight,
+  more: List<SmallClip>,
+  method: Method,
+  ban: SmallBan,
+  goal: (Tenths, Window, NewWeight),
+) {
+  (tenths, within, weight) = goal
+  plain = model.small_pool(first, more.first_items(1), method, ban)
+  small = model.worded(plain, each(false, true), each(false, true))
+  size: SetSize = each(2, 3)
+  target = Target { limit: ratio(tenths, 10), percent: "", within, weight, set_size: size }
+  effort = Effort { max_states: 100_000, max_added: 3 }
+  found = fewest(small, target, effort)
+  sets = in_sets(small, target, found, effort) else {
+    expect found is not :add(1..=3, _)
+    return
+  }
+
+  :add(needed, _) = found else panic("there was no number to round")
+  var count = 0
+  while count < needed { count += size }
+  expect sets.count == count and (sets.outcome is :over_max_added) == (count > 3)
+  if count > 3 { return }
+
+  expected = model_repeats(small, count, weight, within) else {
+    expect sets.outcome is :dead_end
+    return
+  }
+
+  :meets(chance) | :misses(chance) = sets.outcome else panic("a small pool got no figure")
+  expect (sets.outcome is :meets(_)) == (expected <= F64(tenths) / 10.0 + 1e-10)
+  billionths = (expected * 1e9).round().to_int() else panic("not a chance")
+  expect chance.is_at_most(ratio(billionths + 1, 1_000_000_000))
+  expect ratio(billionths, 1_000_000_000).is_at_most(chance.add(ratio(1, 1_000_000_000)))
+}
