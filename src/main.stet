@@ -28,6 +28,10 @@ import ./report
 //
 // With `soft`, a ban that leaves nothing to play is shortened for that one pick, by as little as it
 // can be. The rule is never rejected, and the report says how often the ban gives way.
+//
+// A target may end with `adding weight W`, `in sets of K` or both in that order. W is the weight of
+// new recordings. With `in sets of K`, the number to add is also rounded up to whole sets of K, and
+// the report says how many plays then repeat. K is at least 2.
 data Options {
   file: cli.FileOrDash?,
   gaps: Count = 8,                // list gaps of up to N plays
@@ -76,9 +80,11 @@ fn examine(listed: Pool, options: Options) -> (Text, Status) {
   target = listed.target else return (findings, status)
   now = if outcome is :solved(figures) { figures.repeats_within(target.within) } else { none }
   advice = recordings.fewest(listed, target, effort)
+  sets = recordings.in_sets(listed, target, advice, effort)
   gave_up = advice is :over_max_added | :over_max_states(_)
+    or sets?.outcome is some(:over_max_added | :over_max_states)
   (
-    findings + report.verdict(listed, target, now, advice, effort, style),
+    findings + report.verdict(listed, target, now, advice, sets, effort, style),
     if gave_up and status is :solved { :unsolved } else { status },
   )
 }

@@ -3,7 +3,7 @@ import big { Nat }
 import system
 import unicode
 import ./fraction { Fraction }
-import ./pool { Clip, Plays, Pool, Rule, Target, Weight, is_well_formed, max_number }
+import ./pool { Clip, Plays, Pool, Rule, SetSize, Target, Weight, is_well_formed, max_number }
 
 pub data ParseError { line: Int, message: Text }
 
@@ -143,18 +143,25 @@ fn Draft.read_target(edit self, words: [Str]) {
     fail Mistake { message: "pool {@name} already has a target" }
   }
 
-  weight: Weight? = match words {
+  set_size: SetSize? = match words.last_items(4) {
+    ["in", "sets", "of", number] => read_set_size(number)
+    else => none
+  }
+
+  end = if set_size is none { words.size } else { words.size - 4 }
+  weight: Weight? = match words[..end] {
     [_, "within", _] => none
     [_, "within", _, "adding", "weight", number] => read_weight(number)
     else => fail Mistake {
-      message: "expected `target P% within N`, which may end with `adding weight N`",
+      message: "expected `target P% within N`, which may end with `adding weight N`, "
+        + "`in sets of K` or both in that order",
     }
   }
 
   percent = words[0]
   limit = read_percent(percent)
     else fail Mistake { message: "a target is a percentage from 0% to 100%, not {percent}" }
-  @target = Target { limit, percent, within: read_plays(words[2], least: 1), weight }
+  @target = Target { limit, percent, within: read_plays(words[2], least: 1), weight, set_size }
 }
 
 fn read_percent(word: Str) -> Fraction? {
@@ -175,6 +182,11 @@ fn read_weight(word: Str) -> Weight {
 fn read_plays(word: Str, least: Plays) -> Plays {
   if word.to_int() is some(number) and least <= number <= max_number { return number }
   fail out_of_range("a number of plays", least, word)
+}
+
+fn read_set_size(word: Str) -> SetSize {
+  if word.to_int() is some(number) and 2 <= number <= max_number { return number }
+  fail out_of_range("the size of a set", 2, word)
 }
 
 fn out_of_range(what: Str, least: Int, word: Str) -> Mistake {

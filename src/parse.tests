@@ -192,3 +192,33 @@ expect refusal("pool p\ntarget 5% within 0")
   .starts_with("2: a number of plays is a whole number from 1")
 
 expect refusal("pool p\ntarget 5% within 1\ntarget 5% within 2") == "3: pool p already has a target"
+
+test "a target may end with the size of its sets" {
+  words = "5% within 2" + each("", " adding weight 3")
+  size: SetSize = each(2, 1_000_000_000)
+  plain = target_of(words) else panic("no target")
+  expect target_of("{words} in sets of {size}") == Target { ..plain, set_size: size }
+}
+
+test "a set has a whole number of recordings, and at least two" {
+  word = each("1", "0", "-2", "2.5", "four", "1000000001", "99999999999999999999")
+  expect refusal("pool p\ntarget 5% within 1 in sets of {word}")
+    == "2: the size of a set is a whole number from 2 to 1,000,000,000, not {word}"
+}
+
+test "`in sets of` anywhere else in a target is a mistake" {
+  words = each(
+    "in sets of 2",
+    "5% in sets of 2",
+    "in sets of 2 5% within 1",
+    "5% in sets of 2 within 1",
+    "5% within in sets of 2",
+    "5% within 1 in sets of",
+    "5% within 1 sets of 2",
+    "5% within 1 in sets of 2 3",
+    "5% within 1 in sets of 2 in sets of 2",
+    "5% within 1 in sets of 2 adding weight 1",
+    "5% within 1 adding weight in sets of 2",
+  )
+  expect refusal("pool p\ntarget {words}").starts_with("2: expected `target P% within N`")
+}

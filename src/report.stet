@@ -4,7 +4,7 @@ import ./analysis { Figures }
 import ./dead_end
 import ./fraction { Fraction }
 import ./pool { Pool, Rule, Target }
-import ./recordings { Advice, Effort }
+import ./recordings { Advice, Effort, Sets }
 
 // `gaps` is the longest gap that has a row of its own.
 pub data Style { gaps: Int, is_exact: Bool }
@@ -133,6 +133,7 @@ pub fn verdict(
   target: Target,
   now: Fraction?,
   advice: Advice,
+  sets: Sets?,
   effort: Effort,
   style: Style,
 ) -> Text {
@@ -165,7 +166,23 @@ pub fn verdict(
         + too_many_states(effort)
   })
 
+  if sets is some(rounded) { lines.add("\n{sets_line(rounded, style)}") }
   section(lines)
+}
+
+// It only says to add a number that meets the target.
+fn sets_line(sets: Sets, style: Style) -> Text {
+  size = sets.size
+  count = sets.count.with_noun("recording", "recordings")
+  amount = "{count} ({(sets.count / size).with_noun("set", "sets")})"
+  match sets.outcome {
+    :meets(chance) => "In sets of {size}, add {amount}, and {style.chance(chance)} will."
+    :misses(chance) => "In sets of {size}, that's {amount}, but they miss the target: "
+      + "{style.chance(chance)} will repeat."
+    :dead_end => "In sets of {size}, that's {amount}, but they leave the rule a dead end."
+    :over_max_added => "NOT SOLVED: in sets of {size}, that's {count}. Raise --max-added."
+    :over_max_states => "NOT SOLVED: in sets of {size}, that's {count}. Raise --max-states."
+  }
 }
 
 fn count_recordings(count: Int, weight: Int) -> Text {
