@@ -40,6 +40,7 @@ pub fn fewest(pool: Pool, target: Target, effort: Effort) -> Advice {
   claim if result is :add(count, chance) {
     try_adding(pool, target, count, effort) == :repeats(chance)
       and not is_over(chance, target)
+      and not history.can_get_stuck(with_added(pool, target, count))
       and 0 <= count <= effort.max_added
   }
 
@@ -143,9 +144,52 @@ pub fn fewest(pool: Pool, target: Target, effort: Effort) -> Advice {
 pub fn in_sets(pool: Pool, target: Target, advice: Advice, effort: Effort) -> Sets? {
   proved require is_well_formed(pool.clips)
 
+  // `fewest` proves this of its advice.
+  proved require if advice is :add(needed, chance) {
+    0 <= needed <= effort.max_added
+      and try_adding(pool, target, needed, effort) == :repeats(chance)
+      and not is_over(chance, target)
+      and not history.can_get_stuck(with_added(pool, target, needed))
+      and every fewer in 0..needed { is_miss(try_adding(pool, target, fewer, effort), target) }
+  }
+
+  claim (result is not none)
+    == (target.set_size is not none and advice is :add(needed, _) and needed > 0)
+
+  // It's the fewest whole sets that hold the advised number.
+  claim if result is some(sets) and advice is :add(needed, _) {
+    target.set_size == sets.size
+      and sets.count % sets.size == 0
+      and needed <= sets.count < needed + sets.size
+  }
+
+  // What it says of them is true of the pool with just that many more.
+  claim if result is some(sets) {
+    if sets.count > effort.max_added {
+      sets.outcome is :over_max_added
+    } else {
+      trial = try_adding(pool, target, sets.count, effort)
+      match sets.outcome {
+        :meets(chance) => trial == :repeats(chance) and not is_over(chance, target)
+        :misses(chance) => trial == :repeats(chance) and is_over(chance, target)
+        :dead_end => trial is :dead_end
+        :over_max_states => trial is :unsolved
+        :over_max_added => false
+      }
+    }
+  }
+
+  // Sets that I'm told to buy never leave the game stuck, and I never buy a set too many.
+  claim if result is some(sets) and sets.outcome is :meets(_) {
+    not history.can_get_stuck(with_added(pool, target, sets.count))
+      and every fewer in 0..=sets.count - sets.size {
+        is_miss(try_adding(pool, target, fewer, effort), target)
+      }
+  }
+
   size = try target.set_size
   :add(needed, figure) = advice else return none
-  if needed <= 0 { return none }
+  if needed == 0 { return none }
 
   count = needed.round_up(size)
   if count == needed { return Sets { size, count, outcome: :meets(figure) } }
