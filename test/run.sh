@@ -51,6 +51,12 @@ pool "bag ban 3 by clip" "$(yes 1 | head -n 1000)" "$pairs" | expect 0 "1/1000"
 pool "weighted ban 1000000000 soft" "1 2 3" "target 0% within 5" | expect 0 "Add 3 recordings"
 pool "bag ban 1 soft" "1000000000 1" | expect 3 "over 1,000,000 memory states"
 
+# These are the largest set that's solved by default, the next, and the largest that's read.
+sets="target 5% within 1 in sets of"
+pool bag "1 1" "$sets 1000" | expect 0 "add 1,000 recordings (1 set), and <0.01% will."
+pool bag "1 1" "$sets 1001" | expect 3 "that's 1,001 recordings. Raise --max-added."
+pool bag "1 1" "$sets 1000000000" | expect 3 "that's 1,000,000,000 recordings. Raise --max-added."
+
 if [ -w /dev/full ]; then
   code=0
   pool bag "1 1" | "$PROGRAM" > /dev/full 2> err || code=$?
