@@ -53,6 +53,7 @@ Names are single words. A word that begins with `#` starts a comment.
 | `rule … N soft`, `rule … N by clip soft` | If the ban leaves nothing to play, it gives way. |
 | `target P% within N` | Optional. At most P% of plays may repeat a sound from the last N plays. |
 | `target P% within N adding weight W` | The same, with a weight for new recordings. By default they have the lightest clip's. |
+| `target … in sets of K` | Either of those, with the advice also rounded up to whole sets. K is at least 2. |
 
 With alike clips or weights above 1, `bag ban` is nearly always rejected, because two copies of one
 sound can be left until last. `bag seam` doesn't have that problem, but it can play those two copies
@@ -89,6 +90,25 @@ this, which isn't giving up:
 
     Up to 2 recordings of weight 1 won't do. Try `weighted ban 1`.
 
+## Recordings that come in sets
+A target may end with `in sets of K`, after `adding weight W` if it has both. The advice then gets
+one more line, which rounds it up to whole sets of the same kind of recording. With
+`target 20% within 2 in sets of 4`, the pool above gets:
+
+    Add 5 recordings of weight 1, and 17.28% will. No fewer will do.
+    In sets of 4, add 8 recordings (2 sets), and 12.09% will.
+
+There's no such line if there's no number to add. If the rounded number is over `--max-added`, or
+makes more states than `--max-states`, it gives up and names the limit:
+
+    NOT SOLVED: in sets of 4, that's 8 recordings. Raise --max-added.
+
+More isn't always better, so the rounded number can miss the target or leave a dead end. Then you
+aren't told to add it, no further set is tried, and the exit code is as it would be without sets:
+
+    In sets of 2, that's 2 recordings (1 set), but they miss the target: 1.85% will repeat.
+    In sets of 2, that's 2 recordings (1 set), but they leave the rule a dead end.
+
 ## Options and exit codes
 With no file, it reads standard input.
 
@@ -97,7 +117,7 @@ With no file, it reads standard input.
 | `--gaps N` | Lists gaps of up to N plays (8). |
 | `--exact` | Prints fractions in place of rounded figures. Targets are always judged exactly. |
 | `--max-states N` | Gives up on a rule with more than N memory states (1,000,000). |
-| `--max-added N` | Gives up on a target that needs more than N recordings (1,000). |
+| `--max-added N` | Gives up on a target that needs more than N recordings, or that rounds up to more (1,000). |
 
 It exits with 0 if every pool was solved, even if a target was missed, 1 if a rule was rejected, 2 for
 bad input, 3 if it gave up, and 4 if the report couldn't be written.
@@ -116,6 +136,8 @@ A million states take about 0.8 GB with 14 different weights, and more in propor
 - A `--gaps` or `within` in the tens of thousands, where gaps have no limit.
 - A 0% target that can't be met, under a soft ban of a hundred plays or more. Each number of
   recordings up to N + 1 is solved in turn.
+- A bag of tens of thousands of clips, which a huge set makes if `--max-added` is raised for it.
+  20,000 take 35 s and 2.5 GB, and 100,000 take over 17 GB.
 
 ## How sure the answers are
 src/history.stet states the rules above over the whole history of plays, and the proofs go by that.
@@ -139,6 +161,9 @@ They hold for any pool and any length of play, but don't rule out a panic or giv
 - The number of recordings that's advised meets the target, and every smaller one misses it or has
   a dead end. Each is judged on your pool with just that many more clips, each of the stated weight
   and unlike all the others. The repeat figure of each such pool is only tested.
+- The number in sets is the advised number rounded up to whole sets. When it's found to meet the
+  target, it does, with no dead end, and no fewer sets do. When it's found to miss or to have a dead
+  end, that's true too, all by the same figures. It's given up on only past the limit that's named.
 - With `by clip` or `soft`, a 0% target is searched no further than N + 1 recordings. When it says
   that up to that many won't do, each misses the target or has a dead end, by the same figures.
 - When it says that recordings leave `bag ban` a dead end, every number of them has one or misses
@@ -161,5 +186,6 @@ the first two can't be skipped, and that they test just what's said here.
 - That the search finds a sequence for a rule that has a dead end, and that it's a shortest one. If
   finding any takes more than `--max-states`, the rule is rejected without one.
 - That the search for recordings only gives up where a higher limit would help.
+- That asking for sets changes no other line of the report.
 - Reading the file, the report's layout and wording, its "Met" or "Missed", and the exit codes.
 - That fractions are in lowest terms.
