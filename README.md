@@ -163,7 +163,8 @@ They hold for any pool and any length of play, but don't rule out a panic or giv
   and unlike all the others. The repeat figure of each such pool is only tested.
 - The number in sets is the advised number rounded up to whole sets. When it's found to meet the
   target, it does, with no dead end, and no fewer sets do. When it's found to miss or to have a dead
-  end, that's true too, all by the same figures. It's given up on only past the limit that's named.
+  end, that's true too, all by the same figures. It gives up for `--max-added` just when the number
+  is over that.
 - With `by clip` or `soft`, a 0% target is searched no further than N + 1 recordings. When it says
   that up to that many won't do, each misses the target or has a dead end, by the same figures.
 - When it says that recordings leave `bag ban` a dead end, every number of them has one or misses
@@ -185,7 +186,8 @@ the first two can't be skipped, and that they test just what's said here.
   floating point, and larger pools with simulated play.
 - That the search finds a sequence for a rule that has a dead end, and that it's a shortest one. If
   finding any takes more than `--max-states`, the rule is rejected without one.
-- That the search for recordings only gives up where a higher limit would help.
+- That the search for recordings only gives up where a higher limit would help, and that whole sets
+  are only given up on for `--max-states` when they make too many.
 - That asking for sets changes no other line of the report.
 - Reading the file, the report's layout and wording, its "Met" or "Missed", and the exit codes.
 - That fractions are in lowest terms.
