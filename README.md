@@ -143,35 +143,38 @@ A million states take about 0.8 GB with 14 different weights, and more in propor
 src/history.stet states the rules above over the whole history of plays, and the proofs go by that.
 They hold for any pool and any length of play, but don't rule out a panic or giving up.
 
-**Proved**
+**Proved of the rules**
 - A rule is rejected just when it can leave nothing to play, whatever the limits on the work.
   Beside a rejection's sequence, the reason that's found for each clip is true. A soft rule is never
   rejected.
-- The memory that's kept between plays, with all its shortcuts, gives each group of sounds just the
-  odds that the whole history does, by clip and soft too. Joining memories into a chain, and solving
-  it, are only tested.
-- In that memory, a soft ban gives way only when it must, and by no more than it must. Where the
-  rule without `soft` has no dead end, both leave the same clips eligible after every history. That
-  their figures are then the same is only tested.
+- What's remembered between plays gives the next pick the same odds as the whole history does, by
+  clip and soft too. Getting from those odds to shares and gaps is only tested.
+- A soft ban gives way only when it must, and by no more than it must. Where the rule without `soft`
+  has no dead end, both leave the same clips eligible after every history. That their figures are
+  then the same is only tested.
 - Clips that `alike` lines link are one sound, and no others are. A sound weighs what its clips do.
-  Reading the lines from the text is only tested.
 - Adding, subtracting, multiplying, comparing and totaling fractions is exact. A figure's text is
   its exact value, or the nearest hundredth. A chance above zero is never written as 0%, nor one
-  below certainty as 100%. Putting each figure in its row and column is only tested.
-- The number of recordings that's advised meets the target, and every smaller one misses it or has
-  a dead end. Each is judged on your pool with just that many more clips, each of the stated weight
-  and unlike all the others. The repeat figure of each such pool is only tested.
-- The number in sets is the advised number rounded up to whole sets. When it's found to meet the
-  target, it does, with no dead end, and no fewer sets do. When it's found to miss or to have a dead
-  end, that's true too, all by the same figures. It gives up for `--max-added` just when the number
-  is over that.
-- With `by clip` or `soft`, a 0% target is searched no further than N + 1 recordings. When it says
-  that up to that many won't do, each misses the target or has a dead end, by the same figures.
-- When it says that recordings leave `bag ban` a dead end, every number of them has one or misses
-  the target, by the same figures.
-- When it says that 0% needs a longer ban, or that `bag seam` can play two copies in a row, every
-  number of recordings has a dead end, or has a chance of a repeat in every bag, or as regularly if
-  there's no bag. That such a chance comes to more than 0% in the long run is argued by hand.
+  below certainty as 100%.
+
+**Proved of the advice.** Here "meets" and "misses" go by the part of plays that the program finds
+to repeat, and that figure is only tested.
+- The advised number of recordings meets the target with no dead end, and every smaller number
+  misses it or has a dead end. Each number is judged on your pool with just that many more clips, of
+  the stated weight and alike to nothing.
+- The number in sets is the advised number rounded up to whole sets. If you're told to add those
+  sets, they meet the target with no dead end, and no fewer sets do. If you're told that they miss it
+  or leave a dead end, they do. You're told to raise `--max-added` for them just when they're over it.
+- With `by clip` or `soft`, a 0% target is searched no further than N + 1 recordings. If you're told
+  that up to that many won't do, each number misses the target or has a dead end.
+- If you're told that recordings leave `bag ban` a dead end, every number of them has one or misses
+  the target.
+- If you're told that 0% needs a longer ban, or that `bag seam` can play two copies in a row, then
+  however many recordings you add, the rule has a dead end or a chance of a repeat keeps coming
+  back. That this comes to more than 0% in the long run is argued by hand.
+
+When the report suggests another rule or a longer ban, it hasn't tried that. Run it to see, since it
+may be rejected or still miss your target.
 
 **Checked on every run,** which stops with a panic sooner than print a wrong report. It's proved that
 the first two can't be skipped, and that they test just what's said here.
@@ -189,5 +192,6 @@ the first two can't be skipped, and that they test just what's said here.
 - That the search for recordings only gives up where a higher limit would help, and that whole sets
   are only given up on for `--max-states` when they make too many.
 - That asking for sets changes no other line of the report.
-- Reading the file, the report's layout and wording, its "Met" or "Missed", and the exit codes.
+- Reading the file, `alike` lines included.
+- The report's wording, putting each figure in its place, "Met" or "Missed", and the exit codes.
 - That fractions are in lowest terms.
