@@ -1,5 +1,75 @@
 # Reviews
 
+## 2027-01-08, second review, at 9e4a870
+One bug, in time. I saw no wrong figure, wrong advice or panic. The code hasn't changed since the
+review below, so its bug is still open too.
+
+### Bug: a target on ten light clips under a short seam takes minutes
+
+    pool p
+      clip a weight 3
+      clip b weight 3
+      clip c weight 3
+      clip d weight 2
+      clip e weight 2
+      clip f weight 2
+      clip g weight 2
+      clip h
+      clip i
+      clip j
+      alike a b
+      alike d e
+      rule bag seam 3
+      target 2% within 4
+
+**Right:** "Add 81 recordings of weight 1, and 1.99% will", in seconds. Simulated play gives 2.02%
+with 80 and 1.99% with 81. Without its target the pool takes 0.4 s, so README.md's "about that again
+for each recording" comes to about 30 s. It has no long seam and only 20 copies, so it isn't among
+README.md's slow pools, and `bag seam` is the rule that the report suggests for such clips.
+
+**Seen:** that answer after 256 s, in 171 MB. Nothing is printed meanwhile, not even the pool's own
+tables. These were run up to four at a time on four cores:
+
+| Pool | Rule | Target | No target | Advice | Seen |
+|-|-|-|-|-|-|
+| the above | `bag seam 3` | `5% within 4` | 0.4 s | 43 | 69 s |
+| the above | `bag ban 1 soft` | `2% within 4` | 0.3 s | 74, not checked | 623 s and 1.1 GB |
+| 2 3 1 3 2 2 1 3 2 1 3, first two alike | `bag seam 2` | `2% within 6` | 0.2 s | 94 | 356 s |
+
+The symptom is that of the bug below, but the input differs: that one is a plain bag of heavy clips,
+and under plain `bag` these two pools get their advice in 0.2 s or less. So try a fix on both.
+
+### For the owner to decide
+I saw each of these, and none is against the spec.
+- **"No number of recordings meets it" holds for one weight, which it doesn't name.** Two alike pairs
+  of equal clips under `bag ban 2`, with `target 0% within 2`, get that line. With `adding weight 2`,
+  one recording meets it. Three equal clips under `bag ban 3` get it only with `adding weight 2`.
+- **A rejection's sequence can be longer than it need be, without saying so,** as NOTES.md allows.
+  Weights 1 to 30 under `bag ban 2` get 435 plays where 408 would do, after 5 s and 2 GB. With
+  `--max-states 20000` they get as many in 0.1 s. Weights 1 to 100 take 4.8 GB to be rejected.
+- **Many different weights take about a minute with no target.** Weights 1 to 20 take 66 s under
+  `weighted ban 4`, and 1 to 30 take 44 s under `weighted ban 3`. Weights 1 to 12 under
+  `weighted ban 4` take 34 s with `--gaps 200`, though README.md only warns of tens of thousands.
+- **Names that look the same can be two clips.** `café` with its accent composed and not, or `a` with
+  and without a zero-width space, are accepted as two sounds, and their rows can't be told apart.
+- **Joining two files fails if the second begins with a byte-order mark,** with the puzzling
+  "expected pool, clip, alike, rule or target, not pool".
+
+### What I tried
+- 6,400 random pools of up to six clips against a new model in exact fractions, 1,200 of them with
+  several locked patterns. Every table cell, bar and verdict agreed, half of them under `--exact`.
+  They had weights of up to a billion, bans of up to 14, `within` up to 30, `--gaps` up to 25, and
+  targets within 30 decimal places of the true figure. Each got the same report as a file's second
+  pool, and under a low `--max-states` either the same report or a request to raise it.
+- 371 doomed pools of up to 40 clips, with weights of up to 100. Each got a sequence in 10 s or less,
+  which I replayed to its dead end.
+- Advice of 81, 94 and 104 recordings under seams, against 50 million simulated plays at that number
+  and at one fewer. All agreed.
+- The time of 500 pools of 4 to 16 clips, with weights and targets that a designer might write. None
+  panicked. 15 were stopped at 10 s, all with targets, and I followed up two of them.
+- Odd and repeated options, a link, a loop of links, a pipe as the file, closed input and output,
+  UTF-16, a file name that isn't UTF-8, wide and joined characters in names, and odd whole numbers.
+
 ## 2027-01-08, at ac6f8c9
 One bug, in time and memory. I saw no wrong figure, wrong advice or panic.
 
