@@ -1,11 +1,7 @@
 # Notes
 
 ## Open questions about the spec
-- **What should `in sets of K` say when the rounded number misses the target, or leaves a dead end?**
-  More isn't always better. One clip of weight 2 under `bag ban 1 soft` repeats 0% within 1 with one
-  more recording, but 1.85% with two, and without `soft` two leave a dead end. "Add 2" would break
-  rule 6, so the line says "that's 2 recordings (1 set), but they miss the target: 1.85% will repeat"
-  or "but they leave the rule a dead end". That isn't giving up, and no further set is tried.
+None.
 
 ## Rules that must always hold
 1. Every figure is exact. Only a printed decimal is rounded, and something that can happen is never
