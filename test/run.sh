@@ -25,6 +25,11 @@ expect() {
   fi
 }
 
+# The same, within ten seconds of the processor's time.
+expect_soon() {
+  (ulimit -t 10 && expect "$@")
+}
+
 # A plain bag of n repeats at once with a chance of 1 in n squared.
 pool bag "1 1 1" "target 0.01% within 1" | expect 0 "Add 97 recordings"
 pool "bag ban 3" "$(yes 1 | head -n 1000)" | expect 0 "1/1000"
@@ -56,6 +61,9 @@ sets="target 5% within 1 in sets of"
 pool bag "1 1" "$sets 1000" | expect 0 "add 1,000 recordings (1 set), and <0.01% will."
 pool bag "1 1" "$sets 1001" | expect 3 "that's 1,001 recordings. Raise --max-added."
 pool bag "1 1" "$sets 1000000000" | expect 3 "that's 1,000,000,000 recordings. Raise --max-added."
+
+pool bag "100 100 100 100" "target 5% within 2" | expect_soon 0 "Add 36 recordings"
+pool bag "50 30 20" "target 2% within 3" | expect_soon 0 "Add 142 recordings"
 
 if [ -w /dev/full ]; then
   code=0
