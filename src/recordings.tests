@@ -233,3 +233,31 @@ test "whole sets come to what the model finds" (
   expect chance.is_at_most(ratio(billionths + 1, 1_000_000_000))
   expect ratio(billionths, 1_000_000_000).is_at_most(chance.add(ratio(1, 1_000_000_000)))
 }
+
+type Percent = Int where 1 <= it <= 100
+type Added = Int where 0 <= it <= 1000
+type LongWindow = Int where 1 <= it <= 12
+type Percentages = List<(Percent, Bool)> where 1 <= it.size <= 4
+
+// Each clip has a weight, and may be alike to the one before.
+fn heavy_pool(listed: Percentages, rule: pool.Rule) -> Pool {
+  var clips = List<Clip>()
+  for (weight, is_like_previous) in listed {
+    sound = clips.last().map(last => last.sound + Int(not is_like_previous)) else 0
+    clips.push(Clip { name: "", weight, sound })
+  }
+
+  Pool { name: "heavy", clips, rule }
+}
+
+// A search's time and memory go by its states, and the largest of these bags has 100,400 copies.
+test "the work of trying a number doesn't grow with the copies in a plain bag" (
+  listed: Percentages,
+  count: Added,
+  weight: Percent,
+  within: LongWindow,
+) {
+  heavy = heavy_pool(listed, pool.Rule { method: each(:bag, :seam) })
+  target = Target { limit: ratio(1, 100), percent: "", within, weight }
+  expect try_adding(heavy, target, count, Effort { ..plenty, max_states: 200 }) is :repeats(_)
+}
