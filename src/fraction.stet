@@ -22,6 +22,10 @@ pub fn divide_exactly(dividend: Nat, divisor: Nat) -> Nat {
   division.quotient
 }
 
+pub fn difference(larger: Nat, smaller: Nat) -> Nat {
+  larger.checked_sub(smaller) else panic("a number would be negative")
+}
+
 pub fn least_common_multiple(a: Nat, b: Nat) -> Nat { a.mul(divide_exactly(b, a.gcd(b))) }
 
 pub fn sum(numbers: [Nat]) -> Nat {

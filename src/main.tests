@@ -205,8 +205,14 @@ const endings: List<(Text, Text, Int, Text)> = [
   (
     "rule bag; target 1% within 1",
     "--max-states 9",
+    0,
+    "Add 7 recordings of weight 1, and 1.00% will. No fewer will do.",
+  ),
+  (
+    "alike a b; rule bag ban 1 soft; target 1% within 1",
+    "--max-states 30",
     3,
-    "NOT SOLVED: it needs at least 3 recordings of weight 1, and that many make over 9 memory states. Raise --max-states.",
+    "NOT SOLVED: it needs at least 3 recordings of weight 1, and that many make over 30 memory states. Raise --max-states.",
   ),
 ]
 
@@ -951,7 +957,7 @@ test "it never says to add sets that miss the target or leave a dead end" with s
 }
 
 test "giving up on sets has the usual exit code, which doesn't hide a rejection" with scenarios {
-  (rule, exit_code) = each(("bag", 3), ("bag ban 3", 1))
+  (rule, exit_code) = each(("bag ban 1 soft; alike a b", 3), ("bag ban 3", 1))
   limit = each("--max-added", "--max-states")
   with_tool(() => {
     (code, text) = verdict("rule {rule}; target 4% within 1 in sets of 100", "{limit} 50")
@@ -981,5 +987,87 @@ test "asking for sets adds a line after a number to add, and changes no other" (
 test "the help explains sets" with scenarios {
   with_tool(() => {
     expect run_command("--help").stdout.contains("With `in sets of K`, the number to add")
+  })
+}
+
+test "weights written as percentages get their advice" with scenarios {
+  input = """
+    pool boots
+    clip a weight 100
+    clip b weight 100
+    clip c weight 100
+    clip d weight 100
+    rule bag
+    target 5% within 2
+    """
+  expected = """
+    boots: 4 clips, 4 sounds, shuffled bag
+
+      clip       weight   share  exactly
+      a             100  25.00%      1/4
+      b             100  25.00%      1/4
+      c             100  25.00%      1/4
+      d             100  25.00%      1/4
+      all clips     400    100%        1
+
+      sound  shortest gap  average  longest  within 2
+      a                 1     4.00      601    43.52%
+      b                 1     4.00      601    43.52%
+      c                 1     4.00      601    43.52%
+      d                 1     4.00      601    43.52%
+
+         gap   plays  this or less
+           1  24.81%        24.81%  #############
+           2  18.70%        43.52%  ##########
+           3  14.09%        57.60%  ########
+      over 3  42.40%
+
+      Target: at most 5% of plays repeat a sound within 2 plays.
+      Missed: 43.52% do.
+      Add 36 recordings of weight 100, and 4.89% will. No fewer will do.
+
+    """
+  with_tool(() => {
+    expect run_command("--gaps 3", input: input) == CommandResult { stdout: expected }
+  })
+}
+
+test "uneven percentages get their advice, in sets too" with scenarios {
+  input = """
+    pool leaves
+    clip a weight 50
+    clip b weight 30
+    clip c weight 20
+    rule bag
+    target 2% within 3 in sets of 4
+    """
+  expected = """
+    leaves: 3 clips, 3 sounds, shuffled bag
+
+      clip       weight   share  exactly
+      a              50  50.00%      1/2
+      b              30  30.00%     3/10
+      c              20  20.00%      1/5
+      all clips     100    100%        1
+
+      sound  shortest gap  average  longest  within 3
+      a                 1     2.00      101    87.51%
+      b                 1     3.33      141    65.12%
+      c                 1     5.00      161    47.64%
+
+         gap   plays  this or less
+           1  37.38%        37.38%  ###################
+           2  22.04%        59.42%  ############
+           3  13.40%        72.82%  #######
+      over 3  27.18%
+
+      Target: at most 2% of plays repeat a sound within 3 plays.
+      Missed: 72.82% do.
+      Add 142 recordings of weight 20, and 1.99% will. No fewer will do.
+      In sets of 4, add 144 recordings (36 sets), and 1.96% will.
+
+    """
+  with_tool(() => {
+    expect run_command("--gaps 3", input: input) == CommandResult { stdout: expected }
   })
 }

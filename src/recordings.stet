@@ -1,11 +1,11 @@
 // Finds the fewest new recordings that meet a repetition target.
-import ./analysis
 import ./dead_end
 import ./fraction { Fraction }
 import ./history
 import ./memory { TooManyStates }
 import ./pool { Clip, Pool, SetSize, Target, Weight, is_well_formed, unit_weights_of, weights_of }
 import ./proofs/hopeless
+import ./repeats
 
 // How far to search before giving up.
 pub data Effort { max_states: Int, max_added: Int }
@@ -217,18 +217,16 @@ fn try_adding(pool: Pool, target: Target, count: Int, effort: Effort) -> Trial {
   proved require is_well_formed(pool.clips), count >= 0
   claim (result is :dead_end) == history.can_get_stuck(with_added(pool, target, count))
   claim if result is :repeats(chance) {
-    chance
-      == analysis.solve(with_added(pool, target, count), target.within, effort.max_states)
-        .repeats_within(target.within)
+    chance == repeats.find(with_added(pool, target, count), target.within, effort.max_states)
   }
 
   larger = with_added(pool, target, count)
   if dead_end.exists(larger) { return :dead_end }
-  figures = analysis.solve(larger, target.within, effort.max_states) catch TooManyStates(_) {
+  found = repeats.find(larger, target.within, effort.max_states) catch TooManyStates(_) {
     return :unsolved
   }
 
-  :repeats(figures.repeats_within(target.within))
+  :repeats(found)
 }
 
 pub fn added_weight(pool: Pool, target: Target) -> Weight {

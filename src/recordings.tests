@@ -35,11 +35,16 @@ test "recordings can cure a dead end, or cause one" {
     == :always_stuck
 }
 
+// Every play of this bag has to be followed, so its states grow with the recordings.
+const soft_bag = "clip a weight 2; rule bag ban 1 soft"
+const needs_twenty = "{soft_bag}; target 1% within 2 adding weight 1"
+
 test "says when it can't be done, and when it gave up" {
   expect advice("clip a; clip b; rule bag seam 1; target 0% within 2") == :ban_too_short
   expect advice("clip a; rule weighted; target 0.5% within 1") == :over_max_added
   expect advice("clip a; rule bag; target 1% within 1", Effort { ..plenty, max_states: 6 })
-    == :over_max_states(3)
+    == :add(9, ratio(1, 100))
+  expect advice(needs_twenty, Effort { ..plenty, max_states: 20 }) == :over_max_states(3)
 }
 
 test "a seam reaches 0% just when no sound in the bag has a second copy" {
@@ -174,7 +179,7 @@ test "the advice is rounded up to whole sets" {
 test "nothing is rounded without sets, or without a number to add" {
   expect rounded(needs_nine, none) is none
   expect rounded(needs_nine, 2, Effort { ..plenty, max_added: 8 }) is none
-  expect rounded(needs_nine, 2, Effort { ..plenty, max_states: 6 }) is none
+  expect rounded(needs_twenty, 2, Effort { ..plenty, max_states: 6 }) is none
   expect rounded("clip a; rule bag; target {each("100%", "0%")} within 1", 2) is none
 }
 
@@ -182,7 +187,10 @@ test "whole sets are given up on only past a limit" {
   expect rounded(needs_nine, 4, Effort { ..plenty, max_added: 12 }) == (12, :meets(ratio(1, 169)))
   expect rounded(needs_nine, 4, Effort { ..plenty, max_added: 11 }) == (12, :over_max_added)
   expect rounded(needs_nine, 1_000_000_000) == (1_000_000_000, :over_max_added)
-  expect rounded(needs_nine, 50, Effort { ..plenty, max_states: 30 }) == (50, :over_max_states)
+  expect rounded(needs_nine, 50, Effort { ..plenty, max_states: 30 })
+    == (50, :meets(ratio(1, 2601)))
+  needs_one = "{soft_bag}; target 40% within 1 adding weight 1"
+  expect rounded(needs_one, 50, Effort { ..plenty, max_states: 30 }) == (50, :over_max_states)
 }
 
 test "whole sets can miss the target, or leave a dead end, where fewer recordings don't" {
