@@ -65,6 +65,14 @@ pool bag "1 1" "$sets 1000000000" | expect 3 "that's 1,000,000,000 recordings. R
 pool bag "100 100 100 100" "target 5% within 2" | expect_soon 0 "Add 36 recordings"
 pool bag "50 30 20" "target 2% within 3" | expect_soon 0 "Add 142 recordings"
 
+gravel="3 3 3 2 2 2 2 1 1 1"
+alike="alike c1 c2
+alike c4 c5"
+pool "bag seam 3" "$gravel" "$alike
+target 5% within 4" | expect_soon 0 "Add 43 recordings"
+pool "bag seam 3" "$gravel" "$alike
+target 2% within 4" | expect_soon 0 "Add 81 recordings"
+
 if [ -w /dev/full ]; then
   code=0
   pool bag "1 1" | "$PROGRAM" > /dev/full 2> err || code=$?
