@@ -269,3 +269,17 @@ test "the work of trying a number doesn't grow with the copies in a plain bag" (
   target = Target { limit: ratio(1, 100), percent: "", within, weight }
   expect try_adding(heavy, target, count, Effort { ..plenty, max_states: 200 }) is :repeats(_)
 }
+
+// The first recordings see that the ban always leaves something to play.
+test "the work of trying a number doesn't grow with the copies under a seam" (
+  listed: Percentages,
+  count: Added,
+  weight: Percent,
+  within: LongWindow,
+  words: (Bool, Bool),
+) {
+  rule = pool.Rule { method: :seam, ban: each(1, 2), is_by_clip: words.0, is_soft: words.1 }
+  target = Target { limit: ratio(1, 100), percent: "", within, weight }
+  effort = Effort { ..plenty, max_states: 2000 }
+  expect try_adding(heavy_pool(listed, rule), target, rule.ban + count, effort) is :repeats(_)
+}
