@@ -28,6 +28,16 @@ pub fn difference(larger: Nat, smaller: Nat) -> Nat {
 
 pub fn least_common_multiple(a: Nat, b: Nat) -> Nat { a.mul(divide_exactly(b, a.gcd(b))) }
 
+// The number of ways to choose some things from among more.
+pub fn binomial(among: Int, chosen: Int) -> Nat {
+  var ways = nat(1)
+  for done in 0..chosen {
+    ways = divide_exactly(ways.mul(nat(among - done)), nat(done + 1))
+  }
+
+  ways
+}
+
 pub fn sum(numbers: [Nat]) -> Nat {
   claim result.value() == numbers.sum(number => number.value())
 

@@ -7,7 +7,9 @@
 // A ban by clip doesn't know what's alike, so for that rule each "sound" here is a single clip.
 part proofs/memory
 
+import big { Nat }
 import ./conditions { Condition, Run }
+import ./fraction { binomial, nat }
 import ./pool { Rule }
 
 // The two bans are narrow because a search holds millions of these.
@@ -243,6 +245,50 @@ pub fn Memory.after(self, rule: Rule, group: Size) -> Memory {
 // The plays since the latest reshuffle.
 pub fn Memory.drawn(self) -> Size {
   @groups.sum(group => group.count * (group.sound.weight - group.sound.left))
+}
+
+// The copies in the bag of the sounds that have a tag.
+pub fn Memory.tagged_left(self) -> Int {
+  @groups.filter(group => group.sound.tag is not none).sum(group => group.count * group.sound.left)
+}
+
+// The memories that there can be once the bag is down to this many copies, each with the number of
+// ways to choose those copies. No ban may be running, and none is remembered of the plays between.
+pub fn Memory.down_to(self, copies: Int) -> Map<Memory, Nat> {
+  emptied = @groups.map(group => Group { ..group, sound: Sound { ..group.sound, left: 0 } })
+  var remainders: List<Remainder> = [Remainder { groups: emptied, copies: 0, ways: nat(1) }]
+  for at, group in @groups {
+    for left in 1..=min(group.sound.left, copies) {
+      fuller = remainders.flat_map(remainder => {
+        most = min(remainder.groups[at].count, (copies - remainder.copies) / left)
+        List.filled_by(most, fewer => remainder.keeping(at, group.sound, left, fewer + 1))
+      })
+
+      remainders.append(fuller)
+    }
+  }
+
+  var memories = Map<Memory, Nat>()
+  for remainder in take remainders {
+    if remainder.copies < copies { continue }
+    edit ways = memories.get_or_insert(Memory.of(remainder.groups), nat(0))
+    ways = ways.add(remainder.ways)
+  }
+
+  memories
+}
+
+// Some copies that stay in the bag while all the others are drawn.
+type Remainder { groups: List<Group>, copies: Int, ways: Nat }
+  where every group in groups { group.count >= 0 }
+
+// The same, but `count` of the emptied sounds at `group`, which were each `sound`, have some left.
+fn Remainder.keeping(self, group: Size, sound: Sound, left: Int, count: Int) -> Remainder {
+  ways = binomial(@groups[group].count, count).mul(binomial(sound.left, left).pow(count))
+  var groups = copy @groups
+  groups[group].count -= count
+  groups.push(Group { sound: Sound { ..sound, left }, count })
+  Remainder { groups, copies: @copies + count * left, ways: @ways.mul(ways) }
 }
 
 // A search reached more memory states than it was allowed.

@@ -69,3 +69,17 @@ test "sounds of one weight are counted together" {
   expect start.after(rule, 0).choices(rule) == [Choice { group: 0, tickets: 3 }]
   expect start.drawn() == 0 and start.after(rule, 0).drawn() == 1
 }
+
+test "a bag can come down to any of its copies" {
+  // Of the 10 pairs, 2 are one sound's, 4 have a copy of both heavy sounds, and 4 the light one.
+  ends = Memory.start([2, 2, 1], _ => none).down_to(2)
+  described = ends.map((end, ways) => {
+    "{end.groups.map(group => "{group.count} with {group.sound.left}").join(", ")}: {ways}"
+  })
+
+  expect described.sorted() == [
+    "1 with 1, 1 with 0, 1 with 1: 4",
+    "1 with 2, 1 with 0, 1 with 0: 2",
+    "2 with 1, 1 with 0: 4",
+  ]
+}

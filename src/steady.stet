@@ -10,7 +10,8 @@ pub fn solve(chain: Chain, rule: Rule, weights: [Int]) -> Spread {
   claim is_steady(chain, result)
 
   spread = if rule.uses_bag() {
-    over_round(chain, at_narrowest(chain, weights.sum()), weights.sum())
+    by_turn = chain.by_turn()
+    over_round(chain, at_narrowest(chain, by_turn), by_turn.size)
   } else if not rule.is_plain() and rule.ban >= weights.size - 1 {
     for_locked_order(chain, weights.size)
   } else {
@@ -82,15 +83,13 @@ fn over_round(chain: Chain, take start: Spread, plays: Int) -> Spread {
 // The long-run spread at the point in the bag that has the fewest states. The chain that goes from
 // there straight to the same point in the next bag is small enough to solve by elimination. Under a
 // seam rule that's just after the bans end, which has far fewer states than the seam itself.
-fn at_narrowest(chain: Chain, bag_size: Int) -> Spread {
-  var by_drawn = List.filled(bag_size, List<Size>())
-  for at, state in chain.states { by_drawn[state.drawn].push(at) }
-  drawn = by_drawn.find_min_by(states => states.size) else panic("a bag is empty")
-  cut = by_drawn[drawn]
+fn at_narrowest(chain: Chain, by_turn: [List<Size>]) -> Spread {
+  turn = by_turn.find_min_by(states => states.size) else panic("a bag is empty")
+  cut = by_turn[turn]
 
   shares = markov.long_run(
-    odds_after(chain, 0, drawn, cut),
-    cut.map(from => odds_after(chain, from, bag_size, cut)),
+    odds_after(chain, 0, turn, cut),
+    cut.map(from => odds_after(chain, from, by_turn.size, cut)),
   )
   Spread.in_proportion(Map.of_pairs(List.filled_by(cut.size, at => (cut[at], shares[at]))))
 }
