@@ -7,7 +7,7 @@ import ./memory { TooManyStates }
 import ./pool { Pool, is_well_formed }
 
 // The weights of a sound's units, in order.
-type Kind = List<Int>
+pub type Kind = List<Int>
 
 // All of these are for the long run.
 pub type Figures {
@@ -44,7 +44,7 @@ pub fn solve(pool: Pool, horizon: Int, max_states: Int) -> Figures {
   weights = pool.unit_weights()
   var by_kind = Map<Kind, Gaps>(), kinds = List<Size>()
   for units in units_by_sound(pool) {
-    kind = units.map(unit => weights[unit]).sorted()
+    kind = kind_of(units, weights)
     kinds.push(by_kind.position(kind) else by_kind.size)
     if not by_kind.has(kind) {
       by_kind[kind] = gaps.solve(weights, units, pool.rule, horizon, max_states)
@@ -69,7 +69,7 @@ pub fn solve(pool: Pool, horizon: Int, max_states: Int) -> Figures {
   Figures { shares, kinds, by_kind }
 }
 
-fn units_by_sound(pool: Pool) -> List<List<Size>> {
+pub fn units_by_sound(pool: Pool) -> List<List<Size>> {
   var units = List<List<Size>>()
   for at, clip in pool.clips {
     units.grow_to(clip.sound + 1, [])
@@ -78,6 +78,8 @@ fn units_by_sound(pool: Pool) -> List<List<Size>> {
 
   units
 }
+
+pub fn kind_of(units: [Size], weights: [Int]) -> Kind { units.map(unit => weights[unit]).sorted() }
 
 // The gaps of each sound.
 pub fn Figures.sounds(self) -> List<Gaps> { @kinds.map(kind => @by_kind.value_at(kind)) }

@@ -960,7 +960,7 @@ test "giving up on sets has the usual exit code, which doesn't hide a rejection"
   (rule, exit_code) = each(("bag ban 1 soft; alike a b", 3), ("bag ban 3", 1))
   limit = each("--max-added", "--max-states")
   with_tool(() => {
-    (code, text) = verdict("rule {rule}; target 4% within 1 in sets of 100", "{limit} 50")
+    (code, text) = verdict("rule {rule}; target 4% within 1 in sets of 100", "{limit} 24")
     expect code == exit_code
     expect text.ends_with("\n  NOT SOLVED: in sets of 100, that's 100 recordings. Raise {limit}.\n")
   })

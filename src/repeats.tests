@@ -1,6 +1,7 @@
 import ./exact_model
-import ./model { SmallClip, SmallWeight }
-import ./pool { Clip, Rule, Weight, max_number }
+import ./memory
+import ./model { SmallBan, SmallClip, SmallWeight }
+import ./pool { Clip, Method, Rule, Weight, max_number }
 
 const plenty = 100_000
 
@@ -9,9 +10,11 @@ fn pool_of(listed: [(Weight, Size)], rule: Rule) -> Pool {
   Pool { name: "p", clips: listed.map(((weight, sound)) => Clip { name: "", weight, sound }), rule }
 }
 
-// Tries every `within` up to one that's past the longest gap.
+// Tries every `within` up to one that's past a bag's longest gap.
 fn compare_with_model(small: Pool) {
   states = model.picks_by_state(small)
+  if model.plays_to_dead_end(states) is not none { return }
+
   chances = exact_model.long_run(states)
   far = 2 * small.sound_weights().sum() + 1
   by_sound = List.filled_by(small.sound_weights().size, sound => {
@@ -20,12 +23,37 @@ fn compare_with_model(small: Pool) {
 
   for within in 1..=far {
     expected = fraction.total(by_sound.flat_map(by_gap => copy by_gap[..within + 1]))
-    expect counted(small, within, plenty) == expected
+    expect find(small, within, plenty) == expected
   }
 }
 
 test "a plain bag's repeats are the model's" (first: SmallWeight, more: List<SmallClip>) {
   compare_with_model(model.small_pool(first, more, each(:bag, :seam), 0))
+}
+
+test "every rule's repeats are the model's" (
+  first: SmallWeight,
+  more: List<SmallClip>,
+  method: Method,
+  ban: SmallBan,
+  words: (Bool, Bool),
+) {
+  compare_with_model(
+    model.worded(model.small_pool(first, more.first_items(3), method, ban), words.0, words.1)
+  )
+}
+
+// These are large enough for a middle, and a ban of 3 locks the last few into their orders.
+test "a seam's repeats are the model's, for each ban on pools of four" {
+  clips: List<(Weight, Size)> = [(each(1, 3), 0), (2, 1), (2, 2), (each(1, 2), each(0, 3))]
+  rule = Rule { method: :seam, ban: each(1, 2, 3), is_by_clip: each(false, true) }
+  compare_with_model(pool_of(clips, rule))
+}
+
+test "a bag's ban on single copies has the model's repeats" {
+  clips: List<(Weight, Size)> = [(1, 0), (1, 1), (1, 2), (1, 3), (1, each(0, 4))]
+  rule = Rule { method: :bag, ban: each(1, 2), is_by_clip: each(false, true), is_soft: true }
+  compare_with_model(pool_of(clips, rule))
 }
 
 type Copies = Int where 1 <= it <= 20
@@ -38,6 +66,30 @@ test "a heavy plain bag's repeats are those of its whole report" (
   heavy = pool_of([(weights.0, 0), (weights.1, 1), (weights.2, each(1, 2))], Rule { method: :bag })
   expect counted(heavy, within, plenty)
     == analysis.solve(heavy, within, plenty).repeats_within(within)
+}
+
+type FewCopies = Int where 1 <= it <= 4
+type Singles = Int where 1 <= it <= 12
+
+test "a large seam's repeats are those of its whole report" (
+  weights: (FewCopies, FewCopies, FewCopies),
+  singles: Singles,
+  is_by_clip: Bool,
+  within: Window,
+) {
+  var clips: List<(Weight, Size)> = [(weights.0, 0), (weights.1, 0), (weights.2, 1), (2, 2)]
+  for single in 0..singles { clips.push((1, 3 + single)) }
+
+  large = pool_of(clips, Rule { method: :seam, ban: each(1, 2), is_by_clip })
+  expect counted(large, within, plenty)
+    == analysis.solve(large, within, plenty).repeats_within(within)
+}
+
+test "leaps count against the limit on states" {
+  clips: List<(Weight, Size)> = [(2, 0), (3, 1), (4, 2), (1, 3), (1, 4), (1, 5)]
+  uneven = pool_of(clips, Rule { method: :seam, ban: 3 })
+  expect counted(uneven, 4, 300) is none and counted(uneven, 4, plenty) is not none
+  expect find(uneven, 4, 300) fails memory.TooManyStates {}
 }
 
 test "a billion copies are counted, and so is a billion plays, but not both at once" {

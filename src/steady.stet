@@ -9,15 +9,23 @@ import ./pool { Rule }
 pub fn solve(chain: Chain, rule: Rule, weights: [Int]) -> Spread {
   claim is_steady(chain, result)
 
-  spread = if rule.uses_bag() {
-    by_turn = chain.by_turn()
-    over_round(chain, at_narrowest(chain, by_turn), by_turn.size)
-  } else if not rule.is_plain() and rule.ban >= weights.size - 1 {
-    for_locked_order(chain, weights.size)
-  } else {
-    for_weighted(chain, rule.ban)
-  }
+  if rule.uses_bag() { return for_bag(chain) }
 
+  is_locked = not rule.is_plain() and rule.ban >= weights.size - 1
+  checked(
+    chain,
+    if is_locked { for_locked_order(chain, weights.size) } else { for_weighted(chain, rule.ban) },
+  )
+}
+
+pub fn for_bag(chain: Chain) -> Spread {
+  claim is_steady(chain, result)
+
+  by_turn = chain.by_turn()
+  checked(chain, over_round(chain, at_narrowest(chain, by_turn), by_turn.size))
+}
+
+fn checked(chain: Chain, take spread: Spread) -> Spread {
   if not is_steady(chain, spread) { panic("the long-run chances don't balance") }
   spread
 }

@@ -1,0 +1,114 @@
+// Counts one sound's repeats under a seam, in a time that hardly depends on the size of the bag.
+//
+// Only a bag's first `ban` plays can be banned, and only its last `ban` plays ban anything. So just
+// those are followed one by one, and the middle is counted as a shuffle. shuffle.stet says what a
+// sound's *reach* is.
+import big { Nat }
+import ./chain { Chain, Leap }
+import ./fraction { Fraction, divide_exactly, nat }
+import ./pool { Plays }
+import ./shuffle { Shuffle }
+import ./steady
+
+// For each state that a bag can start in, `parts` has the repeats to expect in the bag after it.
+// The bag between is sure to play the sound, so nothing earlier matters to its reach.
+pub type Seam { chain: Chain, parts: Map<Size, Nat>, whole: Nat }
+
+// Follows the sound whose units are at `units` in `weights`. There have to be more units than the
+// ban, and more copies than twice the ban. It's none if the middle has too many ways to go.
+pub fn Seam.explore(
+  weights: [Int],
+  units: [Size],
+  ban: Plays,
+  within: Int,
+  max_states: Int,
+) -> Seam? {
+  chain = try Chain.explore_seam(weights, units, ban, max_states)
+  middle = weights.sum() - 2 * ban
+  copies = units.sum(unit => weights[unit])
+
+  // This whole can be divided exactly by every number of tickets along the way through two bags.
+  by_turn = chain.by_turn()
+  var one_bag = shuffle.common_whole(middle, copies, within)
+  for states in by_turn { one_bag = one_bag.mul(chain.common_tickets(states)) }
+  whole = one_bag.mul(one_bag)
+
+  var shuffles = Map<Int, Shuffle>()
+  for heard in max(copies - 2 * ban, 1)..=min(copies, middle) {
+    shuffles[heard] = Shuffle(middle, heard, within, whole)
+  }
+
+  counter = Counter { chain, middle, within, whole, shuffles }
+  var known = Known {}
+  parts = Map.of(by_turn[0], state => {
+    (state, counter.expected(edit known, Point { state, bags_left: 2, reach: 0 }))
+  })
+
+  Seam { chain, parts, whole }
+}
+
+// `shuffles` has the middle of a bag, for each number of the sound's copies that it can hold.
+type Counter {
+  chain: read Chain,
+  middle: Int,
+  within: Int,
+  whole: Nat,
+  shuffles: Map<Int, Shuffle>,
+}
+
+// Only the repeats in the last bag are counted.
+data Point { state: Size, bags_left: Int, reach: Int }
+
+// What's been worked out: from each point, and after each leap that plays the sound.
+data Known { from_point: Map<Point, Nat> = Map(), after_leap: Map<(Size, Int, Int), Nat> = Map() }
+
+// The repeats to expect from this point on, in parts of the whole.
+fn Counter.expected(self, edit known: Known, from: Point) -> Nat {
+  if from.bags_left == 0 { return nat(0) }
+  if known.from_point.get(from) is some(found) { return found }
+
+  state = @chain.states[from.state]
+  var sum = nat(0)
+  for move in state.moves {
+    var along = @expected(edit known, Point {
+      state: move.to,
+      bags_left: from.bags_left - Int(@chain.states[move.to].turn == 0),
+      reach: if move.is_heard { @within } else { max(from.reach - 1, 0) },
+    })
+
+    if move.is_heard and from.reach > 0 and from.bags_left == 1 { along = along.add(@whole) }
+    sum = sum.add(along.mul(nat(move.tickets)))
+  }
+
+  for leap in state.leaps {
+    sum = sum.add(@along_leap(edit known, from, leap).mul(leap.tickets))
+  }
+
+  average = divide_exactly(sum, state.tickets)
+  known.from_point[from] = copy average
+  average
+}
+
+// The same, if this leap is the one that's made.
+fn Counter.along_leap(self, edit known: Known, from: Point, leap: Leap) -> Nat {
+  to = Point { ..from, state: leap.to, reach: max(from.reach - @middle, 0) }
+  if leap.heard == 0 { return @expected(edit known, to) }
+
+  middle = @shuffles[leap.heard]
+  key = (leap.to, leap.heard, from.bags_left)
+  if not known.after_leap.has(key) {
+    sum = middle.average(reach => @expected(edit known, Point { ..to, reach }))
+    known.after_leap[key] = divide_exactly(sum, @whole)
+  }
+
+  after = known.after_leap[key]
+  if from.bags_left == 1 { after.add(middle.repeats(from.reach)) } else { after }
+}
+
+// The repeats that the sound has in each bag, on average.
+pub fn Seam.repeats_per_bag(self) -> Fraction {
+  long_run = steady.for_bag(@chain)
+  chances = @parts.map((state, _) => long_run.parts.get(state) else nat(0))
+  parts = List.filled_by(@parts.size, at => @parts.value_at(at).mul(chances[at]))
+  Fraction.of(fraction.sum(parts), fraction.sum(chances).mul(@whole))
+}
