@@ -5,7 +5,7 @@ import ./history
 import ./memory { TooManyStates }
 import ./pool { Clip, Pool, SetSize, Target, Weight, is_well_formed, unit_weights_of, weights_of }
 import ./proofs/hopeless
-import ./repeats
+import ./repeats { Repeats }
 
 // How far to search before giving up.
 pub data Effort { max_states: Int, max_added: Int }
@@ -31,14 +31,14 @@ pub type SetsOutcome =
   | over_max_states
 
 // What comes of adding some number of recordings.
-type Trial = repeats(Fraction) | dead_end | unsolved
+type Trial = repeats(Repeats) | dead_end | unsolved
 
 // Every number is tried in turn, since more isn't always better. One more recording can give a bag
 // a dead end, and a heavy one can repeat more than the clips that it joins.
 pub fn fewest(pool: Pool, target: Target, effort: Effort) -> Advice {
   proved require is_well_formed(pool.clips)
   claim if result is :add(count, chance) {
-    try_adding(pool, target, count, effort) == :repeats(chance)
+    comes_to(try_adding(pool, target, count, effort), chance)
       and not is_over(chance, target)
       and not history.can_get_stuck(with_added(pool, target, count))
       and 0 <= count <= effort.max_added
@@ -123,7 +123,12 @@ pub fn fewest(pool: Pool, target: Target, effort: Effort) -> Advice {
 
   for count in 0..effort.max_added + 1 {
     match try_adding(pool, target, count, effort) {
-      :repeats(chance) => if chance.is_at_most(target.limit) { return :add(count, chance) }
+      // Most numbers plainly miss, and so never need their exact figure.
+      :repeats(found) => if found.at_least.is_at_most(target.limit) {
+        chance = found.exactly()
+        if chance.is_at_most(target.limit) { return :add(count, chance) }
+      }
+
       :unsolved => return :over_max_states(count)
 
       // With units to spare, the only dead end is under `bag ban`, where the copies of one unit
@@ -147,7 +152,7 @@ pub fn in_sets(pool: Pool, target: Target, advice: Advice, effort: Effort) -> Se
   // `fewest` proves this of its advice.
   proved require if advice is :add(needed, chance) {
     0 <= needed <= effort.max_added
-      and try_adding(pool, target, needed, effort) == :repeats(chance)
+      and comes_to(try_adding(pool, target, needed, effort), chance)
       and not is_over(chance, target)
       and not history.can_get_stuck(with_added(pool, target, needed))
       and every fewer in 0..needed { is_miss(try_adding(pool, target, fewer, effort), target) }
@@ -170,8 +175,8 @@ pub fn in_sets(pool: Pool, target: Target, advice: Advice, effort: Effort) -> Se
     } else {
       trial = try_adding(pool, target, sets.count, effort)
       match sets.outcome {
-        :meets(chance) => trial == :repeats(chance) and not is_over(chance, target)
-        :misses(chance) => trial == :repeats(chance) and is_over(chance, target)
+        :meets(chance) => comes_to(trial, chance) and not is_over(chance, target)
+        :misses(chance) => comes_to(trial, chance) and is_over(chance, target)
         :dead_end => trial is :dead_end
         :over_max_states => trial is :unsolved
         :over_max_added => false
@@ -195,8 +200,11 @@ pub fn in_sets(pool: Pool, target: Target, advice: Advice, effort: Effort) -> Se
   if count == needed { return Sets { size, count, outcome: :meets(figure) } }
   if count > effort.max_added { return Sets { size, count, outcome: :over_max_added } }
   outcome: SetsOutcome = match try_adding(pool, target, count, effort) {
-    :repeats(chance) if chance.is_at_most(target.limit) => :meets(chance)
-    :repeats(chance) => :misses(chance)
+    :repeats(found) => {
+      chance = found.exactly()
+      if chance.is_at_most(target.limit) { :meets(chance) } else { :misses(chance) }
+    }
+
     :dead_end => :dead_end
     :unsolved => :over_max_states
   }
@@ -210,14 +218,22 @@ spec fn is_over(chance: Fraction, target: Target) -> Bool {
 }
 
 spec fn is_miss(trial: Trial, target: Target) -> Bool {
-  trial is :dead_end or (trial is :repeats(chance) and is_over(chance, target))
+  trial is :dead_end
+    or (trial is :repeats(found) and if found.exactly() returns chance { is_over(chance, target) })
+}
+
+spec fn comes_to(trial: Trial, chance: Fraction) -> Bool {
+  trial is :repeats(found) and found.exactly() == chance
 }
 
 fn try_adding(pool: Pool, target: Target, count: Int, effort: Effort) -> Trial {
   proved require is_well_formed(pool.clips), count >= 0
   claim (result is :dead_end) == history.can_get_stuck(with_added(pool, target, count))
-  claim if result is :repeats(chance) {
-    chance == repeats.find(with_added(pool, target, count), target.within, effort.max_states)
+  claim if result is :repeats(found) {
+    identical(
+      found,
+      repeats.find(with_added(pool, target, count), target.within, effort.max_states),
+    )
   }
 
   larger = with_added(pool, target, count)

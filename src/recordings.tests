@@ -283,3 +283,13 @@ test "the work of trying a number doesn't grow with the copies under a seam" (
   effort = Effort { ..plenty, max_states: 2000 }
   expect try_adding(heavy_pool(listed, rule), target, rule.ban + count, effort) is :repeats(_)
 }
+
+test "under a seam, a target is judged by the exact figure, however close it is" {
+  listed = parse.parse("pool p\nclip a weight 3\nclip b weight 2\nclip c\nrule bag seam 1")[0]
+  loose = Target { limit: ratio(1, 1), percent: "", within: 2 }
+  :repeats(found) = try_adding(listed, loose, 2, plenty) else panic("no figure")
+  figure = found.exactly()
+  expect found.at_least != figure
+  expect fewest(listed, Target { ..loose, limit: figure }, plenty) == :add(2, figure)
+  expect fewest(listed, Target { ..loose, limit: found.at_least }, plenty) is :add(3, _)
+}

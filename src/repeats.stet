@@ -7,15 +7,28 @@ import ./pool { Pool }
 import ./seam { Seam }
 import ./shuffle
 
-pub fn find(pool: Pool, within: Int, max_states: Int) -> Fraction {
+// The figure is `at_least`, and under a seam a little more, which is slow to find.
+pub type Repeats { pub readonly at_least: Fraction, seams: List<ScaledSeam> = [] }
+
+// `scale` is the number of sounds like this one, over the size of the bag.
+data ScaledSeam { seam: Seam, scale: Fraction }
+
+pub fn Repeats.exactly(self) -> Fraction {
+  claim @at_least.top.value() * result.bottom.value()
+    <= result.top.value() * @at_least.bottom.value()
+
+  @at_least.add(fraction.total(@seams.map(scaled => scaled.scale.mul(scaled.seam.rest_per_bag()))))
+}
+
+pub fn find(pool: Pool, within: Int, max_states: Int) -> Repeats {
   proved require not history.can_get_stuck(pool)
 
   counted(pool, within, max_states)
-    else analysis.solve(pool, within, max_states).repeats_within(within)
+    else Repeats { at_least: analysis.solve(pool, within, max_states).repeats_within(within) }
 }
 
 // This is none for a pool whose plays have to be followed one by one.
-fn counted(pool: Pool, within: Int, max_states: Int) -> Fraction? {
+fn counted(pool: Pool, within: Int, max_states: Int) -> Repeats? {
   weights = pool.unit_weights()
   bag_size = weights.sum()
   ban = pool.rule.ban
@@ -32,17 +45,18 @@ fn counted(pool: Pool, within: Int, max_states: Int) -> Fraction? {
   // A shuffle holds about this many words, and they count as states so that the work has a limit.
   if pool.sound_weights().any(copies => reach * min(reach, copies) > max_states) { return none }
 
-  var total = ratio(0, 1)
-  for kind, sounds in analysis.units_by_sound(pool)
-      .group_by(units => analysis.kind_of(units, weights)) {
-    per_bag = if ban == 0 {
-      shuffle.repeats_per_bag(bag_size, kind.sum(), reach)
+  var at_least = ratio(0, 1), seams = List<ScaledSeam>()
+  kinds = analysis.units_by_sound(pool).group_by(units => analysis.kind_of(units, weights))
+  for kind, sounds in kinds {
+    scale = ratio(sounds.size, bag_size)
+    if ban == 0 {
+      at_least = at_least.add(scale.mul(shuffle.repeats_per_bag(bag_size, kind.sum(), reach)))
     } else {
-      (try Seam.explore(weights, sounds[0], ban, reach, max_states)).repeats_per_bag()
+      seam = try Seam.explore(weights, sounds[0], ban, reach, max_states)
+      at_least = at_least.add(scale.mul(seam.least_per_bag()))
+      seams.push(ScaledSeam { seam, scale })
     }
-
-    total = total.add(ratio(sounds.size, bag_size).mul(per_bag))
   }
 
-  total
+  Repeats { at_least, seams }
 }

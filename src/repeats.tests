@@ -23,7 +23,7 @@ fn compare_with_model(small: Pool) {
 
   for within in 1..=far {
     expected = fraction.total(by_sound.flat_map(by_gap => copy by_gap[..within + 1]))
-    expect find(small, within, plenty) == expected
+    expect find(small, within, plenty).exactly() == expected
   }
 }
 
@@ -64,7 +64,7 @@ test "a heavy plain bag's repeats are those of its whole report" (
   within: Window,
 ) {
   heavy = pool_of([(weights.0, 0), (weights.1, 1), (weights.2, each(1, 2))], Rule { method: :bag })
-  expect counted(heavy, within, plenty)
+  expect counted(heavy, within, plenty)?.exactly()
     == analysis.solve(heavy, within, plenty).repeats_within(within)
 }
 
@@ -81,7 +81,7 @@ test "a large seam's repeats are those of its whole report" (
   for single in 0..singles { clips.push((1, 3 + single)) }
 
   large = pool_of(clips, Rule { method: :seam, ban: each(1, 2), is_by_clip })
-  expect counted(large, within, plenty)
+  expect counted(large, within, plenty)?.exactly()
     == analysis.solve(large, within, plenty).repeats_within(within)
 }
 
@@ -97,8 +97,10 @@ test "a billion copies are counted, and so is a billion plays, but not both at o
   // next.
   heavy = pool_of([(max_number, 0), (1, 1)], Rule { method: :bag })
   size = max_number + 1
-  expect find(heavy, 1, plenty)
+  expect find(heavy, 1, plenty).exactly()
     == ratio(size - 2, size).add(ratio(2, size).mul(ratio(1, size * size)))
-  expect find(pool_of([(2, 0), (1, 1)], Rule { method: :bag }), max_number, plenty).is_one()
+  expect find(pool_of([(2, 0), (1, 1)], Rule { method: :bag }), max_number, plenty)
+    .exactly()
+    .is_one()
   expect counted(heavy, max_number, plenty) is none
 }

@@ -5,7 +5,7 @@
 // sound's *reach* is.
 import big { Nat }
 import ./chain { Chain, Leap }
-import ./fraction { Fraction, divide_exactly, nat }
+import ./fraction { Fraction, difference, divide_exactly, nat }
 import ./pool { Plays }
 import ./shuffle { Shuffle }
 import ./steady
@@ -105,10 +105,24 @@ fn Counter.along_leap(self, edit known: Known, from: Point, leap: Leap) -> Nat {
   if from.bags_left == 1 { after.add(middle.repeats(from.reach)) } else { after }
 }
 
-// The repeats that the sound has in each bag, on average.
-pub fn Seam.repeats_per_bag(self) -> Fraction {
+// The sound has at least this many repeats in each bag, on average. A bag hardly depends on how the
+// one before it started, so this is close.
+pub fn Seam.least_per_bag(self) -> Fraction { Fraction.of(@least_part(), @whole) }
+
+// How many more than that it has. This needs the long run, which takes far longer to find.
+pub fn Seam.rest_per_bag(self) -> Fraction {
   long_run = steady.for_bag(@chain)
+  least = @least_part()
   chances = @parts.map((state, _) => long_run.parts.get(state) else nat(0))
-  parts = List.filled_by(@parts.size, at => @parts.value_at(at).mul(chances[at]))
-  Fraction.of(fraction.sum(parts), fraction.sum(chances).mul(@whole))
+  rests = List.filled_by(@parts.size, at => difference(@parts.value_at(at), least).mul(chances[at]))
+  Fraction.of(fraction.sum(rests), fraction.sum(chances).mul(@whole))
+}
+
+fn Seam.least_part(self) -> Nat {
+  var least = copy @parts.value_at(0)
+  for _, part in @parts {
+    if part.compare(least) < 0 { least = part }
+  }
+
+  least
 }
