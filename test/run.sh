@@ -73,6 +73,19 @@ target 5% within 4" | expect_soon 0 "Add 43 recordings"
 pool "bag seam 3" "$gravel" "$alike
 target 2% within 4" | expect_soon 0 "Add 81 recordings"
 
+# These searches would take years, and are stopped after a second.
+expect_before_search() {
+  (ulimit -t 1 && "$PROGRAM" --max-added 1000000000 > out) 2> err || true
+  if ! grep -qF -- "$1" out || grep -q "Target: " out; then
+    echo "expected '$1' before the search, but got:"
+    cat out
+    exit 1
+  fi
+}
+
+pool weighted "1 1" "target 0.000001% within 1" | expect_before_search "over 8"
+pool "weighted ban 1000000000" "1 1" "target 1% within 1" | expect_before_search "REJECTED"
+
 if [ -w /dev/full ]; then
   code=0
   pool bag "1 1" | "$PROGRAM" > /dev/full 2> err || code=$?
