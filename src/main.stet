@@ -53,6 +53,9 @@ table Status  | exit_code: u8 {
   lost_output | 4
 }
 
+// A search can be slow, so it never starts until its pool's own findings have been written.
+claim before recordings.fewest(_, _, _) inside examine { io.write_stdout returned _ }
+
 fn read_pools(file: cli.FileOrDash?) -> List<Pool> {
   parse.parse(io.reader_or_stdin(file?.path()).read_all())
 }
