@@ -60,18 +60,19 @@ fn read_pools(file: cli.FileOrDash?) -> List<Pool> {
   parse.parse(io.reader_or_stdin(file?.path()).read_all())
 }
 
-// What to print under a pool's heading.
-fn examine(listed: Pool, options: Options) -> (Text, Status) {
+// Prints what goes under a pool's heading, each part as soon as it's known.
+fn examine<E>(listed: Pool, options: Options, print: fn(Str) fails E) -> Status {
   proved require is_well_formed(listed.clips)
 
   // A pool is rejected just when it has a dead end, whatever the limits on the work.
-  claim (result.1 is :rejected) == history.can_get_stuck(listed)
+  claim if succeeds { (result is :rejected) == history.can_get_stuck(listed) }
 
   style = report.Style { gaps: options.gaps, is_exact: options.exact }
   effort = recordings.Effort { max_states: options.max_states, max_added: options.max_added }
   horizon = max(options.gaps, listed.target?.within else 0)
   outcome = analysis.analyze(listed, horizon, effort.max_states) catch _ {
-    return (report.unsolved(effort), :unsolved)
+    print(report.unsolved(effort))
+    return :unsolved
   }
 
   (findings, status) = match outcome {
@@ -80,16 +81,16 @@ fn examine(listed: Pool, options: Options) -> (Text, Status) {
     :rejected(none) => (report.rejection_without_sequence(effort), Status.rejected)
   }
 
-  target = listed.target else return (findings, status)
+  print(findings)
+
+  target = listed.target else return status
   now = if outcome is :solved(figures) { figures.repeats_within(target.within) } else { none }
   advice = recordings.fewest(listed, target, effort)
   sets = recordings.in_sets(listed, target, advice, effort)
   gave_up = advice is :over_max_added | :over_max_states(_)
     or sets?.outcome is some(:over_max_added | :over_max_states)
-  (
-    findings + report.verdict(listed, target, now, advice, sets, effort, style),
-    if gave_up and status is :solved { :unsolved } else { status },
-  )
+  print(report.verdict(listed, target, now, advice, sets, effort, style))
+  if gave_up and status is :solved { :unsolved } else { status }
 }
 
 fn stop(status: Status, message: Str) -> u8 {
@@ -107,12 +108,15 @@ fn main() -> u8 {
 
   var worst = Status.solved
   for at, listed in pools {
-    (findings, status) = examine(listed, options)
-    if Int(status) > Int(worst) { worst = status }
     separator = if at == 0 { "" } else { "\n" }
-    io.write_stdout("{separator}{report.heading(listed)}{findings}") catch e {
+    status = {
+      io.write_stdout("{separator}{report.heading(listed)}")
+      examine(listed, options, text => io.write_stdout(text))
+    } catch e {
       return stop(:lost_output, "the report is incomplete: {e}")
     }
+
+    if Int(status) > Int(worst) { worst = status }
   }
 
   worst.exit_code

@@ -231,6 +231,13 @@ test "a pool that's given up on doesn't hide a rejection" with scenarios {
   })
 }
 
+// All that's printed under a pool's heading, and how it ends.
+fn examined(listed: Pool, options: Options) -> (Text, Status) {
+  var printed = ""
+  status = examine(listed, options, text => printed.add(text))
+  (printed, status)
+}
+
 const every_line = "pool p\nclip a weight 2\nclip b\nclip c\nclip d\nalike c d\nrule bag seam 1\n"
   + "target 9.5% within 2 adding weight 1 in sets of 2\n"
 
@@ -241,7 +248,7 @@ test "damaged input is refused or reported on, and never panics" (position: u16,
   if new_byte is some(byte) { input[index] = byte } else { input.truncate(index) }
   pools = parse.parse(input) catch _ { return }
   options = Options { file: none, exact: false, max_states: 1000, max_added: 3 }
-  for listed in pools { expect not examine(listed, options).0.is_empty() }
+  for listed in pools { expect not examined(listed, options).0.is_empty() }
 }
 
 // A pool as a designer would write it, with each clip marked as alike to the one before if it is.
@@ -275,7 +282,7 @@ test "the printed figures are the model's" (
   plain = model.small_pool(first, more.first_items(3), method, ban)
   small = model.worded(plain, each(false, true), each(false, true))
   listed = copy parse.parse(written(small, "50% within 3"))[0]
-  (text, status) = examine(listed, Options { file: none, gaps: 2, exact: true, max_added: 1 })
+  (text, status) = examined(listed, Options { file: none, gaps: 2, exact: true, max_added: 1 })
   states = model.picks_by_state(small)
   expect (status is :rejected) == (model.plays_to_dead_end(states) is not none)
   if status is :rejected { return }
@@ -976,8 +983,8 @@ test "asking for sets adds a line after a number to add, and changes no other" (
   small = model.worded(plain, each(false, true), each(false, true))
   target = each("0% within 1", "30% within 2 adding weight 1")
   options = Options { file: none, exact: false, max_states: 200, max_added: 3 }
-  (before, status) = examine(parse.parse(written(small, target))[0], options)
-  (after, new_status) = examine(parse.parse(written(small, "{target} in sets of 2"))[0], options)
+  (before, status) = examined(parse.parse(written(small, target))[0], options)
+  (after, new_status) = examined(parse.parse(written(small, "{target} in sets of 2"))[0], options)
   added = after.strip_prefix(before) else panic("a line changed")
   expect added.count("\n") == Int(before.ends_with("No fewer will do.\n"))
   expect new_status
