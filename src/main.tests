@@ -414,6 +414,8 @@ test "locked orders count by how likely each is" with scenarios {
         3  13/80           1/2  #########
         4    1/2             1  #########################
 
+      A ban this long can lock the order. These are averages, and one session may do worse.
+
     """
   with_tool(() => {
     expect run_command("--exact", input: input) == CommandResult { stdout: expected }
@@ -1137,5 +1139,194 @@ test "a short seam gets its advice" with scenarios {
     """
   with_tool(() => {
     expect run_command("--gaps 4", input: input) == CommandResult { stdout: expected }
+  })
+}
+
+test "a ban that can lock the order says so, with or without a target" with scenarios {
+  input = """
+    pool ring
+    clip a
+    clip b
+    clip c
+    clip d
+    alike a b
+    rule weighted ban 3 by clip
+    target 20% within 1
+    pool round
+    clip a
+    clip b
+    clip c
+    clip d
+    alike a b
+    rule bag ban 4 by clip soft
+    """
+  expected = """
+    ring: 4 clips, 3 sounds, weighted picks, no repeat within 3 plays, by clip
+
+      clip       weight   share  exactly
+      a               1  25.00%      1/4
+      b               1  25.00%      1/4
+      c               1  25.00%      1/4
+      d               1  25.00%      1/4
+      all clips       4    100%        1
+
+      sound  shortest gap  average  longest  within 1
+      a = b             1     2.00        3    33.33%
+      c                 4     4.00        4        0%
+      d                 4     4.00        4        0%
+
+      gap   plays  this or less
+        1  16.67%        16.67%  #########
+        2  16.67%        33.33%  #########
+        3  16.67%        50.00%  #########
+        4  50.00%          100%  #########################
+
+      A ban this long can lock the order. These are averages, and one session may do worse.
+
+      Target: at most 20% of plays repeat a sound within 1 play.
+      Met: 16.67% do.
+      No recordings need to be added.
+
+    round: 4 clips, 3 sounds, shuffled bag, no repeat within 4 plays, by clip, soft
+
+      clip       weight   share  exactly
+      a               1  25.00%      1/4
+      b               1  25.00%      1/4
+      c               1  25.00%      1/4
+      d               1  25.00%      1/4
+      all clips       4    100%        1
+
+      sound  shortest gap  average  longest  within 4
+      a = b             1     2.00        3      100%
+      c                 4     4.00        4      100%
+      d                 4     4.00        4      100%
+
+      gap   plays  this or less
+        1  16.67%        16.67%  #########
+        2  16.67%        33.33%  #########
+        3  16.67%        50.00%  #########
+        4  50.00%          100%  #########################
+
+      The ban gives way on 100% of plays.
+
+      A ban this long can lock the order. These are averages, and one session may do worse.
+
+    """
+  with_tool(() => {
+    expect run_command("--gaps 4", input: input) == CommandResult { stdout: expected }
+  })
+}
+
+test "nothing is said of a lock with a shorter ban, no alike clips, three clips or a ban by sound"
+    with scenarios {
+  input = """
+    pool shorter
+    clip a
+    clip b
+    clip c
+    clip d
+    alike a b
+    rule weighted ban 2 by clip
+    pool unlike
+    clip a
+    clip b
+    clip c
+    clip d
+    rule weighted ban 3 by clip
+    pool three
+    clip a
+    clip b
+    clip c
+    alike a b
+    rule weighted ban 2 by clip
+    pool by_sound
+    clip a
+    clip b
+    clip c
+    clip d
+    alike a b
+    rule weighted ban 3 soft
+    """
+  expected = """
+    shorter: 4 clips, 3 sounds, weighted picks, no repeat within 2 plays, by clip
+
+      clip       weight   share  exactly
+      a               1  25.00%      1/4
+      b               1  25.00%      1/4
+      c               1  25.00%      1/4
+      d               1  25.00%      1/4
+      all clips       4    100%        1
+
+      sound  shortest gap  average   longest  within 2
+      a = b             1     2.00         3    66.67%
+      c                 3     4.00  no limit        0%
+      d                 3     4.00  no limit        0%
+
+         gap   plays  this or less
+           1  16.67%        16.67%  #########
+           2  16.67%        33.33%  #########
+      over 2  66.67%
+
+    unlike: 4 clips, 4 sounds, weighted picks, no repeat within 3 plays, by clip
+
+      clip       weight   share  exactly
+      a               1  25.00%      1/4
+      b               1  25.00%      1/4
+      c               1  25.00%      1/4
+      d               1  25.00%      1/4
+      all clips       4    100%        1
+
+      sound  shortest gap  average  longest  within 2
+      a                 4     4.00        4        0%
+      b                 4     4.00        4        0%
+      c                 4     4.00        4        0%
+      d                 4     4.00        4        0%
+
+         gap  plays  this or less
+           1     0%            0%
+           2     0%            0%
+      over 2   100%
+
+    three: 3 clips, 2 sounds, weighted picks, no repeat within 2 plays, by clip
+
+      clip       weight   share  exactly
+      a               1  33.33%      1/3
+      b               1  33.33%      1/3
+      c               1  33.33%      1/3
+      all clips       3    100%        1
+
+      sound  shortest gap  average  longest  within 2
+      a = b             1     1.50        2      100%
+      c                 3     3.00        3        0%
+
+         gap   plays  this or less
+           1  33.33%        33.33%  #################
+           2  33.33%        66.67%  #################
+      over 2  33.33%
+
+    by_sound: 4 clips, 3 sounds, weighted picks, no repeat within 3 plays, soft
+
+      clip       weight   share  exactly
+      a               1  16.67%      1/6
+      b               1  16.67%      1/6
+      c               1  33.33%      1/3
+      d               1  33.33%      1/3
+      all clips       4    100%        1
+
+      sound  shortest gap  average  longest  within 2
+      a = b             3     3.00        3        0%
+      c                 3     3.00        3        0%
+      d                 3     3.00        3        0%
+
+         gap  plays  this or less
+           1     0%            0%
+           2     0%            0%
+      over 2   100%
+
+      The ban gives way on 100% of plays.
+
+    """
+  with_tool(() => {
+    expect run_command("--gaps 2", input: input) == CommandResult { stdout: expected }
   })
 }
