@@ -109,3 +109,27 @@ pub fn gap_chances(
 
   by_gap
 }
+
+// The long-run chances in each pattern that the first plays can lock a session into.
+pub fn sessions(states: [List<Pick>]) -> List<List<Fraction>> {
+  chances = long_run(states)
+  var found = List<List<Fraction>>()
+  for start, chance in chances {
+    if chance.is_zero() or found.any(session => not session[start].is_zero()) { continue }
+
+    var reached = Set.of([start]), waiting: List<Int> = [start]
+    while waiting.pop() is some(state) {
+      for pick in states[state] {
+        if not reached.has(pick.next) { waiting.push(pick.next) }
+        reached.add(pick.next)
+      }
+    }
+
+    scale = fraction.total(reached.map(state => copy chances[state])).inverse()
+    found.push(List.filled_by(states.size, state => {
+      if reached.has(state) { chances[state].mul(scale) } else { zero }
+    }))
+  }
+
+  found
+}

@@ -1330,3 +1330,33 @@ test "nothing is said of a lock with a shorter ban, no alike clips, three clips 
     expect run_command("--gaps 2", input: input) == CommandResult { stdout: expected }
   })
 }
+
+// Whether two sessions can have different parts of their plays repeat, within any number to 8.
+fn sessions_differ(small: Pool, states: [List<model.Pick>]) -> Bool {
+  figures = exact_model.sessions(states).map(chances => {
+    by_sound = List.filled_by(small.sound_weights().size, sound => {
+      exact_model.gap_chances(small, states, chances, sound, 8)
+    })
+
+    List.filled_by(9, gap => total(by_sound.map(by_gap => copy by_gap[gap])))
+  })
+
+  figures.any(session => session != figures[0])
+}
+
+const lock_warning = "These are averages, and one session may do worse."
+
+// This goes by the model's sessions, and not by the rule for when to warn.
+test "sessions never differ without a warning" (
+  first: SmallWeight,
+  more: (SmallClip, SmallClip, SmallClip),
+  method: Method,
+  is_soft: Bool,
+) {
+  plain = model.small_pool(first, [more.0, more.1, more.2], method, each(1, 2, 3))
+  small = model.worded(plain, each(false, true), is_soft)
+  states = model.picks_by_state(small)
+  if model.plays_to_dead_end(states) is not none or not sessions_differ(small, states) { return }
+
+  expect examined(small, Options { file: none, exact: false }).0.contains(lock_warning)
+}
