@@ -84,6 +84,13 @@ clips get:
 The first plays can lock a rule into one of several patterns for ever, as a ban of all clips but one
 does. Shares and chances are then averaged by how likely each pattern is from a fresh start, so any
 one session may do better or worse. The shortest and longest gaps are the extremes over them all.
+A solved pool gets this warning just when it has four clips or more, some are alike, and its ban is
+`by clip` and at least the number of clips less one:
+
+    A ban this long can lock the order. These are averages, and one session may do worse.
+
+That goes by the pool as listed, without added recordings. So the recordings that you're told to add
+can make such a pool with no warning. List them as clips to see.
 
 With either word, a 0% target tries up to N + 1 recordings. If none will do, the report ends like
 this, which isn't giving up:

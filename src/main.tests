@@ -1360,3 +1360,16 @@ test "sessions never differ without a warning" (
 
   expect examined(small, Options { file: none, exact: false }).0.contains(lock_warning)
 }
+
+test "the warning of a lock goes by the pool as listed, and only if it's solved" with scenarios {
+  (lines, arguments, is_warned) = each(
+    ("clip d; rule bag seam 3 by clip; target 5% within 1", "", true),
+    ("rule weighted ban 3 by clip soft; target 20% within 1", "", false),
+    ("clip d; rule weighted ban 4 by clip; target 20% within 1", "", false),
+    ("clip d; rule weighted ban 3 by clip", "--max-states 2", false),
+  )
+  with_tool(() => {
+    run = run_command(arguments, input: "{three_clips}alike a b\n{lines.replace("; ", "\n")}")
+    expect run.exit_code != 2 and run.stdout.contains(lock_warning) == is_warned
+  })
+}

@@ -39,9 +39,29 @@ fn describe(rule: Rule) -> Text {
 fn count_plays(plays: Int) -> Text { plays.with_noun("play", "plays") }
 
 pub fn tables(pool: Pool, figures: Figures, style: Style) -> Text {
-  text = clip_table(pool, figures) + sound_table(pool, figures, style) + gap_table(figures, style)
-  if not pool.rule.is_soft { return text }
-  text + section("The ban gives way on {style.chance(figures.gives_way())} of plays.")
+  var text =
+    clip_table(pool, figures) + sound_table(pool, figures, style) + gap_table(figures, style)
+  if pool.rule.is_soft {
+    text.add(section("The ban gives way on {style.chance(figures.gives_way())} of plays."))
+  }
+
+  if can_lock_unevenly(pool) {
+    text.add(
+      section(
+        "A ban this long can lock the order. These are averages, and one session may do worse."
+      )
+    )
+  }
+
+  text
+}
+
+// A locked order only matters if it can hold alike clips either together or apart. Three clips are
+// all next to one another in any order.
+fn can_lock_unevenly(pool: Pool) -> Bool {
+  clips = pool.clips.size
+  has_alike = pool.sound_weights().size < clips
+  clips >= 4 and has_alike and pool.rule.is_by_clip and pool.rule.ban >= clips - 1
 }
 
 // Shares are always given exactly too, since rounded ones needn't add up.
