@@ -170,19 +170,19 @@ const endings: List<(Text, Text, Int, Text)> = [
     "alike a b; rule bag ban 1; target 9% within 2",
     "",
     1,
-    "No number of recordings meets it, as they leave `bag ban` a dead end. Try `bag seam`.",
+    "No number of recordings of weight 1 meets it, as they leave `bag ban` a dead end. Try `bag seam`.",
   ),
   (
     "alike a b; rule bag seam 1; target 0% within 1",
     "--max-added 20",
     0,
-    "No number of recordings meets it, as `bag seam` can play two copies of a sound in a row. Try `weighted ban 1`.",
+    "No number of recordings of weight 1 meets it, as `bag seam` can play two copies of a sound in a row. Try `weighted ban 1`.",
   ),
   (
     "alike a b; rule bag ban 2; target 0% within 2",
     "",
     1,
-    "No number of recordings meets it, as they leave `bag ban` a dead end. Try `weighted ban 2`.",
+    "No number of recordings of weight 1 meets it, as they leave `bag ban` a dead end. Try `weighted ban 2`.",
   ),
   (
     "alike a b; rule weighted ban 2 by clip; target 0% within 1",
@@ -1371,5 +1371,73 @@ test "the warning of a lock goes by the pool as listed, and only if it's solved"
   with_tool(() => {
     run = run_command(arguments, input: "{three_clips}alike a b\n{lines.replace("; ", "\n")}")
     expect run.exit_code != 2 and run.stdout.contains(lock_warning) == is_warned
+  })
+}
+
+test "where another weight might do, the one that was tried is named" with scenarios {
+  input = """
+    pool pairs
+    clip a
+    clip b
+    clip c
+    clip d
+    alike a b
+    alike c d
+    rule bag ban 2
+    target 0% within 2
+    pool pairs_2
+    clip a
+    clip b
+    clip c
+    clip d
+    alike a b
+    alike c d
+    rule bag ban 2
+    target 0% within 2 adding weight 2
+    pool drip
+    clip a
+    rule bag seam 1
+    target 0% within 1 adding weight 2
+    """
+  expected = """
+    pairs: 4 clips, 2 sounds, shuffled bag, no repeat within 2 plays
+
+      REJECTED: nothing is eligible to play after this sequence:
+        a c
+
+      a  has no copy left in the bag
+      b  would repeat a sound within 2 plays
+      c  has no copy left in the bag
+      d  would repeat a sound within 2 plays
+
+      Target: at most 0% of plays repeat a sound within 2 plays.
+      No number of recordings of weight 1 meets it, as they leave `bag ban` a dead end. Try `weighted ban 2`.
+
+    pairs_2: 4 clips, 2 sounds, shuffled bag, no repeat within 2 plays
+
+      REJECTED: nothing is eligible to play after this sequence:
+        a c
+
+      a  has no copy left in the bag
+      b  would repeat a sound within 2 plays
+      c  has no copy left in the bag
+      d  would repeat a sound within 2 plays
+
+      Target: at most 0% of plays repeat a sound within 2 plays.
+      Add 1 recording of weight 2, and 0% will. No fewer will do.
+
+    drip: 1 clip, 1 sound, shuffled bag, no repeat within 1 play across a reshuffle
+
+      REJECTED: nothing is eligible to play after this sequence:
+        a (reshuffle)
+
+      a  would repeat a sound within 1 play
+
+      Target: at most 0% of plays repeat a sound within 1 play.
+      No number of recordings of weight 2 meets it, as `bag seam` can play two copies of a sound in a row. Try `weighted ban 1`.
+
+    """
+  with_tool(() => {
+    expect run_command("", input: input) == CommandResult { exit_code: 1, stdout: expected }
   })
 }
