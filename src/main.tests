@@ -1441,3 +1441,33 @@ test "where another weight might do, the one that was tried is named" with scena
     expect run_command("", input: input) == CommandResult { exit_code: 1, stdout: expected }
   })
 }
+
+// The report's last line.
+fn advice_for(text: Str, max_added: Count) -> Text {
+  listed = copy parse.parse(text)[0]
+  report = examined(listed, Options { file: none, exact: false, gaps: 1, max_added }).0
+  (report.lines().last() else panic("the report is empty")).trim()
+}
+
+type Window = Int where 1 <= it <= 3
+
+test "no number of recordings meets the target, of any weight that I'm told so of" (
+  first: SmallWeight,
+  more: List<SmallClip>,
+  method: Method,
+  ban: SmallBan,
+  within: Window,
+) {
+  plain = model.small_pool(first, more.first_items(2), method, ban)
+  small = model.worded(plain, each(false, true))
+  target = "{each(0, 20)}% within {within} adding weight"
+  said = advice_for(written(small, "{target} {each(1, 2)}"), 5)
+  if not said.starts_with("No number of recordings") { return }
+
+  for weight in 1..=3 {
+    is_covered = said.contains(" of weight {weight} ") or not said.contains(" of weight ")
+    if is_covered {
+      expect not advice_for(written(small, "{target} {weight}"), 5).starts_with("Add")
+    }
+  }
+}
