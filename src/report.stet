@@ -167,6 +167,7 @@ pub fn verdict(
   // Copies of a sound are what makes a bag hopeless, and with those a seam can't reach 0% either.
   other_rule = if target.limit.is_zero() { "weighted ban {target.within}" } else { "bag seam" }
   weight = recordings.added_weight(pool, target)
+  none_of_weight = "No number of recordings of weight {weight} meets it"
   lines.add(match advice {
     :add(0, _) => "No recordings need to be added."
     :add(count, chance) =>
@@ -174,10 +175,8 @@ pub fn verdict(
     :ban_too_short =>
       "No number of recordings meets it. 0% needs a ban of {count_plays(target.within)}."
     :copies_repeat =>
-      "No number of recordings meets it, as `bag seam` can play two copies of a sound in a row. "
-        + "Try `{other_rule}`."
-    :always_stuck =>
-      "No number of recordings meets it, as they leave `bag ban` a dead end. Try `{other_rule}`."
+      "{none_of_weight}, as `bag seam` can play two copies of a sound in a row. Try `{other_rule}`."
+    :always_stuck => "{none_of_weight}, as they leave `bag ban` a dead end. Try `{other_rule}`."
     :none_up_to(count) => "Up to {count_recordings(count, weight)} won't do. Try `{other_rule}`."
     :over_max_added =>
       "NOT SOLVED: up to {count_recordings(effort.max_added, weight)} won't do. Raise --max-added."
