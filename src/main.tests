@@ -164,13 +164,13 @@ const endings: List<(Text, Text, Int, Text)> = [
     "rule bag; target 0% within 2",
     "",
     0,
-    "No number of recordings meets it. 0% needs a ban of 2 plays.",
+    "No number of recordings meets it. 0% needs a ban of 2 plays. Try `weighted ban 2`.",
   ),
   (
     "alike a b; rule bag ban 1; target 9% within 2",
     "",
     1,
-    "No number of recordings of weight 1 meets it, as they leave `bag ban` a dead end. Try `bag seam`.",
+    "No number of recordings of weight 1 meets it, as they leave `bag ban` a dead end. Try `bag seam 1`.",
   ),
   (
     "alike a b; rule bag seam 1; target 0% within 1",
@@ -1470,4 +1470,119 @@ test "no number of recordings meets the target, of any weight that I'm told so o
       expect not advice_for(written(small, "{target} {weight}"), 5).starts_with("Add")
     }
   }
+}
+
+test "a seam is suggested with the rule's own number and `by clip`" with scenarios {
+  input = """
+    pool door
+    clip a weight 2
+    clip b
+    clip c
+    rule bag ban 1
+    target 5% within 1
+    pool gate
+    clip a weight 3
+    clip b weight 2
+    clip c weight 2
+    clip d weight 2
+    alike b c
+    rule bag ban 2 by clip
+    target 10% within 3
+    """
+  expected = """
+    door: 3 clips, 3 sounds, shuffled bag, no repeat within 1 play
+
+      REJECTED: nothing is eligible to play after this sequence:
+        b c a
+
+      a  would repeat a sound within 1 play
+      b  has no copy left in the bag
+      c  has no copy left in the bag
+
+      Target: at most 5% of plays repeat a sound within 1 play.
+      No number of recordings of weight 1 meets it, as they leave `bag ban` a dead end. Try `bag seam 1`.
+
+    gate: 4 clips, 3 sounds, shuffled bag, no repeat within 2 plays, by clip
+
+      REJECTED: nothing is eligible to play after this sequence:
+        b c a b c a d
+
+      a  would repeat this clip within 2 plays
+      b  has no copy left in the bag
+      c  has no copy left in the bag
+      d  would repeat this clip within 2 plays
+
+      Target: at most 10% of plays repeat a sound within 3 plays.
+      No number of recordings of weight 2 meets it, as they leave `bag ban` a dead end. Try `bag seam 2 by clip`.
+
+    """
+  with_tool(() => {
+    expect run_command("", input: input) == CommandResult { exit_code: 1, stdout: expected }
+  })
+}
+
+test "a ban that's too short for 0% gets a rule that will do" with scenarios {
+  input = """
+    pool door
+    clip a weight 2
+    clip b
+    clip c
+    rule bag
+    target 0% within 1
+    pool latch
+    clip a weight 2
+    clip b
+    clip c
+    rule weighted ban 1
+    target 0% within 3
+    """
+  expected = """
+    door: 3 clips, 3 sounds, shuffled bag
+
+      clip       weight   share  exactly
+      a               2  50.00%      1/2
+      b               1  25.00%      1/4
+      c               1  25.00%      1/4
+      all clips       4    100%        1
+
+      sound  shortest gap  average  longest  within 1
+      a                 1     2.00        5    37.50%
+      b                 1     4.00        7     6.25%
+      c                 1     4.00        7     6.25%
+
+         gap   plays  this or less
+           1  21.88%        21.88%  ###########
+           2  22.92%        44.79%  ############
+      over 2  55.21%
+
+      Target: at most 0% of plays repeat a sound within 1 play.
+      Missed: 21.88% do.
+      No number of recordings meets it. 0% needs a ban of 1 play. Try `weighted ban 1`.
+
+    latch: 3 clips, 3 sounds, weighted picks, no repeat within 1 play
+
+      clip       weight   share  exactly
+      a               2  40.00%      2/5
+      b               1  30.00%     3/10
+      c               1  30.00%     3/10
+      all clips       4    100%        1
+
+      sound  shortest gap  average   longest  within 3
+      a                 2     2.50  no limit    88.89%
+      b                 2     3.33  no limit    66.67%
+      c                 2     3.33  no limit    66.67%
+
+         gap   plays  this or less
+           1      0%            0%
+           2  53.33%        53.33%  ###########################
+      over 2  46.67%
+
+      Target: at most 0% of plays repeat a sound within 3 plays.
+      Missed: 75.56% do.
+      No number of recordings meets it. 0% needs a ban of 3 plays. Try `weighted ban 3`.
+
+    """
+  with_tool(() => {
+    expect run_command("--gaps 2", input: input) == CommandResult { stdout: expected }
+  })
 }
