@@ -1586,3 +1586,21 @@ test "a ban that's too short for 0% gets a rule that will do" with scenarios {
     expect run_command("--gaps 2", input: input) == CommandResult { stdout: expected }
   })
 }
+
+test "where recordings won't do, a rule is suggested that's accepted and can meet the target" (
+  first: SmallWeight,
+  more: List<SmallClip>,
+  method: Method,
+  ban: SmallBan,
+  within: Window,
+) {
+  plain = model.small_pool(first, more.first_items(2), method, ban)
+  small = model.worded(plain, each(false, true), each(false, true))
+  text = written(small, "{each(0, 20)}% within {within} adding weight {each(1, 2)}")
+  said = advice_for(text, 5)
+  if not said.starts_with("No number") and not said.starts_with("Up to") { return }
+
+  suggested = said.cut_text("Try `").1?.strip_suffix("`.") else panic("no rule is suggested")
+  cured = advice_for("{text.cut_text("rule ").0}rule {suggested}", 100)
+  expect cured.starts_with("Add ") or cured == "No recordings need to be added."
+}
