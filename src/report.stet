@@ -164,8 +164,7 @@ pub fn verdict(
     lines.add("{outcome}: {style.chance(chance)} do.\n")
   }
 
-  // Copies of a sound are what makes a bag hopeless, and with those a seam can't reach 0% either.
-  other_rule = if target.limit.is_zero() { "weighted ban {target.within}" } else { "bag seam" }
+  other_rule = suggested_rule(pool.rule, target)
   weight = recordings.added_weight(pool, target)
   none_of_weight = "No number of recordings of weight {weight} meets it"
   lines.add(match advice {
@@ -173,7 +172,8 @@ pub fn verdict(
     :add(count, chance) =>
       "Add {count_recordings(count, weight)}, and {style.chance(chance)} will. No fewer will do."
     :ban_too_short =>
-      "No number of recordings meets it. 0% needs a ban of {count_plays(target.within)}."
+      "No number of recordings meets it. 0% needs a ban of {count_plays(target.within)}. "
+        + "Try `{other_rule}`."
     :copies_repeat =>
       "{none_of_weight}, as `bag seam` can play two copies of a sound in a row. Try `{other_rule}`."
     :always_stuck => "{none_of_weight}, as they leave `bag ban` a dead end. Try `{other_rule}`."
@@ -187,6 +187,15 @@ pub fn verdict(
 
   if sets is some(rounded) { lines.add("\n{sets_line(rounded, style)}") }
   section(lines)
+}
+
+// A rule that meets the target with enough recordings, as it's written in a file. Copies of a sound
+// are what makes a bag hopeless, and with those a seam can't reach 0% either.
+fn suggested_rule(rule: Rule, target: Target) -> Text {
+  if target.limit.is_zero() { return "weighted ban {target.within}" }
+
+  by_clip = if rule.is_by_clip { " by clip" } else { "" }
+  "bag seam {rule.ban}{by_clip}"
 }
 
 // It only says to add a number that meets the target.
