@@ -72,6 +72,16 @@ pool "bag seam 3" "$gravel" "$alike
 target 5% within 4" | expect_soon 0 "Add 43 recordings"
 pool "bag seam 3" "$gravel" "$alike
 target 2% within 4" | expect_soon 0 "Add 81 recordings"
+pool "bag seam 3 by clip soft" "$gravel" "$alike
+target 2% within 4" | expect_soon 0 "Add 81 recordings"
+
+# These are the heaviest recordings, as many as are tried by default, and the longest `within`.
+for rule in "bag" "bag seam 2"; do
+  pool "$rule" "1 1 1" "target 0.1% within 10 adding weight 1000000000" |
+    expect_soon 3 "up to 1,000 recordings of weight 1000000000 won't do"
+  pool "$rule" "1 1 1" "target 1% within 1000000000 adding weight 1000000000" |
+    expect_soon 3 "it needs at least 1 recording of weight 1000000000"
+done
 
 # These searches would take years, and are stopped after a second.
 expect_before_search() {
