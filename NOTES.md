@@ -19,6 +19,8 @@ None.
 8. `by clip` and `soft` cost nothing to a pool that uses neither, in its report or in its time.
 9. Asking for sets changes no line that the report already has.
 10. `in sets of` costs nothing to a target without it, in its report or in its time.
+11. A suggested rule is accepted just as it's written, and meets my target with enough recordings.
+12. A pool's own tables or rejection are printed before the search for recordings begins.
 
 ## Other rules
 - Bans start empty and the first bag starts full. A dead end counts if it can be reached from there,
@@ -34,6 +36,8 @@ None.
   says to raise that limit to see one.
 - A rejected pool gets no figures, but if it has a target it's still told how many recordings to add.
 - A number of recordings that leaves the rule a dead end doesn't meet a target.
+- A search under a bag or a seam needs fewer states than a pool's own report. So it can advise a
+  number of recordings that would take a higher `--max-states` to report on, once they're listed.
 - A target is met when the exact figure equals it.
 - With `by clip` or `soft` and a ban of N, a 0% target tries up to N + 1 recordings. Finding none
   isn't giving up, unless `--max-added` is below N + 1 or a number has too many states.

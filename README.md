@@ -63,6 +63,12 @@ To be exact, a rule that isn't `soft` has a dead end if its ban is at least the 
 shorter ban has one only under `bag ban`, when the ban isn't 0 and some sound has two copies or more.
 The one exception is a ban of all sounds but one, where every sound has the same number of copies.
 
+Where no number of recordings meets a target, the report suggests a rule that will with enough of
+them. That's `weighted ban` for 0%, and otherwise `bag seam`. Only one weight of recordings is tried,
+so if the line names a weight, another `adding weight` may do:
+
+    No number of recordings of weight 1 meets it, as they leave `bag ban` a dead end. Try `bag seam 1`.
+
 ## Bans as engines apply them
 `weighted ban N`, `bag ban N` and `bag seam N` may end with `by clip`, `soft`, or both in that
 order. If N is 0, they change nothing.
@@ -129,21 +135,41 @@ With no file, it reads standard input.
 It exits with 0 if every pool was solved, even if a target was missed, 1 if a rule was rejected, 2 for
 bad input, 3 if it gave up, and 4 if the report couldn't be written.
 
+## How long it takes
 Sounds of equal weight are solved together, so time depends mostly on how many different weights
 there are and how long the ban is. A thousand equal clips take 0.1 s, and twelve different weights
-under `weighted ban 4` take 2 s. A target takes about that again for each recording that it needs.
-A million states take about 0.8 GB with 14 different weights, and more in proportion with more.
+under `weighted ban 4` take 2 s. A million states take about 0.8 GB with 14 different weights, and
+more in proportion with more.
+
+A pool's tables or rejection are printed first. Then a target tries each number of recordings in
+turn, and what that adds depends on the rule:
+- **`bag`** has a formula. A thousand numbers take under a second, whatever the weights, if `within`
+  is 100 or less.
+- **`bag seam N`** follows only the first and last N plays of a bag, so more recordings hardly slow it.
+  More different weights do, and so does a longer seam or `within`. Ten clips of weights 1 to 3 with
+  two alike pairs get to 81 recordings in 2 s, under `bag seam 3` with `target 2% within 4`. They
+  take 25 s for the 171 that `20% within 100` needs, and 40 s for the first target under
+  `bag seam 4`. The same method serves `bag ban N` where nothing that's banned has a second copy.
+- **Any other rule** solves each larger pool in full. Each number takes about as long as your pool
+  would with those recordings listed as clips, which can be a hundred times what it takes alone.
+
+A bag is solved in full too while it has no more than 2N copies, or a soft ban covers all its sounds
+(or clips, by clip). So it is if the short way would take more than `--max-states`, as it does when
+`within` and a sound's copies are both over a thousand.
 
 `--max-states` doesn't limit the time, and some pools take minutes well below it:
+- A soft bag, `bag ban N soft`, with alike clips or weights above 1, above all with a target. Those
+  ten clips take 0.4 s under `bag ban 1 soft`, but 40 s and 1 GB with 74 more, and over ten minutes
+  to find that `2% within 4` needs that many.
 - A long seam over uneven weights. Weights 1 to 6 take 1 s under `bag seam 3`, and 100 s under
   `bag seam 5`, where the exact figures have over a thousand digits. A seam of most of the bag is slow
   even for twelve equal clips with two alike pairs, and `soft` allows longer ones.
 - A bag of many copies. Weights 50, 30 and 20 are instant under `bag`, but ten times those
-  take 25 s.
+  take 25 s. Four clips of weight 100 take 10 s with a `within` of 100.
 - A `--gaps` or `within` in the tens of thousands, where gaps have no limit.
 - A 0% target that can't be met, under a soft ban of a hundred plays or more. Each number of
   recordings up to N + 1 is solved in turn.
-- A bag of tens of thousands of clips, which a huge set makes if `--max-added` is raised for it.
+- A bag of tens of thousands of clips, if they're listed or it's solved in full for a huge set.
   20,000 take 35 s and 2.5 GB, and 100,000 take over 17 GB.
 
 ## How sure the answers are
@@ -155,7 +181,8 @@ They hold for any pool and any length of play, but don't rule out a panic or giv
   Beside a rejection's sequence, the reason that's found for each clip is true. A soft rule is never
   rejected.
 - What's remembered between plays gives the next pick the same odds as the whole history does, by
-  clip and soft too. Getting from those odds to shares and gaps is only tested.
+  clip and soft too. Getting from those odds to shares and gaps is only tested, and so is the
+  search's way of skipping the middle of a bag.
 - A soft ban gives way only when it must, and by no more than it must. Where the rule without `soft`
   has no dead end, both leave the same clips eligible after every history. That their figures are
   then the same is only tested.
@@ -180,20 +207,25 @@ to repeat, and that figure is only tested.
   however many recordings you add, the rule has a dead end or a chance of a repeat keeps coming
   back. That this comes to more than 0% in the long run is argued by hand.
 
-When the report suggests another rule or a longer ban, it hasn't tried that. Run it to see, since it
-may be rejected or still miss your target.
+When the report suggests another rule, it hasn't tried that. Run it to see how many recordings it
+needs, since with none it may be rejected or still miss your target.
 
 **Checked on every run,** which stops with a panic sooner than print a wrong report. It's proved that
 the first two can't be skipped, and that they test just what's said here.
 - The shares of all clips total exactly one.
 - A rejection's sequence is one that the rule can play, and it leaves nothing eligible.
-- The long-run chances of the memory states are left exactly as they were by one more play.
+- The long-run chances of the memory states are left exactly as they were by one more play, or
+  by one more skip over the middle of a bag.
 
 **Only tested**
 - The shares, gaps and repeat figures, with locked patterns, and how often a ban gives way. They
   equal a clip-by-clip model's as exact fractions, on pools of up to five clips, with weights of up
   to a billion for weighted picks and up to nine for bags. The advice is compared with that model in
   floating point, and larger pools with simulated play.
+- That the search's figure for a pool is the one in that pool's own report, and the model's.
+- That a suggested rule is accepted as it's written, and meets the target with enough recordings.
+- That a pool whose sessions repeat differently is warned of, on pools of up to four clips.
+- That a pool's tables or rejection come before its search. It's proved that something does.
 - That the search finds a sequence for a rule that has a dead end, and that it's a shortest one. If
   finding any takes more than `--max-states`, the rule is rejected without one.
 - That the search for recordings only gives up where a higher limit would help, and that whole sets
