@@ -49,7 +49,10 @@ def solve(weights, sounds, method, ban, words):
         input="\n".join(lines), capture_output=True, text=True, check=True,
     ).stdout
     parts = [[row.split() for row in part.splitlines()] for part in report.split("\n\n")]
-    assert len(parts) == 4 + ("soft" in words), report
+    has_alike = len(set(sounds)) < len(sounds)
+    can_lock = "by clip" in words and has_alike and 4 <= len(weights) <= ban + 1
+    assert len(parts) == 4 + ("soft" in words) + can_lock, report
+    assert report.endswith("one session may do worse.\n") == can_lock, report
     shares = [Fraction(row[3]) for row in parts[1][1:-1]]
     gaps = [Fraction(row[1]) for row in parts[3][1:GAPS + 1]]
     if sum(gaps) == 1:  # The table stops at the longest gap.
