@@ -143,8 +143,8 @@ more in proportion with more.
 
 A pool's tables or rejection are printed first. Then a target tries each number of recordings in
 turn, and what that adds depends on the rule:
-- **`bag`** has a formula. A thousand numbers take under a second, whatever the weights, if `within`
-  is 100 or less.
+- **`bag`** has a formula. A thousand numbers take under a second for each different weight, however
+  heavy, if `within` is 100 or less.
 - **`bag seam N`** follows only the first and last N plays of a bag, so more recordings hardly slow it.
   More different weights do, and so does a longer seam or `within`. Ten clips of weights 1 to 3 with
   two alike pairs get to 81 recordings in 2 s, under `bag seam 3` with `target 2% within 4`. They
@@ -153,13 +153,13 @@ turn, and what that adds depends on the rule:
 - **Any other rule** solves each larger pool in full. Each number takes about as long as your pool
   would with those recordings listed as clips, which can be a hundred times what it takes alone.
 
-A bag is solved in full too while it has no more than 2N copies, or a soft ban covers all its sounds
-(or clips, by clip). So it is if the short way would take more than `--max-states`, as it does when
-`within` and a sound's copies are both over a thousand.
+A bag is also solved in full while it has no more than 2N copies, or while a soft ban can cover all
+of it. The same goes if the short way would take more than `--max-states`, as it does when `within`
+and a sound's copies are both over a thousand.
 
 `--max-states` doesn't limit the time, and some pools take minutes well below it:
 - A soft bag, `bag ban N soft`, with alike clips or weights above 1, above all with a target. Those
-  ten clips take 0.4 s under `bag ban 1 soft`, but 40 s and 1 GB with 74 more, and over ten minutes
+  ten clips take 0.4 s under `bag ban 1 soft`, but 40 s and 1 GB with 74 more, and about ten minutes
   to find that `2% within 4` needs that many.
 - A long seam over uneven weights. Weights 1 to 6 take 1 s under `bag seam 3`, and 100 s under
   `bag seam 5`, where the exact figures have over a thousand digits. A seam of most of the bag is slow
