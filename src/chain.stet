@@ -71,7 +71,7 @@ fn playing(current: Memory, turn: Size, rule: Rule, edit seen: Map<Memory, Bool>
   moves = current.choices(rule).map(choice => Move {
     to: seen.position_or_insert(current.after(rule, choice.group), true),
     tickets: choice.tickets,
-    is_heard: current.groups[choice.group].sound.tag is not none,
+    is_heard: current.groups[choice.group].unit.tag is not none,
   })
 
   if moves.is_empty() { panic("a rule with a dead end should have been rejected") }

@@ -1,27 +1,27 @@
-// What memory.stet keeps of each sound, and the proof that it's enough. A sound's condition is
+// What memory.stet keeps of each unit, and the proof that it's enough. A unit's condition is
 // updated one play at a time and forgets some bans, yet always agrees with the whole history.
-import ./by_sound {
+import ./by_unit {
   are_positive, can_happen, copies_left, is_allowed, is_banned, is_eligible, leaves_nothing,
 }
 import ./history { bag_start, bag_start_moves }
 import ./pool { Rule }
 
-// A `memory.Sound`, with no limit on its numbers.
+// A `memory.Unit`, with no limit on its numbers.
 pub spec data Condition { weight: Int, left: Int, wait: Int, owed: Int, tag: Size? }
 
-// Some sounds with their tags, and all that a rule has played of them.
+// Some units with their tags, and all that a rule has played of them.
 pub spec data Run { weights: List<Int>, tags: List<Size?>, rule: Rule, heard: List<Int> }
 
 pub spec fn Run.can_happen(self) -> Bool {
   are_positive(@weights) and can_happen(@weights, @rule, @heard)
 }
 
-pub spec fn Run.then(self, sound: Int) -> Run { Run { ..self, heard: @heard + [sound] } }
+pub spec fn Run.then(self, unit: Int) -> Run { Run { ..self, heard: @heard + [unit] } }
 
-// A sound's odds of being next, read from the history.
-pub spec fn Run.tickets(self, sound: Int) -> Int {
-  if is_eligible(@weights, @rule, @heard, sound) {
-    copies_left(@weights, @rule, @heard)[sound]
+// A unit's odds of being next, read from the history.
+pub spec fn Run.tickets(self, unit: Int) -> Int {
+  if is_eligible(@weights, @rule, @heard, unit) {
+    copies_left(@weights, @rule, @heard)[unit]
   } else {
     0
   }
@@ -40,28 +40,28 @@ pub spec fn Run.gives_way_by(self, slack: Int) -> Bool {
   }
 }
 
-// How many plays shorter the ban would have to be, to allow this sound.
+// How many plays shorter the ban would have to be, to allow this unit.
 pub spec fn Condition.delay(self, rule: Rule) -> Int {
   if rule.method is :seam and @left < @weight { @owed } else { @wait }
 }
 
-// Whether this is the least delay of any sound that has a copy left, or 0 for a ban that's not
+// Whether this is the least delay of any unit that has a copy left, or 0 for a ban that's not
 // soft.
-pub spec fn is_slack(sounds: [Condition], rule: Rule, slack: Int) -> Bool {
+pub spec fn is_slack(units: [Condition], rule: Rule, slack: Int) -> Bool {
   if rule.is_soft {
-    (any sound in sounds { sound.left > 0 and sound.delay(rule) == slack })
-      and every sound in sounds { sound.left <= 0 or sound.delay(rule) >= slack }
+    (any unit in units { unit.left > 0 and unit.delay(rule) == slack })
+      and every unit in units { unit.left <= 0 or unit.delay(rule) >= slack }
   } else {
     slack == 0
   }
 }
 
-// A sound's odds of being next, read from its condition.
+// A unit's odds of being next, read from its condition.
 pub spec fn Condition.tickets(self, rule: Rule, slack: Int) -> Int {
   if @left > 0 and @delay(rule) <= slack { @left } else { 0 }
 }
 
-// A sound's condition after it's played, when that leaves `in_bag` copies of all sounds.
+// A unit's condition after it's played, when that leaves `in_bag` copies of all units.
 pub spec fn Condition.played(self, rule: Rule, in_bag: Int) -> Condition {
   left = if rule.method is :weighted { @left } else { @left - 1 }
   is_forgotten = (rule.method is :seam or left == 0) and rule.ban <= in_bag
@@ -69,7 +69,7 @@ pub spec fn Condition.played(self, rule: Rule, in_bag: Int) -> Condition {
   Condition { ..self, left, wait: if is_forgotten { 0 } else { rule.ban }, owed }
 }
 
-// Its condition after another sound is played.
+// Its condition after another unit is played.
 pub spec fn Condition.passed_over(self) -> Condition {
   Condition {
     ..self,
@@ -82,25 +82,25 @@ pub spec fn Condition.refilled_if(self, is_empty: Bool) -> Condition {
   if is_empty { Condition { ..self, left: @weight } } else { self }
 }
 
-pub spec fn copies(sounds: [Condition]) -> Int { sounds.sum(sound => sound.left) }
+pub spec fn copies(units: [Condition]) -> Int { units.sum(unit => unit.left) }
 
-pub spec fn after_play(sounds: [Condition], rule: Rule, at: Int) -> [Condition] {
-  require 0 <= at < sounds.size
+pub spec fn after_play(units: [Condition], rule: Rule, at: Int) -> [Condition] {
+  require 0 <= at < units.size
 
-  in_bag = copies(sounds) - 1
-  sounds
-    .map(sound => sound.passed_over())
-    .with_item_at(at, sounds[at].played(rule, in_bag))
-    .map(sound => sound.refilled_if(rule.method is not :weighted and in_bag == 0))
+  in_bag = copies(units) - 1
+  units
+    .map(unit => unit.passed_over())
+    .with_item_at(at, units[at].played(rule, in_bag))
+    .map(unit => unit.refilled_if(rule.method is not :weighted and in_bag == 0))
 }
 
-// Each sound's condition, in the order of `weights`.
+// Each unit's condition, in the order of `weights`.
 pub spec fn Run.conditions(self) -> [Condition] {
   opaque
 
   decreases @heard.size
   claim result.size == @weights.size
-  claim every at, sound in result { sound.weight == @weights[at] and sound.tag == @tag(at) }
+  claim every at, unit in result { unit.weight == @weights[at] and unit.tag == @tag(at) }
 
   last = @heard.last() else return range_list(0, @weights.size).map(at => {
     Condition { weight: @weights[at], left: @weights[at], wait: 0, owed: 0, tag: @tag(at) }
@@ -110,64 +110,62 @@ pub spec fn Run.conditions(self) -> [Condition] {
   if 0 <= last < before.size { after_play(before, @rule, last) } else { before }
 }
 
-pub spec fn Run.tag(self, sound: Int) -> Size? {
-  if 0 <= sound < @tags.size { @tags[sound] } else { none }
+pub spec fn Run.tag(self, unit: Int) -> Size? {
+  if 0 <= unit < @tags.size { @tags[unit] } else { none }
 }
 
-// The shortcuts lose nothing: each sound's condition gives the odds that the history does.
+// The shortcuts lose nothing: each unit's condition gives the odds that the history does.
 pub proof fn conditions_give_the_odds(run: Run, slack: Int) {
   require run.can_happen(), is_slack(run.conditions(), run.rule, slack)
   claim run.gives_way_by(slack)
-  claim every at, sound in run.conditions() { sound.tickets(run.rule, slack) == run.tickets(at) }
-  claim every at, sound in run.conditions() {
-    sound.left == copies_left(run.weights, run.rule, run.heard)[at]
+  claim every at, unit in run.conditions() { unit.tickets(run.rule, slack) == run.tickets(at) }
+  claim every at, unit in run.conditions() {
+    unit.left == copies_left(run.weights, run.rule, run.heard)[at]
   }
 
   always_agree(run)
   slack_agrees(run, slack)
-  prove every at, sound in run.conditions() {
-    sound.tickets(run.rule, slack) == run.tickets(at)
-  } by {
-    odds_agree(run, slack, at, sound)
+  prove every at, unit in run.conditions() { unit.tickets(run.rule, slack) == run.tickets(at) } by {
+    odds_agree(run, slack, at, unit)
   }
 }
 
-// The plays until a sound's latest play is too old to ban it.
-spec fn ban_left(ban: Int, heard: [Int], sound: Int) -> Int {
+// The plays until a unit's latest play is too old to ban it.
+spec fn ban_left(ban: Int, heard: [Int], unit: Int) -> Int {
   require ban >= 0
   claim 0 <= result <= ban
-  claim every at in 0..heard.size { heard[at] != sound or result > ban - (heard.size - at) }
-  claim result == 0 or heard.get(heard.size - 1 - ban + result) == sound
+  claim every at in 0..heard.size { heard[at] != unit or result > ban - (heard.size - at) }
+  claim result == 0 or heard.get(heard.size - 1 - ban + result) == unit
 
   last = heard.last() else return 0
-  if last == sound { ban } else { max(ban_left(ban, heard[..heard.size - 1], sound) - 1, 0) }
+  if last == unit { ban } else { max(ban_left(ban, heard[..heard.size - 1], unit) - 1, 0) }
 }
 
 // The same, of the plays that ban anything now. Under a seam, those came before the reshuffle.
-spec fn delay_of(weights: [Int], rule: Rule, heard: [Int], sound: Int) -> Int {
+spec fn delay_of(weights: [Int], rule: Rule, heard: [Int], unit: Int) -> Int {
   end = if rule.method is :seam { bag_start(weights.sum(), heard.size) } else { heard.size }
-  max(ban_left(rule.ban, heard[..end], sound) - (heard.size - end), 0)
+  max(ban_left(rule.ban, heard[..end], unit) - (heard.size - end), 0)
 }
 
-spec fn agrees(weights: [Int], rule: Rule, heard: [Int], at: Int, sound: Condition) -> Bool {
+spec fn agrees(weights: [Int], rule: Rule, heard: [Int], at: Int, unit: Condition) -> Bool {
   left = copies_left(weights, rule, heard)
   wait = ban_left(rule.ban, heard, at)
-  is_drawn = sound.left < sound.weight
+  is_drawn = unit.left < unit.weight
 
   // A wait is only forgotten if it ends with the bag, and can't block anything until then.
-  may_forget = is_drawn and (rule.method is :seam or sound.left == 0) and wait <= left.sum()
+  may_forget = is_drawn and (rule.method is :seam or unit.left == 0) and wait <= left.sum()
   0 <= at < weights.size
-    and sound.weight == weights[at]
-    and sound.left == left[at]
-    and (sound.wait == wait or (sound.wait == 0 and may_forget))
-    and (sound.left <= 0 or sound.delay(rule) == delay_of(weights, rule, heard, at))
+    and unit.weight == weights[at]
+    and unit.left == left[at]
+    and (unit.wait == wait or (unit.wait == 0 and may_forget))
+    and (unit.left <= 0 or unit.delay(rule) == delay_of(weights, rule, heard, at))
 }
 
-proof fn bans_agree(weights: [Int], rule: Rule, heard: [Int], at: Int, sound: Condition, ban: Int) {
-  require agrees(weights, rule, heard, at, sound), 0 <= ban <= rule.ban
-  claim is_allowed(weights, rule, heard, at, ban) == (sound.tickets(rule, rule.ban - ban) > 0)
+proof fn bans_agree(weights: [Int], rule: Rule, heard: [Int], at: Int, unit: Condition, ban: Int) {
+  require agrees(weights, rule, heard, at, unit), 0 <= ban <= rule.ban
+  claim is_allowed(weights, rule, heard, at, ban) == (unit.tickets(rule, rule.ban - ban) > 0)
 
-  // A shorter ban still covers the sound just when it's shorter by less than the sound's delay.
+  // A shorter ban still covers the unit just when it's shorter by less than the unit's delay.
   prove is_banned(weights, rule, heard, at, ban)
     == (delay_of(weights, rule, heard, at) > rule.ban - ban)
 }
@@ -195,11 +193,11 @@ proof fn slack_agrees(run: Run, slack: Int) {
   }
 }
 
-proof fn odds_agree(run: Run, slack: Int, at: Int, sound: Condition) {
-  require run.gives_way_by(slack), agrees(run.weights, run.rule, run.heard, at, sound)
-  claim sound.tickets(run.rule, slack) == run.tickets(at)
+proof fn odds_agree(run: Run, slack: Int, at: Int, unit: Condition) {
+  require run.gives_way_by(slack), agrees(run.weights, run.rule, run.heard, at, unit)
+  claim unit.tickets(run.rule, slack) == run.tickets(at)
 
-  bans_agree(run.weights, run.rule, run.heard, at, sound, run.rule.ban - slack)
+  bans_agree(run.weights, run.rule, run.heard, at, unit, run.rule.ban - slack)
 }
 
 // A play takes one copy from the bag, and the last copy starts a new one.
@@ -222,15 +220,15 @@ proof fn play_agrees(
   heard: [Int],
   played: Int,
   at: Int,
-  sound: Condition,
+  unit: Condition,
 ) {
   require are_positive(weights),
     can_happen(weights, rule, heard),
     is_eligible(weights, rule, heard, played)
-  require agrees(weights, rule, heard, at, sound)
+  require agrees(weights, rule, heard, at, unit)
 
   in_bag = copies_left(weights, rule, heard).sum() - 1
-  next = if at == played { sound.played(rule, in_bag) } else { sound.passed_over() }
+  next = if at == played { unit.played(rule, in_bag) } else { unit.passed_over() }
   claim agrees(
     weights,
     rule,
@@ -245,16 +243,16 @@ proof fn play_agrees(
 proof fn always_agree(run: Run) {
   require run.can_happen()
   decreases run.heard.size
-  claim every at, sound in run.conditions() { agrees(run.weights, run.rule, run.heard, at, sound) }
+  claim every at, unit in run.conditions() { agrees(run.weights, run.rule, run.heard, at, unit) }
 
   unfold run.conditions()
   if run.heard.last() is some(last) {
     before = Run { ..run, heard: run.heard[..run.heard.size - 1] }
     always_agree(before)
-    prove before.conditions().map(sound => sound.left)
+    prove before.conditions().map(unit => unit.left)
       == copies_left(run.weights, run.rule, before.heard)
-    prove every at, sound in run.conditions() {
-      agrees(run.weights, run.rule, run.heard, at, sound)
+    prove every at, unit in run.conditions() {
+      agrees(run.weights, run.rule, run.heard, at, unit)
     } by {
       play_agrees(run.weights, run.rule, before.heard, last, at, before.conditions()[at])
     }

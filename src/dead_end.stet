@@ -1,7 +1,7 @@
 // Finds a sequence of clips after which a rule has nothing to play.
-import ./by_sound
+import ./by_unit
 import ./history
-import ./memory { Choice, Memory, Sound, TooManyStates }
+import ./memory { Choice, Memory, Unit, TooManyStates }
 import ./pool { Pool, Rule, is_well_formed }
 import ./proofs/doomed
 import ./proofs/safe
@@ -59,7 +59,7 @@ pub fn exists(pool: Pool) -> Bool {
   claim result == history.can_get_stuck(pool)
   claim if pool.rule.is_soft { not result }
 
-  proof by_sound.same_dead_ends(pool)
+  proof by_unit.same_dead_ends(pool)
 
   weights = pool.unit_weights()
   rule = pool.rule
@@ -81,13 +81,13 @@ pub fn exists(pool: Pool) -> Bool {
       return true
     }
 
-    // The ban leaves one sound at a time, so they're played in a fixed cycle.
+    // The ban leaves one unit at a time, so they're played in a fixed cycle.
     is_even = weights.all(weight => weight == weights[0])
     proof if is_even { safe.even_cycle(weights, rule) } else { doomed.uneven_cycle(weights, rule) }
     return not is_even
   }
 
-  proof safe.one_sound_to_spare(weights, rule)
+  proof safe.one_unit_to_spare(weights, rule)
   false
 }
 
@@ -112,10 +112,10 @@ pub fn find(pool: Pool, max_states: Int) -> List<Size>? {
 // Depth first meets a dead end early even among very many states, by trying risky choices first.
 type Order = depth_first | breadth_first
 
-// How a memory was first reached: from which one, and by playing a sound in what condition.
-data Arrival { from: Size, played: Sound }
+// How a memory was first reached: from which one, and by playing a unit in what condition.
+data Arrival { from: Size, played: Unit }
 
-fn search(weights: [Int], rule: Rule, order: Order, max_states: Int) -> List<Sound>? {
+fn search(weights: [Int], rule: Rule, order: Order, max_states: Int) -> List<Unit>? {
   var seen = Map<Memory, Arrival?>(), waiting = Deque<Size>()
   seen[Memory.start(weights, _ => none)] = none
   waiting.push_back(0)
@@ -128,7 +128,7 @@ fn search(weights: [Int], rule: Rule, order: Order, max_states: Int) -> List<Sou
 
     for choice in choices {
       known = seen.size
-      arrival = Arrival { from: state, played: current.groups[choice.group].sound }
+      arrival = Arrival { from: state, played: current.groups[choice.group].unit }
       if seen.position_or_insert(current.after(rule, choice.group), arrival) == known {
         waiting.push_back(known)
       }
@@ -136,17 +136,17 @@ fn search(weights: [Int], rule: Rule, order: Order, max_states: Int) -> List<Sou
   }
 }
 
-// Playing light sounds first leaves the heavy ones to block each other. But a seam is only blocked
-// by a bag that ends with many different sounds, so there it's best to use the copies up evenly.
+// Playing light units first leaves the heavy ones to block each other. But a seam is only blocked
+// by a bag that ends with many different units, so there it's best to use the copies up evenly.
 fn riskiest_last(current: Memory, rule: Rule) -> List<Choice> {
   current.choices(rule).sorted_by(choice => {
-    sound = current.groups[choice.group].sound
-    if rule.method is :seam { sound.left } else { -sound.weight }
+    unit = current.groups[choice.group].unit
+    if rule.method is :seam { unit.left } else { -unit.weight }
   })
 }
 
-fn path_to(seen: Map<Memory, Arrival?>, end: Size) -> List<Sound> {
-  var path = List<Sound>(), state = end
+fn path_to(seen: Map<Memory, Arrival?>, end: Size) -> List<Unit> {
+  var path = List<Unit>(), state = end
   while seen.value_at(state) is some(arrival) {
     path.push(arrival.played)
     state = arrival.from
@@ -155,17 +155,17 @@ fn path_to(seen: Map<Memory, Arrival?>, end: Size) -> List<Sound> {
   path.reversed()
 }
 
-// Replays a path with every sound tagged, to learn which sounds and clips can stand for its steps.
-fn name_clips(pool: Pool, path: [Sound]) -> List<Size> {
+// Replays a path with every unit tagged, to learn which units and clips can stand for its steps.
+fn name_clips(pool: Pool, path: [Unit]) -> List<Size> {
   var current = Memory.start(pool.unit_weights(), at => Size(at)), plays = List<Size>()
   for step in path {
-    group = current.groups.find_where(group => Sound { ..group.sound, tag: none } == step)
-      else panic("no sound is in the condition that the path needs")
-    unit = current.groups[group].sound.tag
+    group = current.groups.find_where(group => Unit { ..group.unit, tag: none } == step)
+      else panic("no unit is in the condition that the path needs")
+    unit = current.groups[group].unit.tag
     clips = List
       .filled_by(pool.clips.size, at => Size(at))
       .filter(clip => pool.unit(clip) == unit and obstacle(pool, plays, clip) is none)
-    plays.push(clips.first() else panic("an eligible sound has no eligible clip"))
+    plays.push(clips.first() else panic("an eligible unit has no eligible clip"))
     current = current.after(pool.rule, group)
   }
 

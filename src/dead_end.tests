@@ -45,7 +45,7 @@ test "the memory states have a dead end just when the rule has" (
 ) {
   clips = List.filled_by(weights.size, at => Clip { name: "c{at}", weight: weights[at], sound: at })
   listed = Pool { name: "p", clips, rule: Rule { method, ban } }
-  path = search(listed.sound_weights(), listed.rule, :depth_first, 1_000_000)
+  path = search(listed.unit_weights(), listed.rule, :depth_first, 1_000_000)
   expect (path is not none) == exists(listed)
   if path is some(steps) { expect is_dead_end(listed, name_clips(listed, steps)) }
 }

@@ -1,14 +1,14 @@
-// Plays the sounds at these positions, and returns each sound's tickets for the next play.
+// Plays the units at these positions, and returns each unit's tickets for the next play.
 fn tickets_after(weights: [Int], rule: Rule, plays: [Size]) -> List<Int> {
   var memory = Memory.start(weights, at => Size(at))
   for play in plays {
-    group = memory.groups.find_where(group => group.sound.tag == play) else panic("a sound is lost")
+    group = memory.groups.find_where(group => group.unit.tag == play) else panic("a unit is lost")
     memory = memory.after(rule, group)
   }
 
   var tickets = List.filled(weights.size, 0)
   for choice in memory.choices(rule) {
-    tickets[memory.groups[choice.group].sound.tag else panic("a tag is lost")] = choice.tickets
+    tickets[memory.groups[choice.group].unit.tag else panic("a tag is lost")] = choice.tickets
   }
 
   tickets
@@ -41,7 +41,7 @@ test "a seam rule only bans what was heard before the reshuffle" {
   expect tickets_after([2, 1, 1], rule, [0, 0, 1, 2, 0]) == [1, 1, 0]
 }
 
-test "a soft ban gives way to the sound that was heard longest ago, for one pick" {
+test "a soft ban gives way to the unit that was heard longest ago, for one pick" {
   rule = Rule { method: :bag, ban: 2, is_soft: true }
   expect tickets_after([3, 2, 1], rule, [2, 0, 1]) == [2, 0, 0]
   expect tickets_after([3, 2, 1], rule, [2, 0, 1, 0]) == [0, 1, 0]
@@ -62,7 +62,7 @@ test "a seam that gives way to one copy has to give way again for the next" {
   expect slacks == [0, 0, 0, 4, 3, 2, 4]
 }
 
-test "sounds of one weight are counted together" {
+test "units of one weight are counted together" {
   rule = Rule { method: :bag, ban: 1 }
   start = Memory.start([1, 1, 1, 1], _ => none)
   expect start.choices(rule) == [Choice { group: 0, tickets: 4 }]
@@ -71,10 +71,10 @@ test "sounds of one weight are counted together" {
 }
 
 test "a bag can come down to any of its copies" {
-  // Of the 10 pairs, 2 are one sound's, 4 have a copy of both heavy sounds, and 4 the light one.
+  // Of the 10 pairs, 2 are one unit's, 4 have a copy of both heavy units, and 4 the light one.
   ends = Memory.start([2, 2, 1], _ => none).down_to(2)
   described = ends.map((end, ways) => {
-    "{end.groups.map(group => "{group.count} with {group.sound.left}").join(", ")}: {ways}"
+    "{end.groups.map(group => "{group.count} with {group.unit.left}").join(", ")}: {ways}"
   })
 
   expect described.sorted() == [

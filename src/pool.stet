@@ -8,7 +8,7 @@ pub type Weight = Int where 1 <= it <= max_number
 pub type Plays = Int where 0 <= it <= max_number
 pub type SetSize = Int where 2 <= it <= max_number
 
-// Clips that are alike have the same `sound`. A pool's sounds are numbered from 0, with no holes.
+// A *sound* is a group of clips that are alike. A pool's sounds are numbered from 0, with no holes.
 pub data Clip { name: Text, weight: Weight, sound: Size }
 
 pub type Method =
@@ -16,7 +16,8 @@ pub type Method =
   | bag       // A bag holds `weight` copies of each clip, and is refilled once it's empty.
   | seam      // The same, but only plays from before the latest reshuffle ban anything.
 
-// A *unit* is what one play bans, and it's banned if it was heard in the last `ban` plays.
+// A *unit* is what one play bans: a sound, or under `by clip` a single clip. It's banned if it was
+// heard in the last `ban` plays.
 pub data Rule {
   method: Method,
   ban: Plays = 0,

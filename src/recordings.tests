@@ -142,7 +142,7 @@ test "it never asks for a higher limit where no number of recordings will do" {
   expect found is not :over_max_added | :over_max_states(_)
 }
 
-test "a dead end with sounds to spare is never cured by more" (
+test "a dead end with units to spare is never cured by more" (
   first: SmallWeight,
   more: List<SmallClip>,
   method: Method,

@@ -39,7 +39,7 @@ pub fn is_steady(chain: Chain, spread: Spread) -> Bool {
     and spread.parts.all((state, part) => next.parts.get(state) == part.mul(scale))
 }
 
-// Weighted picks need no elimination. A row of banned sounds has a chance in proportion to the
+// Weighted picks need no elimination. A row of banned units has a chance in proportion to the
 // product of their weights, times the weight that's left eligible. Those products are the tickets
 // along the first `ban` moves.
 //

@@ -1,11 +1,11 @@
 // The rules that can leave nothing to play. Each proof supposes that the rule always goes on, and
 // steers it to where it can't, by the end of its first bag.
-import ../by_sound { are_positive, can_get_stuck, can_happen, is_eligible, left_after }
+import ../by_unit { are_positive, can_get_stuck, can_happen, is_eligible, left_after }
 import ../history { History, bag_start }
 import ../pool { Rule }
 import ./counting { latest, live, spare }
 
-// A ban that can cover every sound at once.
+// A ban that can cover every unit at once.
 pub proof fn ban_covers_all(weights: [Int], rule: Rule) {
   require are_positive(weights), not rule.is_soft, rule.ban >= weights.size
   claim can_get_stuck(weights, rule)
@@ -15,15 +15,15 @@ pub proof fn ban_covers_all(weights: [Int], rule: Rule) {
   } else if not can_get_stuck(weights, rule) {
     more = played_on(weights, rule, [], weights.size + 1)
     ones = weights.map(_ => 1)
-    prove every sound in 0..weights.size { more.count_of(sound) <= 1 } by {
-      counting.ban_spaces_plays(weights, rule, more, sound)
+    prove every unit in 0..weights.size { more.count_of(unit) <= 1 } by {
+      counting.ban_spaces_plays(weights, rule, more, unit)
     }
 
     prove left_after(ones, more).sum() >= 0
   }
 }
 
-// A ban of all sounds but one makes a fixed cycle, in which the lightest sound runs out too soon.
+// A ban of all units but one makes a fixed cycle, in which the lightest unit runs out too soon.
 pub proof fn uneven_cycle(weights: [Int], rule: Rule) {
   require are_positive(weights), not rule.is_soft, rule.method is :bag, weights.size == rule.ban + 1
   require any weight in weights { weight != weights[0] }
@@ -41,7 +41,7 @@ pub proof fn uneven_cycle(weights: [Int], rule: Rule) {
   }
 }
 
-// With more sounds than that, two copies of one sound can be left until too few others remain.
+// With more units than that, two copies of one unit can be left until too few others remain.
 pub proof fn copies_left_until_last(weights: [Int], rule: Rule, heavy: Int) {
   require are_positive(weights),
     not rule.is_soft,
@@ -57,14 +57,14 @@ spec fn is_in_first_bag(weights: [Int], rule: Rule, heard: [Int]) -> Bool {
   rule.method is not :weighted and can_happen(weights, rule, heard) and heard.size < weights.sum()
 }
 
-// In the first bag, a sound can be played if it has a copy left and wasn't heard lately.
-proof fn play(weights: [Int], rule: Rule, heard: [Int], sound: Int) {
-  require is_in_first_bag(weights, rule, heard), 0 <= sound < weights.size
-  require left_after(weights, heard)[sound] > 0
-  require rule.method is :seam or not latest(heard, rule.ban).has(sound)
-  claim can_happen(weights, rule, heard + [sound])
-  claim left_after(weights, heard + [sound])
-    == left_after(weights, heard).with_item_at(sound, left_after(weights, heard)[sound] - 1)
+// In the first bag, a unit can be played if it has a copy left and wasn't heard lately.
+proof fn play(weights: [Int], rule: Rule, heard: [Int], unit: Int) {
+  require is_in_first_bag(weights, rule, heard), 0 <= unit < weights.size
+  require left_after(weights, heard)[unit] > 0
+  require rule.method is :seam or not latest(heard, rule.ban).has(unit)
+  claim can_happen(weights, rule, heard + [unit])
+  claim left_after(weights, heard + [unit])
+    == left_after(weights, heard).with_item_at(unit, left_after(weights, heard)[unit] - 1)
 }
 
 proof fn never_overdrawn(weights: [Int], rule: Rule, heard: [Int]) {
@@ -88,21 +88,21 @@ spec fn played_on(weights: [Int], rule: Rule, heard: [Int], count: Int) -> [Int]
 
   if count == 0 { return [] }
   before = played_on(weights, rule, heard, count - 1)
-  before + [next_sound(weights, rule, heard + before)]
+  before + [next_unit(weights, rule, heard + before)]
 }
 
-spec fn next_sound(weights: [Int], rule: Rule, heard: [Int]) -> Int {
+spec fn next_unit(weights: [Int], rule: Rule, heard: [Int]) -> Int {
   opaque
 
   require not can_get_stuck(weights, rule), can_happen(weights, rule, heard)
   claim is_eligible(weights, rule, heard, result) by {
-    by_sound.is_stuck_by(weights, rule, History { plays: heard })
+    by_unit.is_stuck_by(weights, rule, History { plays: heard })
   }
 
-  range_list(0, weights.size).find_where(sound => is_eligible(weights, rule, heard, sound)) else 0
+  range_list(0, weights.size).find_where(unit => is_eligible(weights, rule, heard, unit)) else 0
 }
 
-// A seam bans nothing in the first bag, so that bag can end with one copy of each sound.
+// A seam bans nothing in the first bag, so that bag can end with one copy of each unit.
 proof fn keep_one_of_each(weights: [Int], rule: Rule, heard: [Int]) {
   require are_positive(weights), not rule.is_soft, rule.method is :seam, rule.ban >= weights.size
   require can_happen(weights, rule, heard),
@@ -112,8 +112,8 @@ proof fn keep_one_of_each(weights: [Int], rule: Rule, heard: [Int]) {
 
   left = left_after(weights, heard)
   prove left.sum() > 0
-  if left.find_where(copies => copies > 1) is some(sound) {
-    keep_one_of_each(weights, rule, heard + [sound])
+  if left.find_where(copies => copies > 1) is some(unit) {
+    keep_one_of_each(weights, rule, heard + [unit])
   } else {
     end_with_each(weights, rule, heard, 0)
   }
@@ -123,23 +123,23 @@ proof fn end_with_each(weights: [Int], rule: Rule, heard: [Int], next: Int) {
   require are_positive(weights), not rule.is_soft, rule.method is :seam, rule.ban >= weights.size
   require can_happen(weights, rule, heard), 0 <= next <= min(weights.size, heard.size)
   require heard.size - next == weights.sum() - weights.size
-  require every sound in 0..next { heard[heard.size - next + sound] == sound }
-  require every sound in next..weights.size { left_after(weights, heard)[sound] > 0 }
+  require every unit in 0..next { heard[heard.size - next + unit] == unit }
+  require every unit in next..weights.size { left_after(weights, heard)[unit] > 0 }
   decreases weights.size - next
   claim can_get_stuck(weights, rule)
 
   if next < weights.size {
     end_with_each(weights, rule, heard + [next], next + 1)
   } else {
-    // The bag has just been reshuffled, and its last plays ban every sound.
+    // The bag has just been reshuffled, and its last plays ban every unit.
     prove bag_start(weights.sum(), heard.size) == heard.size
   }
 }
 
 spec fn capped(left: [Int], most: Int) -> [Int] { left.map(copies => min(copies, most)) }
 
-// In some rounds of `ban + 1` plays, no sound comes more than once a round. So a bag that goes on
-// for `count` more plays must have that many copies, when each sound's are capped at `rounds`.
+// In some rounds of `ban + 1` plays, no unit comes more than once a round. So a bag that goes on
+// for `count` more plays must have that many copies, when each unit's are capped at `rounds`.
 proof fn copies_last(weights: [Int], rule: Rule, heard: [Int], count: Int, rounds: Int) {
   require are_positive(weights),
     not rule.is_soft,
@@ -152,13 +152,13 @@ proof fn copies_last(weights: [Int], rule: Rule, heard: [Int], count: Int, round
   more = played_on(weights, rule, heard, count)
   caps = capped(left_after(weights, heard), rounds)
   never_overdrawn(weights, rule, heard + more)
-  prove every sound in 0..weights.size { more.count_of(sound) <= caps[sound] } by {
-    counting.ban_spaces_plays(weights, rule, heard + more, sound)
-    counting.spacing_limits_count(more, sound, rule.ban, 0)
-    prove left_after(weights, heard + more)[sound] >= 0
+  prove every unit in 0..weights.size { more.count_of(unit) <= caps[unit] } by {
+    counting.ban_spaces_plays(weights, rule, heard + more, unit)
+    counting.spacing_limits_count(more, unit, rule.ban, 0)
+    prove left_after(weights, heard + more)[unit] >= 0
   }
 
-  prove every sound in more { 0 <= sound < weights.size }
+  prove every unit in more { 0 <= unit < weights.size }
   prove left_after(caps, more).sum() >= 0
 }
 
@@ -177,7 +177,7 @@ proof fn sum_above(weights: [Int], least: Int) {
   claim weights.sum() >= least * weights.size + Int(weights.any(weight => weight > least))
 }
 
-// While some sound has two copies left, more than `ban` sounds have one.
+// While some unit has two copies left, more than `ban` units have one.
 proof fn enough_are_live(weights: [Int], rule: Rule, heard: [Int], heavy: Int) {
   require are_positive(weights),
     not rule.is_soft,
@@ -192,8 +192,8 @@ proof fn enough_are_live(weights: [Int], rule: Rule, heard: [Int], heavy: Int) {
   copies_last(weights, rule, heard, min(left.sum(), rule.ban + 1), 1)
 }
 
-// But no more than `ban + 1` have. Otherwise two sounds are eligible, and we can either put the
-// question off by a play, or use up two sounds and leave too few.
+// But no more than `ban + 1` have. Otherwise two units are eligible, and we can either put the
+// question off by a play, or use up two units and leave too few.
 proof fn few_are_live(weights: [Int], rule: Rule, heard: [Int], heavy: Int) {
   require are_positive(weights),
     not rule.is_soft,
@@ -215,7 +215,7 @@ proof fn few_are_live(weights: [Int], rule: Rule, heard: [Int], heavy: Int) {
   few_are_live(weights, rule, heard + [first], heavy)
   prove left[first] == 1 and live(left) == rule.ban + 2
 
-  // The next sound is one that's eligible now, or else the one whose ban ends with that play.
+  // The next unit is one that's eligible now, or else the one whose ban ends with that play.
   rest = left_after(weights, heard + [first])
   second = spare(rest, latest(heard, rule.ban - 1) + [heavy])
   prove latest(heard + [first], rule.ban) == latest(heard, rule.ban - 1) + [first]
@@ -223,7 +223,7 @@ proof fn few_are_live(weights: [Int], rule: Rule, heard: [Int], heavy: Int) {
   enough_are_live(weights, rule, heard + [first] + [second], heavy)
   prove left[second] > 1
 
-  // So there are two heavy sounds. Whichever else is eligible, it leads to one of the same ends.
+  // So there are two heavy units. Whichever else is eligible, it leads to one of the same ends.
   other = spare(left, recent + [first])
   play(weights, rule, heard, other)
   kept = if other == heavy { second } else { heavy }

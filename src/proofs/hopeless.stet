@@ -1,39 +1,39 @@
 // The three reasons why no number of recordings can meet a target.
-import ../by_sound
+import ../by_unit
 import ../history { History, bag_size, bag_start, can_happen, can_repeat, is_eligible, sound_of }
 import ../pool { Pool, Rule, is_well_formed, unit_weights_of, weights_of }
 import ./counting
 import ./doomed
 import ./safe
 
-// With two sounds to spare, a dead end comes from a sound's own copies, and more sounds can't help.
+// With two units to spare, a dead end comes from a unit's own copies, and more units can't help.
 pub proof fn stays_stuck(small: Pool) {
   require is_well_formed(small.clips)
   require history.can_get_stuck(small), unit_weights_of(small).size >= small.rule.ban + 2
   claim every large: Pool {
-    if has_more_sounds(small, large) { history.can_get_stuck(large) }
+    if has_more_units(small, large) { history.can_get_stuck(large) }
   } by {
     larger_is_stuck(small, large)
   }
 }
 
-pub spec fn has_more_sounds(small: Pool, large: Pool) -> Bool {
+pub spec fn has_more_units(small: Pool, large: Pool) -> Bool {
   is_well_formed(large.clips)
     and large.rule == small.rule
     and unit_weights_of(small).is_prefix_of(unit_weights_of(large))
 }
 
 proof fn larger_is_stuck(small: Pool, large: Pool) {
-  require is_well_formed(small.clips), has_more_sounds(small, large)
+  require is_well_formed(small.clips), has_more_units(small, large)
   require history.can_get_stuck(small), unit_weights_of(small).size >= small.rule.ban + 2
   claim history.can_get_stuck(large)
 
-  by_sound.weights_are_positive(large)
-  by_sound.same_dead_ends(small)
+  by_unit.weights_are_positive(large)
+  by_unit.same_dead_ends(small)
   if small.rule.is_soft {
     safe.soft_goes_on(unit_weights_of(small), small.rule)
   } else if safe.bag_never_blocks(unit_weights_of(small), small.rule) {
-    safe.one_sound_to_spare(unit_weights_of(small), small.rule)
+    safe.one_unit_to_spare(unit_weights_of(small), small.rule)
   } else if unit_weights_of(small).find_where(weight => weight > 1) is some(heavy) {
     doomed.copies_left_until_last(unit_weights_of(large), large.rule, heavy)
   }
@@ -55,8 +55,8 @@ proof fn repeats_after_ban(pool: Pool, within: Int) {
   require is_well_formed(pool.clips), pool.rule.is_plain(), within > pool.rule.ban
   claim history.can_get_stuck(pool) or history.keeps_repeating(pool, within)
 
-  by_sound.weights_are_positive(pool)
-  by_sound.same_dead_ends(pool)
+  by_unit.weights_are_positive(pool)
+  by_unit.same_dead_ends(pool)
   weights = weights_of(pool.clips)
   if pool.rule.ban >= weights.size {
     doomed.ban_covers_all(weights, pool.rule)
@@ -115,8 +115,8 @@ proof fn copies_meet(pool: Pool) {
     has_copies_or_too_few(pool)
   claim history.can_get_stuck(pool) or history.keeps_doubling(pool)
 
-  by_sound.weights_are_positive(pool)
-  by_sound.same_dead_ends(pool)
+  by_unit.weights_are_positive(pool)
+  by_unit.same_dead_ends(pool)
   weights = weights_of(pool.clips)
   if pool.rule.ban >= weights.size {
     doomed.ban_covers_all(weights, pool.rule)
@@ -128,9 +128,9 @@ proof fn copies_meet(pool: Pool) {
         }
       }
     } by {
-      by_sound.sounds_follow(pool, past.plays)
-      second_copy_is_free(weights, pool.rule, by_sound.units_of(pool, past.plays), heavy)
-      by_sound.same_choices(pool, past.plays, heavy)
+      by_unit.units_follow(pool, past.plays)
+      second_copy_is_free(weights, pool.rule, by_unit.units_of(pool, past.plays), heavy)
+      by_unit.same_choices(pool, past.plays, heavy)
     }
 
     prove history.can_double(pool, heavy)
@@ -138,16 +138,16 @@ proof fn copies_meet(pool: Pool) {
 }
 
 // The first copy was past its ban and didn't empty the bag, so nothing stops the second.
-proof fn second_copy_is_free(weights: [Int], rule: Rule, heard: [Int], sound: Int) {
-  require by_sound.are_positive(weights), rule.is_plain(), rule.method is :seam
-  require 0 <= sound < weights.size, weights[sound] > 1
-  require by_sound.can_happen(weights, rule, heard), heard.last() == sound
-  require not by_sound.this_bag(weights, rule, heard[..heard.size - 1]).has(sound)
-  claim by_sound.is_eligible(weights, rule, heard, sound)
+proof fn second_copy_is_free(weights: [Int], rule: Rule, heard: [Int], unit: Int) {
+  require by_unit.are_positive(weights), rule.is_plain(), rule.method is :seam
+  require 0 <= unit < weights.size, weights[unit] > 1
+  require by_unit.can_happen(weights, rule, heard), heard.last() == unit
+  require not by_unit.this_bag(weights, rule, heard[..heard.size - 1]).has(unit)
+  claim by_unit.is_eligible(weights, rule, heard, unit)
 
   before = heard[..heard.size - 1]
   counting.no_bag_is_overdrawn(weights, rule, before)
-  left = by_sound.copies_left(weights, rule, before)
-  prove left[sound] >= 2
+  left = by_unit.copies_left(weights, rule, before)
+  prove left[unit] >= 2
   prove bag_start(weights.sum(), heard.size) == bag_start(weights.sum(), before.size)
 }

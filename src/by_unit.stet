@@ -1,8 +1,7 @@
-// The rules of history.stet again, for a history of sounds and not of clips. The program works
-// with sounds, and `same_choices` and `same_dead_ends` show that this loses nothing.
+// The rules of history.stet again, for a history of units and not of clips. The program works
+// with units, and `same_choices` and `same_dead_ends` show that this loses nothing.
 //
-// `weights` has each sound's weight, and `heard` lists positions in it, from a fresh start. To be
-// exact these are the rule's units, so under `by clip` each clip stands as a sound of its own.
+// `weights` has each unit's weight, and `heard` lists positions in it, from a fresh start.
 import ./history { History, bag_start, sound_of, unit_of }
 import ./pool { Pool, Rule, is_well_formed, unit_weights_of, weights_of }
 
@@ -11,11 +10,11 @@ pub spec fn this_bag(weights: [Int], rule: Rule, heard: [Int]) -> [Int] {
   if rule.method is :weighted { [] } else { heard[bag_start(weights.sum(), heard.size)..] }
 }
 
-// The copies of each sound that are left once these have been drawn.
+// The copies of each unit that are left once these have been drawn.
 pub spec fn left_after(weights: [Int], drawn: [Int]) -> [Int] {
   claim result.size == weights.size
-  claim every sound in 0..weights.size { result[sound] == weights[sound] - drawn.count_of(sound) }
-  claim if every sound in drawn { 0 <= sound < weights.size } {
+  claim every unit in 0..weights.size { result[unit] == weights[unit] - drawn.count_of(unit) }
+  claim if every unit in drawn { 0 <= unit < weights.size } {
     result.sum() == weights.sum() - drawn.size
   }
 
@@ -28,47 +27,47 @@ pub spec fn copies_left(weights: [Int], rule: Rule, heard: [Int]) -> [Int] {
   left_after(weights, this_bag(weights, rule, heard))
 }
 
-pub spec fn is_banned(weights: [Int], rule: Rule, heard: [Int], sound: Int, ban: Int) -> Bool {
+pub spec fn is_banned(weights: [Int], rule: Rule, heard: [Int], unit: Int, ban: Int) -> Bool {
   any at in 0..heard.size {
-    heard[at] == sound
+    heard[at] == unit
       and heard.size - at <= ban
       and (rule.method is not :seam or at < bag_start(weights.sum(), heard.size))
   }
 }
 
-pub spec fn is_allowed(weights: [Int], rule: Rule, heard: [Int], sound: Int, ban: Int) -> Bool {
-  0 <= sound < weights.size
-    and copies_left(weights, rule, heard)[sound] > 0
-    and not is_banned(weights, rule, heard, sound, ban)
+pub spec fn is_allowed(weights: [Int], rule: Rule, heard: [Int], unit: Int, ban: Int) -> Bool {
+  0 <= unit < weights.size
+    and copies_left(weights, rule, heard)[unit] > 0
+    and not is_banned(weights, rule, heard, unit, ban)
 }
 
 pub spec fn leaves_nothing(weights: [Int], rule: Rule, heard: [Int], ban: Int) -> Bool {
   opaque
-  every sound in 0..weights.size { not is_allowed(weights, rule, heard, sound, ban) }
+  every unit in 0..weights.size { not is_allowed(weights, rule, heard, unit, ban) }
 }
 
 // Whether it's allowed by a shorter ban, where one play more would leave nothing.
-pub spec fn is_let_through(weights: [Int], rule: Rule, heard: [Int], sound: Int) -> Bool {
+pub spec fn is_let_through(weights: [Int], rule: Rule, heard: [Int], unit: Int) -> Bool {
   opaque
 
   claim if result {
-    0 <= sound < weights.size and copies_left(weights, rule, heard)[sound] > 0
+    0 <= unit < weights.size and copies_left(weights, rule, heard)[unit] > 0
   }
 
   any shorter in 0..rule.ban {
-    is_allowed(weights, rule, heard, sound, shorter)
+    is_allowed(weights, rule, heard, unit, shorter)
       and leaves_nothing(weights, rule, heard, shorter + 1)
   }
 }
 
-pub spec fn is_eligible(weights: [Int], rule: Rule, heard: [Int], sound: Int) -> Bool {
-  is_allowed(weights, rule, heard, sound, rule.ban)
-    or (rule.is_soft and is_let_through(weights, rule, heard, sound))
+pub spec fn is_eligible(weights: [Int], rule: Rule, heard: [Int], unit: Int) -> Bool {
+  is_allowed(weights, rule, heard, unit, rule.ban)
+    or (rule.is_soft and is_let_through(weights, rule, heard, unit))
 }
 
 pub spec fn can_happen(weights: [Int], rule: Rule, heard: [Int]) -> Bool {
   claim if result {
-    every sound in heard { 0 <= sound < weights.size }
+    every unit in heard { 0 <= unit < weights.size }
   }
 
   last = heard.last() else return true
@@ -78,7 +77,7 @@ pub spec fn can_happen(weights: [Int], rule: Rule, heard: [Int]) -> Bool {
 
 pub spec fn gets_stuck(weights: [Int], rule: Rule, heard: [Int]) -> Bool {
   can_happen(weights, rule, heard)
-    and every sound in 0..weights.size { not is_eligible(weights, rule, heard, sound) }
+    and every unit in 0..weights.size { not is_eligible(weights, rule, heard, unit) }
 }
 
 pub spec fn can_get_stuck(weights: [Int], rule: Rule) -> Bool {
@@ -260,19 +259,19 @@ pub proof fn same_choices(pool: Pool, plays: [Int], unit: Int) {
   unfold is_let_through(weights, pool.rule, heard, unit)
 }
 
-// What can happen to clips can happen to their sounds.
-pub proof fn sounds_follow(pool: Pool, plays: [Int]) {
+// What can happen to clips can happen to their units.
+pub proof fn units_follow(pool: Pool, plays: [Int]) {
   require is_well_formed(pool.clips), history.can_happen(pool, plays)
   claim can_happen(unit_weights_of(pool), pool.rule, units_of(pool, plays))
 
   if plays.last() is some(last) {
     before = plays[..plays.size - 1]
-    sounds_follow(pool, before)
+    units_follow(pool, before)
     same_choices(pool, before, unit_of(pool, last))
   }
 }
 
-// What can happen to sounds can happen to some of their clips.
+// What can happen to units can happen to some of their clips.
 proof fn clips_follow(pool: Pool, heard: [Int]) {
   require is_well_formed(pool.clips), can_happen(unit_weights_of(pool), pool.rule, heard)
   claim history.can_happen(pool, clips_for(pool, heard))
@@ -297,7 +296,7 @@ proof fn stuck_together(pool: Pool, plays: [Int]) {
   claim history.gets_stuck(pool, plays)
     == gets_stuck(unit_weights_of(pool), pool.rule, units_of(pool, plays))
 
-  sounds_follow(pool, plays)
+  units_follow(pool, plays)
   weights = unit_weights_of(pool)
 
   if gets_stuck(weights, pool.rule, units_of(pool, plays)) {
@@ -311,7 +310,7 @@ pub proof fn is_stuck_by(weights: [Int], rule: Rule, past: History) {
   claim if gets_stuck(weights, rule, past.plays) { can_get_stuck(weights, rule) }
 }
 
-// A pool's clips can get stuck just when its sounds can.
+// A pool's clips can get stuck just when its units can.
 pub proof fn same_dead_ends(pool: Pool) {
   require is_well_formed(pool.clips)
   claim history.can_get_stuck(pool) == can_get_stuck(unit_weights_of(pool), pool.rule)
