@@ -109,7 +109,7 @@ fn Draft.read_alike(edit self, line: Int, names: [Str]) {
 fn Draft.read_rule(edit self, words: [Str]) {
   if @rule is not none { fail Mistake { message: "pool {@name} already has a rule" } }
   end = words.find_where(word => word is "by" | "clip" | "soft") else words.size
-  plain = read_plain_rule(words[..end])
+  unmodified = read_method_and_ban(words[..end])
   has_number = end == 3
   (is_by_clip, is_soft) = match words[end..] {
     [] => (false, false)
@@ -121,11 +121,11 @@ fn Draft.read_rule(edit self, words: [Str]) {
     }
   }
 
-  // With nothing banned, there's nothing for the words to change.
-  @rule = if plain.ban == 0 { plain } else { Rule { ..plain, is_by_clip, is_soft } }
+  // With nothing banned, there's nothing for a modifier to change.
+  @rule = if unmodified.ban == 0 { unmodified } else { Rule { ..unmodified, is_by_clip, is_soft } }
 }
 
-fn read_plain_rule(words: [Str]) -> Rule {
+fn read_method_and_ban(words: [Str]) -> Rule {
   match words {
     ["weighted"] => Rule { method: :weighted }
     ["weighted", "ban", plays] => Rule { method: :weighted, ban: read_plays(plays, least: 0) }

@@ -113,7 +113,7 @@ expect refusal("pool p\nrule bag\nclip a\nalike a b") == "4: pool p has no clip 
 
 fn rule_of(words: Str) -> Rule { parse("pool p\nclip a\nrule {words}")[0].rule }
 
-test "a ban may end with its words, which a ban of 0 drops" {
+test "a ban may end with `by clip`, `soft` or both, which a ban of 0 drops" {
   ban = each("weighted ban", "bag ban", "bag seam")
   expect rule_of("{ban} 2 by clip") == Rule { ..rule_of("{ban} 2"), is_by_clip: true }
   expect rule_of("{ban} 2 soft") == Rule { ..rule_of("{ban} 2"), is_soft: true }
@@ -121,7 +121,7 @@ test "a ban may end with its words, which a ban of 0 drops" {
   expect rule_of("{ban} 0 " + each("by clip", "soft", "by clip soft")) == rule_of("{ban} 0")
 }
 
-test "any other use of those words is a mistake" {
+test "any other use of `by clip` or `soft` is a mistake" {
   rule = each(
     "bag by clip",
     "weighted by clip",
@@ -139,12 +139,12 @@ test "any other use of those words is a mistake" {
     == "2: only `ban N` or `seam N` may be followed by `by clip`, `soft` or `by clip soft`"
 }
 
-test "those words are still names" {
+test "`by` and `soft` can still be names" {
   clips = parse("pool soft\nclip soft\nclip by\nrule bag ban 1 soft")[0].clips
   expect clips.map(clip => clip.name) == ["soft", "by"]
 }
 
-test "those words don't stand in for the rule or its number" {
+test "`by clip` and `soft` don't stand in for the rule or its number" {
   rule = each(
     "by clip",
     "soft",
@@ -196,8 +196,8 @@ expect refusal("pool p\ntarget 5% within 1\ntarget 5% within 2") == "3: pool p a
 test "a target may end with the size of its sets" {
   words = "5% within 2" + each("", " adding weight 3")
   size: SetSize = each(2, 1_000_000_000)
-  plain = target_of(words) else panic("no target")
-  expect target_of("{words} in sets of {size}") == Target { ..plain, set_size: size }
+  without_sets = target_of(words) else panic("no target")
+  expect target_of("{words} in sets of {size}") == Target { ..without_sets, set_size: size }
 }
 
 test "a set has a whole number of recordings, and at least two" {

@@ -39,11 +39,11 @@ pub data Pool { name: Text, clips: List<Clip>, rule: Rule, target: Target? = non
 
 pub fn Rule.uses_bag(self) -> Bool { @method is not :weighted }
 
-// Whether it has no word after its ban.
-pub fn Rule.is_plain(self) -> Bool {
-  claim result == (self == Rule { method: @method, ban: @ban })
+// The *modifiers* are `by clip` and `soft`.
+pub fn Rule.has_modifier(self) -> Bool {
+  claim result == (self != Rule { method: @method, ban: @ban })
 
-  not @is_by_clip and not @is_soft
+  @is_by_clip or @is_soft
 }
 
 // One more than the highest sound.

@@ -83,13 +83,13 @@ pub fn fewest(pool: Pool, target: Target, effort: Effort) -> Advice {
 
   // It only stops short for the reason that it gives.
   claim (result is :ban_too_short)
-    == (target.limit.is_zero() and target.within > pool.rule.ban and pool.rule.is_plain())
+    == (target.limit.is_zero() and target.within > pool.rule.ban and not pool.rule.has_modifier())
   claim if result is :over_max_states(count) {
     try_adding(pool, target, count, effort) is :unsolved
   }
 
-  // A 0% target is searched to one past the ban just when the rule has a word after that ban.
-  claim if target.limit.is_zero() and not pool.rule.is_plain() {
+  // A 0% target is searched to one past the ban just when the rule has a modifier.
+  claim if target.limit.is_zero() and pool.rule.has_modifier() {
     match result {
       :add(count, _) | :over_max_states(count) => count <= pool.rule.ban + 1
       :over_max_added => effort.max_added <= pool.rule.ban
@@ -100,12 +100,12 @@ pub fn fewest(pool: Pool, target: Target, effort: Effort) -> Advice {
     result is not :none_up_to(_)
   }
 
-  // The shortcuts for 0% are only for plain rules, so any other gets a short search in their place.
-  is_short = target.limit.is_zero() and not pool.rule.is_plain()
-  is_plain_zero = target.limit.is_zero() and pool.rule.is_plain()
+  // The shortcuts for 0% don't hold with a modifier, so that gets a short search in their place.
+  is_short = target.limit.is_zero() and pool.rule.has_modifier()
+  has_shortcuts = target.limit.is_zero() and not pool.rule.has_modifier()
 
   // Some sound can come back as soon as its ban ends. In a bag, the last one can.
-  if is_plain_zero and target.within > pool.rule.ban {
+  if has_shortcuts and target.within > pool.rule.ban {
     proof hopeless.ban_runs_out(pool.rule, target.within)
     return :ban_too_short
   }
@@ -116,7 +116,7 @@ pub fn fewest(pool: Pool, target: Target, effort: Effort) -> Advice {
   units = weights.size
   has_copies =
     weights.any(weight => weight > 1) or (units <= pool.rule.ban and added_weight(pool, target) > 1)
-  if is_plain_zero and target.within > 0 and pool.rule.method is :seam and has_copies {
+  if has_shortcuts and target.within > 0 and pool.rule.method is :seam and has_copies {
     proof hopeless.seam_lets_copies_meet(pool.rule)
     return :copies_repeat
   }

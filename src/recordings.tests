@@ -61,7 +61,7 @@ test "by clip, a 0% target tries one more recording than the ban" {
   expect advice("{alike}; rule {method} 2 by clip") == :none_up_to(3)
   expect advice("clip a; target 0% within 2; rule {method} 2 by clip") == :add(2, ratio(0, 1))
 
-  // A plain rule would be told that no number will do.
+  // A rule with no modifier would be told that no number will do.
   expect advice("clip a; target 0% within 3; rule {method} 2 by clip") == :none_up_to(3)
   expect advice("{alike}; clip c weight 2; rule {method} 1 by clip") == :none_up_to(2)
 }

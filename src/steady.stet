@@ -11,7 +11,7 @@ pub fn solve(chain: Chain, rule: Rule, weights: [Int]) -> Spread {
 
   if rule.uses_bag() { return for_bag(chain) }
 
-  is_locked = not rule.is_plain() and rule.ban >= weights.size - 1
+  is_locked = rule.has_modifier() and rule.ban >= weights.size - 1
   checked(
     chain,
     if is_locked { for_locked_order(chain, weights.size) } else { for_weighted(chain, rule.ban) },

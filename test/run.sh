@@ -44,8 +44,8 @@ pool "weighted ban 9" "$(seq 14)" | expect 3 "over 1,000,000 memory states"
 pairs="alike c1 c2
 alike c3 c4"
 for rule in "weighted ban" "bag ban" "bag seam"; do
-  for words in "by clip" "soft" "by clip soft"; do
-    pool "$rule 3 $words" "$(yes 1 | head -n 12)" "$pairs
+  for modifiers in "by clip" "soft" "by clip soft"; do
+    pool "$rule 3 $modifiers" "$(yes 1 | head -n 12)" "$pairs
 target 1% within 3" | expect 0 "Target: "
   done
 done

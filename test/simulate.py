@@ -14,17 +14,17 @@ GAPS = 12
 TOLERANCE = 0.005  # Over five standard deviations, and the seed is fixed.
 
 
-def play(weights, sounds, method, ban, words):
+def play(weights, sounds, method, ban, modifiers):
     """Returns the clips that are played, by number, and how many of them needed a shorter ban."""
     rng = random.Random(1)
-    units = range(len(weights)) if "by clip" in words else sounds
+    units = range(len(weights)) if "by clip" in modifiers else sounds
     played, bag, bag_start, gave_way = [], [], 0, 0
     while len(played) < PLAYS:
         if not bag:
             bag = [clip for clip, weight in enumerate(weights) for _ in range(weight)]
             bag_start = len(played)
         end = bag_start if method == "bag seam" else len(played)
-        for length in range(ban, -1, -1) if "soft" in words else [ban]:
+        for length in range(ban, -1, -1) if "soft" in modifiers else [ban]:
             banned = {units[clip] for clip in played[max(len(played) - length, 0):end]}
             eligible = [clip for clip in bag if units[clip] not in banned]
             if eligible:
@@ -37,9 +37,9 @@ def play(weights, sounds, method, ban, words):
     return played, gave_way
 
 
-def solve(weights, sounds, method, ban, words):
+def solve(weights, sounds, method, ban, modifiers):
     """Returns the program's share for each clip, its chance for each gap, and that of giving way."""
-    lines = ["pool p", f"rule {method} {ban} {words}"]
+    lines = ["pool p", f"rule {method} {ban} {modifiers}"]
     for clip, weight in enumerate(weights):
         lines.append(f"clip c{clip} weight {weight}")
         if sounds.index(sounds[clip]) != clip:
@@ -50,22 +50,22 @@ def solve(weights, sounds, method, ban, words):
     ).stdout
     parts = [[row.split() for row in part.splitlines()] for part in report.split("\n\n")]
     has_alike = len(set(sounds)) < len(sounds)
-    can_lock = "by clip" in words and has_alike and 4 <= len(weights) <= ban + 1
-    assert len(parts) == 4 + ("soft" in words) + can_lock, report
+    can_lock = "by clip" in modifiers and has_alike and 4 <= len(weights) <= ban + 1
+    assert len(parts) == 4 + ("soft" in modifiers) + can_lock, report
     assert report.endswith("one session may do worse.\n") == can_lock, report
     shares = [Fraction(row[3]) for row in parts[1][1:-1]]
     gaps = [Fraction(row[1]) for row in parts[3][1:GAPS + 1]]
     if sum(gaps) == 1:  # The table stops at the longest gap.
         gaps += [0] * (GAPS - len(gaps))
-    return shares, gaps, Fraction(parts[4][0][5]) if "soft" in words else 0
+    return shares, gaps, Fraction(parts[4][0][5]) if "soft" in modifiers else 0
 
 
-def check(weights, sounds, method, ban, words=""):
-    shares, gaps, gives_way = solve(weights, sounds, method, ban, words)
+def check(weights, sounds, method, ban, modifiers=""):
+    shares, gaps, gives_way = solve(weights, sounds, method, ban, modifiers)
     assert len(shares) == len(weights) and len(gaps) == GAPS
     assert sum(shares) == 1, shares
 
-    played, gave_way = play(weights, sounds, method, ban, words)
+    played, gave_way = play(weights, sounds, method, ban, modifiers)
     assert abs(gave_way / PLAYS - gives_way) < TOLERANCE, (method, "giving way")
 
     last_heard, heard_gaps = {}, Counter()

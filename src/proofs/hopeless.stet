@@ -39,9 +39,9 @@ proof fn larger_is_stuck(small: Pool, large: Pool) {
   }
 }
 
-// A plain rule that has no dead end lets some clip come back as soon as its ban ends.
+// A rule with no modifier and no dead end lets some clip come back as soon as its ban ends.
 pub proof fn ban_runs_out(rule: Rule, within: Int) {
-  require rule.is_plain(), within > rule.ban
+  require not rule.has_modifier(), within > rule.ban
   claim every pool: Pool {
     if is_well_formed(pool.clips) and pool.rule == rule {
       history.can_get_stuck(pool) or history.keeps_repeating(pool, within)
@@ -52,7 +52,7 @@ pub proof fn ban_runs_out(rule: Rule, within: Int) {
 }
 
 proof fn repeats_after_ban(pool: Pool, within: Int) {
-  require is_well_formed(pool.clips), pool.rule.is_plain(), within > pool.rule.ban
+  require is_well_formed(pool.clips), not pool.rule.has_modifier(), within > pool.rule.ban
   claim history.can_get_stuck(pool) or history.keeps_repeating(pool, within)
 
   by_unit.weights_are_positive(pool)
@@ -77,7 +77,7 @@ proof fn repeats_after_ban(pool: Pool, within: Int) {
 
 // It's the last clip of the bag before, which has been banned ever since the reshuffle.
 proof fn last_of_bag_comes_back(pool: Pool, plays: [Int]) {
-  require pool.rule.is_plain()
+  require not pool.rule.has_modifier()
 
   start = bag_start(bag_size(pool), plays.size)
   claim if can_happen(pool, plays) and start > 0 and plays.size - start == pool.rule.ban {
@@ -91,9 +91,9 @@ proof fn last_of_bag_comes_back(pool: Pool, plays: [Int]) {
   prove every at in start..plays.size { sound_of(pool, plays[at]) != sound_of(pool, clip) }
 }
 
-// Under a plain seam rule, a sound that has two copies can come twice running in every bag.
+// Under a seam with no modifier, a sound that has two copies can come twice running in every bag.
 pub proof fn seam_lets_copies_meet(rule: Rule) {
-  require rule.is_plain(), rule.method is :seam
+  require not rule.has_modifier(), rule.method is :seam
   claim every pool: Pool {
     if is_well_formed(pool.clips) and pool.rule == rule and has_copies_or_too_few(pool) {
       history.can_get_stuck(pool) or history.keeps_doubling(pool)
@@ -110,7 +110,7 @@ pub spec fn has_copies_or_too_few(pool: Pool) -> Bool {
 
 proof fn copies_meet(pool: Pool) {
   require is_well_formed(pool.clips),
-    pool.rule.is_plain(),
+    not pool.rule.has_modifier(),
     pool.rule.method is :seam,
     has_copies_or_too_few(pool)
   claim history.can_get_stuck(pool) or history.keeps_doubling(pool)
@@ -139,7 +139,7 @@ proof fn copies_meet(pool: Pool) {
 
 // The first copy was past its ban and didn't empty the bag, so nothing stops the second.
 proof fn second_copy_is_free(weights: [Int], rule: Rule, heard: [Int], unit: Int) {
-  require by_unit.are_positive(weights), rule.is_plain(), rule.method is :seam
+  require by_unit.are_positive(weights), not rule.has_modifier(), rule.method is :seam
   require 0 <= unit < weights.size, weights[unit] > 1
   require by_unit.can_happen(weights, rule, heard), heard.last() == unit
   require not by_unit.this_bag(weights, rule, heard[..heard.size - 1]).has(unit)
