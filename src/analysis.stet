@@ -3,17 +3,15 @@ import ./dead_end
 import ./fraction { Fraction, paper_sum }
 import ./gaps { Gaps }
 import ./history
+import ./kinds { Kinds }
 import ./memory { TooManyStates }
 import ./pool { Pool, is_well_formed }
-
-// The weights of a sound's units, in order.
-pub type Kind = List<Int>
 
 // All of these are for the long run.
 pub type Figures {
   pub readonly shares: List<Fraction>,  // The part of all plays that each clip has.
-  kinds: List<Size>,                    // Each sound's position in `by_kind`.
-  by_kind: Map<Kind, Gaps>,
+  kinds: Kinds,
+  by_kind: List<Gaps>,
 }
   // The shares total exactly one.
   claim paper_sum(@shares).top == paper_sum(@shares).bottom
@@ -40,23 +38,20 @@ pub fn solve(pool: Pool, horizon: Int, max_states: Int) -> Figures {
   proved require not history.can_get_stuck(pool)
   claim if succeeds { result.shares.size == pool.clips.size }
 
-  // Sounds whose units have the same weights are interchangeable, so one of them is solved for all.
   weights = pool.unit_weights()
-  var by_kind = Map<Kind, Gaps>(), kinds = List<Size>()
-  for units in units_by_sound(pool) {
-    kind = kind_of(units, weights)
-    kinds.push(by_kind.position(kind) else by_kind.size)
-    if not by_kind.has(kind) {
-      by_kind[kind] = gaps.solve(weights, units, pool.rule, horizon, max_states)
-    }
+  kinds = Kinds.of(pool)
+  by_kind = kinds.all.map(kind => gaps.solve(weights, kind.units, pool.rule, horizon, max_states))
+
+  // Units of one weight have the same share.
+  var unit_shares = Map<Int, Fraction>()
+  for at, kind in kinds.all {
+    if kind.units.size == 1 { unit_shares[kind.weight] = by_kind[at].share }
   }
 
-  // A unit that's only part of a sound has to be followed on its own, for its share.
-  var unit_shares = Map<Int, Fraction>()
+  // A unit that's only part of a sound has to be followed on its own.
   for unit, weight in weights {
     if unit_shares.has(weight) { continue }
-    unit_shares[weight] =
-      by_kind.get([weight])?.share else gaps.solve(weights, [unit], pool.rule, 0, max_states).share
+    unit_shares[weight] = gaps.solve(weights, [unit], pool.rule, 0, max_states).share
   }
 
   shares = List.filled_by(pool.clips.size, clip => {
@@ -69,29 +64,17 @@ pub fn solve(pool: Pool, horizon: Int, max_states: Int) -> Figures {
   Figures { shares, kinds, by_kind }
 }
 
-pub fn units_by_sound(pool: Pool) -> List<List<Size>> {
-  var units = List<List<Size>>()
-  for at, clip in pool.clips {
-    units.grow_to(clip.sound + 1, [])
-    units[clip.sound].push_unique(pool.unit(at))
-  }
-
-  units
-}
-
-pub fn kind_of(units: [Size], weights: [Int]) -> Kind { units.map(unit => weights[unit]).sorted() }
-
 // The gaps of each sound.
-pub fn Figures.sounds(self) -> List<Gaps> { @kinds.map(kind => @by_kind.value_at(kind)) }
+pub fn Figures.sounds(self) -> List<Gaps> { @kinds.of_sound.map(kind => @by_kind[kind]) }
 
 // The part of all plays that need a shorter ban. Every sound's chain has the same.
-pub fn Figures.gives_way(self) -> Fraction { @by_kind.value_at(0).gives_way }
+pub fn Figures.gives_way(self) -> Fraction { @by_kind[0].gives_way }
 
 // The part of all plays that repeat a sound from the last `plays` plays, up to the horizon.
 pub fn Figures.repeats_within(self, plays: Int) -> Fraction {
   fraction.total(List.filled_by(@by_kind.size, kind => {
-    sound = @by_kind.value_at(kind)
-    count = fraction.ratio(@kinds.count(other => other == kind), 1)
+    sound = @by_kind[kind]
+    count = fraction.ratio(@kinds.all[kind].count, 1)
     count.mul(sound.share).mul(sound.within(plays))
   }))
 }

@@ -3,6 +3,7 @@
 import ./analysis
 import ./fraction { Fraction, ratio }
 import ./history
+import ./kinds { Kinds }
 import ./pool { Pool }
 import ./seam { Seam }
 import ./shuffle
@@ -46,13 +47,12 @@ fn counted(pool: Pool, within: Int, max_states: Int) -> Repeats? {
   if pool.sound_weights().any(copies => reach * min(reach, copies) > max_states) { return none }
 
   var at_least = ratio(0, 1), seams = List<ScaledSeam>()
-  kinds = analysis.units_by_sound(pool).group_by(units => analysis.kind_of(units, weights))
-  for kind, sounds in kinds {
-    scale = ratio(sounds.size, bag_size)
+  for kind in Kinds.of(pool).all {
+    scale = ratio(kind.count, bag_size)
     if ban == 0 {
-      at_least = at_least.add(scale.mul(shuffle.repeats_per_bag(bag_size, kind.sum(), reach)))
+      at_least = at_least.add(scale.mul(shuffle.repeats_per_bag(bag_size, kind.weight, reach)))
     } else {
-      seam = try Seam.explore(weights, sounds[0], ban, reach, max_states)
+      seam = try Seam.explore(weights, kind.units, ban, reach, max_states)
       at_least = at_least.add(scale.mul(seam.least_per_bag()))
       seams.push(ScaledSeam { seam, scale })
     }
