@@ -2,93 +2,77 @@
 import big { Nat }
 import ./fraction { Fraction, divide_exactly, nat }
 import ./memory { Memory, TooManyStates }
-import ./pool { Plays, Rule }
+import ./pool { Rule }
 
-// Its chance is its tickets over those of its state. `is_heard` if it plays the followed sound.
-pub data Move { to: Size, tickets: Int, is_heard: Bool }
-
-// Many plays made as one move. `heard` of them are the followed sound.
-pub data Leap { to: Size, tickets: Nat, heard: Int }
-
-// A state has moves or leaps, and `turn` counts those that were made since the latest reshuffle.
-// `gives_way` if its moves need a shorter ban.
-pub data State {
-  moves: List<Move> = [],
-  leaps: List<Leap> = [],
-  tickets: Nat,
-  turn: Size,
-  gives_way: Bool = false,
+// A way from one state to the next. Its chance is its tickets over those of its state.
+pub trait Edge {
+  destination(self) -> Size
+  times_tickets(self, part: Nat) -> Nat
 }
 
+// The edge for one play. `is_heard` if it plays the followed sound.
+pub data Move { to: Size, tickets: Int, is_heard: Bool }
+
+pub Move is Edge {
+  fn destination(self) -> Size { @to }
+  fn times_tickets(self, part: Nat) -> Nat { part.mul(nat(@tickets)) }
+}
+
+// `turn` counts the edges that were taken since the latest reshuffle. `gives_way` if the next play
+// needs a shorter ban.
+pub data State<E: Edge> { edges: List<E>, tickets: Nat, turn: Size, gives_way: Bool = false }
+
 // State 0 is the fresh start.
-pub data Chain { states: List<State> }
+pub data Chain<E: Edge> { states: List<State<E>> }
+
+// The memories that have been reached, in the order of their states.
+pub type Reached { memories: Map<Memory, Bool> }
+
+// The number of this memory's state, which is explored later if it's new.
+pub fn Reached.number(edit self, take memory: Memory) -> Size {
+  @memories.position_or_insert(memory, true)
+}
 
 // The chance of being in each state is its part over the whole. States with no chance are left out.
 pub data Spread { parts: Map<Size, Nat>, whole: Nat }
 
-// Follows the sound whose units are at `followed` in `weights`. The rule mustn't have a dead end.
-pub fn Chain.explore(weights: [Int], followed: [Size], rule: Rule, max_states: Int) -> Chain {
-  var seen = only_the_start(weights, followed), states = List<State>()
-  while states.size < seen.size {
-    if seen.size > max_states { fail TooManyStates {} }
-    current = copy seen.key_at(states.size)
-    states.push(playing(current, current.drawn(), rule, edit seen))
-  }
-
-  Chain { states }
-}
-
-// The same under a seam, with one leap from each bag's first `ban` plays to its last `ban` plays.
-// There has to be a play between those. It's none if there would be more leaps than `max_states`.
-pub fn Chain.explore_seam(weights: [Int], followed: [Size], ban: Plays, max_states: Int) -> Chain? {
-  rule = Rule { method: :seam, ban }
-  middle = weights.sum() - 2 * ban
-  var seen = only_the_start(weights, followed), states = List<State>()
-  while states.size < seen.size {
-    if seen.size > max_states { fail TooManyStates {} }
-    current = copy seen.key_at(states.size)
-    drawn = current.drawn()
-    state = if drawn == ban {
-      leaping(current, ban, edit seen)
-    } else {
-      playing(current, if drawn < ban { drawn } else { drawn - middle + 1 }, rule, edit seen)
-    }
-
-    // There are about as many states to leap from as to.
-    if state.leaps.size * state.leaps.size > max_states { return none }
-    states.push(state)
-  }
-
-  Chain { states }
-}
-
-fn only_the_start(weights: [Int], followed: [Size]) -> Map<Memory, Bool> {
+// Follows the sound whose units are at `followed` in `weights`, from a fresh start. `state_of` says
+// where each memory leads.
+pub fn explore<E: Edge + Owned, F>(
+  weights: [Int],
+  followed: [Size],
+  max_states: Int,
+  state_of: fn(Memory, edit Reached) -> State<E> fails F,
+) -> Chain<E> {
   start = Memory.start(weights, at => if followed.any(unit => unit == at) { Size(0) } else { none })
-  Map.of_pairs([(start, true)])
+  var reached = Reached { memories: Map.of_pairs([(start, true)]) }, states = List<State<E>>()
+  while states.size < reached.memories.size {
+    if reached.memories.size > max_states { fail TooManyStates {} }
+    current = copy reached.memories.key_at(states.size)
+    states.push(state_of(current, edit reached))
+  }
+
+  Chain { states }
 }
 
-fn playing(current: Memory, turn: Size, rule: Rule, edit seen: Map<Memory, Bool>) -> State {
+// The chain with a move for every play. The rule mustn't have a dead end.
+pub fn play_by_play(weights: [Int], followed: [Size], rule: Rule, max_states: Int) -> Chain<Move> {
+  explore(weights, followed, max_states, (current, edit reached) => {
+    playing(current, rule, edit reached)
+  })
+}
+
+// The state with a move for each choice that this memory has.
+pub fn playing(current: Memory, rule: Rule, edit reached: Reached) -> State<Move> {
   moves = current.choices(rule).map(choice => Move {
-    to: seen.position_or_insert(current.after(rule, choice.group), true),
+    to: reached.number(current.after(rule, choice.group)),
     tickets: choice.tickets,
     is_heard: current.groups[choice.group].unit.tag is not none,
   })
 
   if moves.is_empty() { panic("a rule with a dead end should have been rejected") }
   tickets = nat(moves.sum(move => move.tickets))
-  State { moves, tickets, turn, gives_way: current.slack(rule) > 0 }
-}
-
-fn leaping(current: Memory, ban: Plays, edit seen: Map<Memory, Bool>) -> State {
-  before = current.tagged_left()
-  leaps = current.down_to(ban).map((next, ways) => Leap {
-    to: seen.position_or_insert(next, true),
-    tickets: ways,
-    heard: before - next.tagged_left(),
-  })
-
-  tickets = fraction.sum(leaps.map(leap => leap.tickets))
-  State { leaps, tickets, turn: ban }
+  State { edges: moves, tickets, turn: current.drawn(), gives_way: current.slack(rule) > 0 }
 }
 
 // The states at each of a bag's turns.
@@ -116,18 +100,16 @@ pub fn Chain.common_tickets(self, states: [Size]) -> Nat {
   multiple
 }
 
-// Takes one turn. The chance that goes along a move that fails `is_kept` is dropped.
-pub fn Chain.step(self, spread: Spread, is_kept: fn(Move) -> Bool) -> Spread {
+// Takes one turn. The chance that goes along an edge that fails `is_kept` is dropped.
+pub fn Chain.step(self, spread: Spread, is_kept: fn(E) -> Bool) -> Spread {
   // Scaling by a multiple of every state's tickets keeps the parts whole.
   scale = @common_tickets(spread.parts.keys())
   var next = Spread { parts: Map(), whole: spread.whole.mul(scale) }
   for state, part in spread.parts {
     per_ticket = part.mul(divide_exactly(scale, @states[state].tickets))
-    for move in @states[state].moves {
-      if is_kept(move) { next.add(move.to, per_ticket.mul(nat(move.tickets))) }
+    for edge in @states[state].edges {
+      if is_kept(edge) { next.add(edge.destination(), edge.times_tickets(per_ticket)) }
     }
-
-    for leap in @states[state].leaps { next.add(leap.to, per_ticket.mul(leap.tickets)) }
   }
 
   next

@@ -1,7 +1,7 @@
 // How often one sound is played, and how soon it comes back. A *gap* is the number of plays from
 // one hearing to the next, so it's 1 for a sound that's played twice running.
 import graph { Graph }
-import ./chain { Chain, Spread }
+import ./chain { Chain, Move, Spread }
 import ./fraction { Fraction }
 import ./pool { Rule }
 import ./steady
@@ -23,9 +23,9 @@ pub fn solve(weights: [Int], units: [Size], rule: Rule, horizon: Int, max_states
   own = units.sum(unit => weights[unit])
   rest = weights.sum() - own
   explored = if rule.ban == 0 and rest > 0 {
-    Chain.explore([own, rest], [0], rule, max_states)
+    chain.play_by_play([own, rest], [0], rule, max_states)
   } else {
-    Chain.explore(weights, units, rule, max_states)
+    chain.play_by_play(weights, units, rule, max_states)
   }
 
   long_run = steady.solve(explored, rule, weights)
@@ -50,7 +50,7 @@ pub fn Gaps.within(self, plays: Int) -> Fraction {
 }
 
 // Plays on from just after the sound, and drops whatever chance plays it again, until none is left.
-fn chances_within(explored: Chain, take just_heard: Spread, horizon: Int) -> List<Fraction> {
+fn chances_within(explored: Chain<Move>, take just_heard: Spread, horizon: Int) -> List<Fraction> {
   var unheard = just_heard, within: List<Fraction> = [fraction.ratio(0, 1)]
   while within.size <= horizon and not unheard.parts.is_empty() {
     unheard = explored.step(unheard, move => not move.is_heard)
@@ -62,9 +62,9 @@ fn chances_within(explored: Chain, take just_heard: Spread, horizon: Int) -> Lis
 
 // The moves that can be made during a gap. An extra, last node stands for the play that opens the
 // gap, and leads to each of `starts`. So a path from it has as many edges as its gap has plays.
-fn silent_moves(explored: Chain, starts: [Size]) -> Graph {
+fn silent_moves(explored: Chain<Move>, starts: [Size]) -> Graph {
   var successors = explored.states.map(state => {
-    state.moves.filter(move => not move.is_heard).map(move => Int(move.to))
+    state.edges.filter(move => not move.is_heard).map(move => Int(move.to))
   })
 
   successors.push(starts.map(state => Int(state)))
@@ -73,9 +73,9 @@ fn silent_moves(explored: Chain, starts: [Size]) -> Graph {
   everything.filter_edges((from, _) => is_reached[from])
 }
 
-fn shortest_gap(explored: Chain, silence: Graph) -> Int {
+fn shortest_gap(explored: Chain<Move>, silence: Graph) -> Int {
   path = silence.shortest_path(explored.states.size, state => {
-    explored.states[state].moves.any(move => move.is_heard)
+    explored.states[state].edges.any(move => move.is_heard)
   })
 
   (path else panic("a sound is never played again")).size - 1

@@ -5,7 +5,7 @@ import ./fraction { Fraction, ratio }
 import ./history
 import ./kinds { Kinds }
 import ./pool { Pool }
-import ./seam { Seam }
+import ./seam { Seam, TooManyLeaps }
 import ./shuffle
 
 // The figure is `at_least`, and under a seam a little more, which is slow to find.
@@ -52,7 +52,10 @@ fn counted(pool: Pool, within: Int, max_states: Int) -> Repeats? {
     if ban == 0 {
       at_least = at_least.add(scale.mul(shuffle.repeats_per_bag(bag_size, kind.weight, reach)))
     } else {
-      seam = try Seam.explore(weights, kind.units, ban, reach, max_states)
+      seam = Seam.explore(weights, kind.units, ban, reach, max_states) catch TooManyLeaps(_) {
+        return none
+      }
+
       at_least = at_least.add(scale.mul(seam.least_per_bag()))
       seams.push(ScaledSeam { seam, scale })
     }

@@ -4,33 +4,59 @@
 // those are followed one by one, and the middle is counted as a shuffle. shuffle.stet says what a
 // sound's *reach* is.
 import big { Nat }
-import ./chain { Chain, Leap }
+import ./chain { Chain, Edge, Move, Reached, State }
 import ./fraction { Fraction, difference, divide_exactly, nat }
-import ./pool { Plays }
+import ./memory { Memory }
+import ./pool { Plays, Rule }
 import ./shuffle { Shuffle }
 import ./steady
 
+// A bag's ends are played a move at a time, and its whole middle is one leap.
+type Stride = move(Move) | leap(Leap)
+
+// `heard` of its plays are the followed sound.
+data Leap { to: Size, tickets: Nat, heard: Int }
+
+Stride is Edge {
+  fn destination(self) -> Size {
+    match self {
+      :move(move) => move.to
+      :leap(leap) => leap.to
+    }
+  }
+
+  fn times_tickets(self, part: Nat) -> Nat {
+    match self {
+      :move(move) => move.times_tickets(part)
+      :leap(leap) => part.mul(leap.tickets)
+    }
+  }
+}
+
+// The middle of a bag has more ways to go than the limit on states.
+pub data TooManyLeaps {}
+
 // For each state that a bag can start in, `parts` has the repeats to expect in the bag after it.
 // The bag between is sure to play the sound, so nothing earlier matters to its reach.
-pub type Seam { chain: Chain, parts: Map<Size, Nat>, whole: Nat }
+pub type Seam { chain: Chain<Stride>, parts: Map<Size, Nat>, whole: Nat }
 
 // Follows the sound whose units are at `units` in `weights`. There have to be more units than the
-// ban, and more copies than twice the ban. It's none if the middle has too many ways to go.
+// ban, and more copies than twice the ban.
 pub fn Seam.explore(
   weights: [Int],
   units: [Size],
   ban: Plays,
   within: Int,
   max_states: Int,
-) -> Seam? {
-  chain = try Chain.explore_seam(weights, units, ban, max_states)
+) -> Seam {
+  ends = explore_ends(weights, units, ban, max_states)
   middle = weights.sum() - 2 * ban
   copies = units.sum(unit => weights[unit])
 
   // This whole can be divided exactly by every number of tickets along the way through two bags.
-  by_turn = chain.by_turn()
+  by_turn = ends.by_turn()
   var one_bag = shuffle.common_whole(middle, copies, within)
-  for states in by_turn { one_bag = one_bag.mul(chain.common_tickets(states)) }
+  for states in by_turn { one_bag = one_bag.mul(ends.common_tickets(states)) }
   whole = one_bag.mul(one_bag)
 
   var shuffles = Map<Int, Shuffle>()
@@ -38,18 +64,51 @@ pub fn Seam.explore(
     shuffles[heard] = Shuffle(middle, heard, within, whole)
   }
 
-  counter = Counter { chain, middle, within, whole, shuffles }
+  counter = Counter { chain: ends, middle, within, whole, shuffles }
   var known = Known {}
   parts = Map.of(by_turn[0], state => {
     (state, counter.expected(edit known, Point { state, bags_left: 2, reach: 0 }))
   })
 
-  Seam { chain, parts, whole }
+  Seam { chain: ends, parts, whole }
+}
+
+// The chain that leaps from each bag's first `ban` plays to its last `ban` plays.
+fn explore_ends(weights: [Int], followed: [Size], ban: Plays, max_states: Int) -> Chain<Stride> {
+  rule = Rule { method: :seam, ban }
+  middle = weights.sum() - 2 * ban
+  chain.explore(weights, followed, max_states, (current, edit reached) => {
+    drawn = current.drawn()
+    if drawn == ban { return leaping(current, ban, max_states, edit reached) }
+
+    State { edges, tickets, .. } = chain.playing(current, rule, edit reached)
+    State {
+      edges: edges.map(move => Stride.move(move)),
+      tickets,
+      turn: if drawn < ban { drawn } else { drawn - middle + 1 },
+    }
+  })
+}
+
+fn leaping(current: Memory, ban: Plays, max_states: Int, edit reached: Reached) -> State<Stride> {
+  landings = current.down_to(ban)
+
+  // There are about as many states to leap from as to.
+  if landings.size * landings.size > max_states { fail TooManyLeaps {} }
+
+  before = current.tagged_left()
+  leaps = landings.map((next, ways) => Stride.leap(Leap {
+    to: reached.number(next),
+    tickets: ways,
+    heard: before - next.tagged_left(),
+  }))
+
+  State { edges: leaps, tickets: fraction.sum(landings.values()), turn: ban }
 }
 
 // `shuffles` has the middle of a bag, for each number of the sound's copies that it can hold.
 type Counter {
-  chain: read Chain,
+  chain: read Chain<Stride>,
   middle: Int,
   within: Int,
   whole: Nat,
@@ -69,24 +128,29 @@ fn Counter.expected(self, edit known: Known, from: Point) -> Nat {
 
   state = @chain.states[from.state]
   var sum = nat(0)
-  for move in state.moves {
-    var along = @expected(edit known, Point {
-      state: move.to,
-      bags_left: from.bags_left - Int(@chain.states[move.to].turn == 0),
-      reach: if move.is_heard { @within } else { max(from.reach - 1, 0) },
-    })
+  for stride in state.edges {
+    along = match stride {
+      :move(move) => @along_move(edit known, from, move)
+      :leap(leap) => @along_leap(edit known, from, leap)
+    }
 
-    if move.is_heard and from.reach > 0 and from.bags_left == 1 { along = along.add(@whole) }
-    sum = sum.add(along.mul(nat(move.tickets)))
-  }
-
-  for leap in state.leaps {
-    sum = sum.add(@along_leap(edit known, from, leap).mul(leap.tickets))
+    sum = sum.add(stride.times_tickets(along))
   }
 
   average = divide_exactly(sum, state.tickets)
   known.from_point[from] = copy average
   average
+}
+
+// The same, if this move is the one that's made.
+fn Counter.along_move(self, edit known: Known, from: Point, move: Move) -> Nat {
+  after = @expected(edit known, Point {
+    state: move.to,
+    bags_left: from.bags_left - Int(@chain.states[move.to].turn == 0),
+    reach: if move.is_heard { @within } else { max(from.reach - 1, 0) },
+  })
+
+  if move.is_heard and from.reach > 0 and from.bags_left == 1 { after.add(@whole) } else { after }
 }
 
 // The same, if this leap is the one that's made.
