@@ -11,7 +11,7 @@ import ./shuffle
 // The figure is `at_least`, and under a seam a little more, which is slow to find.
 pub type Repeats { pub readonly at_least: Fraction, seams: List<ScaledSeam> = [] }
 
-// `scale` is the number of sounds like this one, over the size of the bag.
+// `scale` is the number of sounds of this kind, over the size of the bag.
 data ScaledSeam { seam: Seam, scale: Fraction }
 
 pub fn Repeats.exactly(self) -> Fraction {
@@ -24,38 +24,61 @@ pub fn Repeats.exactly(self) -> Fraction {
 pub fn find(pool: Pool, within: Int, max_states: Int) -> Repeats {
   proved require not history.can_get_stuck(pool)
 
-  counted(pool, within, max_states)
-    else Repeats { at_least: analysis.solve(pool, within, max_states).repeats_within(within) }
+  if not has_shuffled_middle(pool) or not shuffles_fit(pool, within, max_states) {
+    return solved_in_full(pool, within, max_states)
+  }
+
+  // Only counting needs shuffles and leaps, so a pool with too many may still be solved in full.
+  // `TooManyStates` isn't caught, since solving in full has all of counting's states and more.
+  counted(pool, within, max_states) catch TooManyLeaps(_) {
+    solved_in_full(pool, within, max_states)
+  }
 }
 
-// This is none for a pool whose plays have to be followed one by one.
-fn counted(pool: Pool, within: Int, max_states: Int) -> Repeats? {
+fn solved_in_full(pool: Pool, within: Int, max_states: Int) -> Repeats {
+  proved require not history.can_get_stuck(pool)
+
+  Repeats { at_least: analysis.solve(pool, within, max_states).repeats_within(within) }
+}
+
+// Whether each bag has plays between its first `ban` and its last `ban`, which come in random
+// order.
+fn has_shuffled_middle(pool: Pool) -> Bool {
   weights = pool.unit_weights()
   bag_size = weights.sum()
   ban = pool.rule.ban
+  bans_nothing_inside_a_bag = match pool.rule.method {
+    :weighted => return false
+    :bag => ban == 0 or bag_size == weights.size  // No unit has a second copy to ban.
+    :seam => true
+  }
 
-  // Where no unit has a second copy, a bag's ban is only a seam. With a unit to spare, a seam never
-  // gives way, so it doesn't matter whether it's soft.
-  is_seam =
-    pool.rule.method is :seam or (pool.rule.uses_bag() and (ban == 0 or bag_size == weights.size))
-  if not is_seam or weights.size <= ban or bag_size <= 2 * ban { return none }
+  // With a unit to spare, the ban never gives way, so it doesn't matter whether it's soft.
+  bans_nothing_inside_a_bag and weights.size > ban and bag_size > 2 * ban
+}
 
-  // No gap is as long as two bags.
-  reach = min(within, 2 * bag_size)
+// A shuffle holds about this many words, and they count as states so that the work has a limit.
+fn shuffles_fit(pool: Pool, within: Int, max_states: Int) -> Bool {
+  weights = pool.sound_weights()
+  horizon = horizon_for(within, weights.sum())
+  weights.all(copies => horizon * min(horizon, copies) <= max_states)
+}
 
-  // A shuffle holds about this many words, and they count as states so that the work has a limit.
-  if pool.sound_weights().any(copies => reach * min(reach, copies) > max_states) { return none }
+// No gap is as long as two bags, so a longer `within` counts the same repeats.
+fn horizon_for(within: Int, bag_size: Int) -> Int { min(within, 2 * bag_size) }
 
+// The pool has to have a shuffled middle.
+fn counted(pool: Pool, within: Int, max_states: Int) -> Repeats {
+  weights = pool.unit_weights()
+  bag_size = weights.sum()
+  horizon = horizon_for(within, bag_size)
   var at_least = ratio(0, 1), seams = List<ScaledSeam>()
   for kind in Kinds.of(pool).all {
     scale = ratio(kind.count, bag_size)
-    if ban == 0 {
-      at_least = at_least.add(scale.mul(shuffle.repeats_per_bag(bag_size, kind.weight, reach)))
+    if pool.rule.ban == 0 {
+      at_least = at_least.add(scale.mul(shuffle.repeats_per_bag(bag_size, kind.weight, horizon)))
     } else {
-      seam = Seam.explore(weights, kind.units, ban, reach, max_states) catch TooManyLeaps(_) {
-        return none
-      }
-
+      seam = Seam.explore(weights, kind.units, pool.rule.ban, horizon, max_states)
       at_least = at_least.add(scale.mul(seam.least_per_bag()))
       seams.push(ScaledSeam { seam, scale })
     }

@@ -56,6 +56,12 @@ test "a bag's ban on single copies has the model's repeats" {
   compare_with_model(pool_of(clips, rule))
 }
 
+fn compare_with_whole_report(large: Pool, within: Int) {
+  expect has_shuffled_middle(large) and shuffles_fit(large, within, plenty)
+  expect counted(large, within, plenty).exactly()
+    == analysis.solve(large, within, plenty).repeats_within(within)
+}
+
 type Copies = Int where 1 <= it <= 20
 type Window = Int where 1 <= it <= 30
 
@@ -64,8 +70,7 @@ test "a heavy plain bag's repeats are those of its whole report" (
   within: Window,
 ) {
   heavy = pool_of([(weights.0, 0), (weights.1, 1), (weights.2, each(1, 2))], Rule { method: :bag })
-  expect counted(heavy, within, plenty)?.exactly()
-    == analysis.solve(heavy, within, plenty).repeats_within(within)
+  compare_with_whole_report(heavy, within)
 }
 
 type FewCopies = Int where 1 <= it <= 4
@@ -81,15 +86,22 @@ test "a large seam's repeats are those of its whole report" (
   for single in 0..singles { clips.push((1, 3 + single)) }
 
   large = pool_of(clips, Rule { method: :seam, ban: each(1, 2), is_by_clip })
-  expect counted(large, within, plenty)?.exactly()
-    == analysis.solve(large, within, plenty).repeats_within(within)
+  compare_with_whole_report(large, within)
 }
 
 test "leaps count against the limit on states" {
   clips: List<(Weight, Size)> = [(2, 0), (3, 1), (4, 2), (1, 3), (1, 4), (1, 5)]
   uneven = pool_of(clips, Rule { method: :seam, ban: 3 })
-  expect counted(uneven, 4, 300) is none and counted(uneven, 4, plenty) is not none
+  expect has_shuffled_middle(uneven) and shuffles_fit(uneven, 4, 300)
+  expect counted(uneven, 4, 300) fails TooManyLeaps {}
+  expect counted(uneven, 4, plenty) succeeds
   expect find(uneven, 4, 300) fails memory.TooManyStates {}
+}
+
+test "a bag whose shuffles are too large is still solved, if its plays fit the limit" {
+  heavy = pool_of([(5, 0), (1, 1)], Rule { method: :bag })
+  expect not shuffles_fit(heavy, 6, 20)
+  expect find(heavy, 6, 20).exactly() == counted(heavy, 6, plenty).exactly()
 }
 
 test "a billion copies are counted, and so is a billion plays, but not both at once" {
@@ -102,5 +114,5 @@ test "a billion copies are counted, and so is a billion plays, but not both at o
   expect find(pool_of([(2, 0), (1, 1)], Rule { method: :bag }), max_number, plenty)
     .exactly()
     .is_one()
-  expect counted(heavy, max_number, plenty) is none
+  expect not shuffles_fit(heavy, max_number, plenty)
 }
