@@ -31,7 +31,7 @@ pub type SetsOutcome =
   | over_max_states
 
 // What comes of adding some number of recordings.
-type Trial = repeats(Repeats) | dead_end | unsolved
+type Trial = repeats(Repeats) | dead_end | over_max_states
 
 // Every number is tried in turn, since more isn't always better. One more recording can give a bag
 // a dead end, and a heavy one can repeat more than the clips that it joins.
@@ -85,7 +85,7 @@ pub fn fewest(pool: Pool, target: Target, effort: Effort) -> Advice {
   claim (result is :ban_too_short)
     == (target.limit.is_zero() and target.within > pool.rule.ban and not pool.rule.has_modifier())
   claim if result is :over_max_states(count) {
-    try_adding(pool, target, count, effort) is :unsolved
+    try_adding(pool, target, count, effort) is :over_max_states
   }
 
   // A 0% target is searched to one past the ban just when the rule has a modifier.
@@ -100,49 +100,79 @@ pub fn fewest(pool: Pool, target: Target, effort: Effort) -> Advice {
     result is not :none_up_to(_)
   }
 
-  // The shortcuts for 0% don't hold with a modifier, so that gets a short search in their place.
-  is_short = target.limit.is_zero() and pool.rule.has_modifier()
-  has_shortcuts = target.limit.is_zero() and not pool.rule.has_modifier()
+  if not target.limit.is_zero() { return full_search(pool, target, effort) }
+
+  // The reasons that rule out 0% don't hold with a modifier, so a short search takes their place.
+  if pool.rule.has_modifier() { return short_search(pool, target, effort) }
 
   // Some sound can come back as soon as its ban ends. In a bag, the last one can.
-  if has_shortcuts and target.within > pool.rule.ban {
+  if target.within > pool.rule.ban {
     proof hopeless.ban_runs_out(pool.rule, target.within)
     return :ban_too_short
   }
 
-  // A seam bans nothing that was drawn from this bag, so two copies can be drawn in a row. If the
-  // pool needs recordings to avoid a dead end, their copies count too.
-  weights = pool.unit_weights()
-  units = weights.size
-  has_copies =
-    weights.any(weight => weight > 1) or (units <= pool.rule.ban and added_weight(pool, target) > 1)
-  if has_shortcuts and target.within > 0 and pool.rule.method is :seam and has_copies {
+  // A seam bans nothing that was drawn from this bag, so two copies can be drawn in a row.
+  if target.within > 0 and pool.rule.method is :seam and must_have_copies(pool, target) {
     proof hopeless.seam_lets_copies_meet(pool.rule)
     return :copies_repeat
   }
 
+  full_search(pool, target, effort)
+}
+
+// Whether some unit has a second copy, counting any recordings that it takes to avoid a dead end.
+fn must_have_copies(pool: Pool, target: Target) -> Bool {
+  weights = pool.unit_weights()
+  needs_recordings = weights.size <= pool.rule.ban
+  weights.any(weight => weight > 1) or (needs_recordings and added_weight(pool, target) > 1)
+}
+
+// Tries each number up to `max_added`, unless it reaches a dead end that no more will cure.
+fn full_search(pool: Pool, target: Target, effort: Effort) -> Advice {
+  proved require is_well_formed(pool.clips)
+
+  units = pool.unit_weights().size
   for count in 0..effort.max_added + 1 {
-    match try_adding(pool, target, count, effort) {
-      // Most numbers plainly miss, and so never need their exact figure.
-      :repeats(found) => if found.at_least.is_at_most(target.limit) {
-        chance = found.exactly()
-        if chance.is_at_most(target.limit) { return :add(count, chance) }
-      }
+    trial = try_adding(pool, target, count, effort)
+    if trial.ends_search(target, count) is some(answer) { return answer }
 
-      :unsolved => return :over_max_states(count)
-
-      // With units to spare, the only dead end is under `bag ban`, where the copies of one unit
-      // are left until last. Other recordings can always be played before them, so none will help.
-      :dead_end => if units + count >= pool.rule.ban + 2 and not is_short {
-        proof hopeless.stays_stuck(with_added(pool, target, count))
-        return :always_stuck
-      }
+    // With units to spare, the only dead end is under `bag ban`, where the copies of one unit are
+    // left until last. Other recordings can always be played before them, so none will help.
+    if trial is :dead_end and units + count >= pool.rule.ban + 2 {
+      proof hopeless.stays_stuck(with_added(pool, target, count))
+      return :always_stuck
     }
-
-    if is_short and count == pool.rule.ban + 1 { return :none_up_to(count) }
   }
 
   :over_max_added
+}
+
+// Tries each number up to one past the ban.
+fn short_search(pool: Pool, target: Target, effort: Effort) -> Advice {
+  proved require is_well_formed(pool.clips)
+
+  most = pool.rule.ban + 1
+  for count in 0..min(most, effort.max_added) + 1 {
+    trial = try_adding(pool, target, count, effort)
+    if trial.ends_search(target, count) is some(answer) { return answer }
+  }
+
+  if most <= effort.max_added { :none_up_to(most) } else { :over_max_added }
+}
+
+// The answer if every number below `count` has missed, or none if this one misses too.
+fn Trial.ends_search(self, target: Target, count: Int) -> Advice? {
+  match self {
+    :repeats(found) => {
+      // Most numbers clearly miss, and so never need their exact figure.
+      if not found.at_least.is_at_most(target.limit) { return none }
+      chance = found.exactly()
+      if chance.is_at_most(target.limit) { :add(count, chance) } else { none }
+    }
+
+    :dead_end => none
+    :over_max_states => :over_max_states(count)
+  }
 }
 
 // Rounds up what `fewest` advised, if the target asks for sets and there's a number to add.
@@ -178,7 +208,7 @@ pub fn in_sets(pool: Pool, target: Target, advice: Advice, effort: Effort) -> Se
         :meets(chance) => comes_to(trial, chance) and not is_over(chance, target)
         :misses(chance) => comes_to(trial, chance) and is_over(chance, target)
         :dead_end => trial is :dead_end
-        :over_max_states => trial is :unsolved
+        :over_max_states => trial is :over_max_states
         :over_max_added => false
       }
     }
@@ -206,7 +236,7 @@ pub fn in_sets(pool: Pool, target: Target, advice: Advice, effort: Effort) -> Se
     }
 
     :dead_end => :dead_end
-    :unsolved => :over_max_states
+    :over_max_states => :over_max_states
   }
 
   Sets { size, count, outcome }
@@ -239,7 +269,7 @@ fn try_adding(pool: Pool, target: Target, count: Int, effort: Effort) -> Trial {
   larger = with_added(pool, target, count)
   if dead_end.exists(larger) { return :dead_end }
   found = repeats.find(larger, target.within, effort.max_states) catch TooManyStates(_) {
-    return :unsolved
+    return :over_max_states
   }
 
   :repeats(found)
