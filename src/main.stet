@@ -54,7 +54,7 @@ table Status  | exit_code: u8 {
 }
 
 // A search can be slow, so it never starts until its pool's own findings have been written.
-claim before recordings.fewest(_, _, _) inside examine { io.write_stdout returned _ }
+claim before recordings.advise(_, _, _) inside examine { io.write_stdout returned _ }
 
 fn read_pools(file: cli.FileOrDash?) -> List<Pool> {
   parse.parse(io.reader_or_stdin(file?.path()).read_all())
@@ -85,12 +85,9 @@ fn examine<E>(listed: Pool, options: Options, print: fn(Str) fails E) -> Status 
 
   target = listed.target else return status
   now = if outcome is :solved(figures) { figures.repeats_within(target.within) } else { none }
-  advice = recordings.fewest(listed, target, effort)
-  sets = recordings.in_sets(listed, target, advice, effort)
-  gave_up = advice is :over_max_added | :over_max_states(_)
-    or sets?.outcome is some(:over_max_added | :over_max_states)
-  print(report.verdict(listed, target, now, advice, sets, effort, style))
-  if gave_up and status is :solved { :unsolved } else { status }
+  advice = recordings.advise(listed, target, effort)
+  print(report.verdict(listed.rule, target, now, advice, style))
+  if advice.gave_up() and status is :solved { :unsolved } else { status }
 }
 
 fn stop(status: Status, message: Str) -> u8 {

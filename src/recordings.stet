@@ -10,7 +10,10 @@ import ./repeats { Repeats }
 // How far to search before giving up.
 pub data Effort { max_states: Int, max_added: Int }
 
-pub type Advice =
+// All that's found for a target. Each recording has this `weight`, and `effort` was the limit.
+pub data Advice { fewest: Fewest, sets: Sets?, weight: Weight, effort: Effort }
+
+pub type Fewest =
   | add(Int, Fraction)    // This many are the fewest, and this part of all plays then repeat.
   | ban_too_short         // No number will do: the target is 0% for longer than the ban lasts.
   | copies_repeat         // No number will do: the target is 0%, and `bag seam` has copies to draw.
@@ -19,7 +22,7 @@ pub type Advice =
   | over_max_added        // No number up to `max_added` will do.
   | over_max_states(Int)  // Fewer than this won't do, and this many couldn't be solved.
 
-// The advice, rounded up to `count` recordings in whole sets of `size`.
+// The fewest recordings, rounded up to `count` recordings in whole sets of `size`.
 pub data Sets { size: SetSize, count: Int, outcome: SetsOutcome }
 
 // More isn't always better, so whole sets can fail where fewer recordings would do.
@@ -33,9 +36,65 @@ pub type SetsOutcome =
 // What comes of adding some number of recordings.
 type Trial = repeats(Repeats) | dead_end | over_max_states
 
+// Finds the fewest recordings, and rounds them up if the target asks for sets.
+pub fn advise(pool: Pool, target: Target, effort: Effort) -> Advice {
+  proved require is_well_formed(pool.clips)
+  claim result.fewest == fewest(pool, target, effort)
+  claim result.weight == added_weight(pool, target) and result.effort == effort
+  claim (result.sets is not none)
+    == (target.set_size is not none and result.fewest is :add(needed, _) and needed > 0)
+
+  // It's the fewest whole sets that hold the advised number.
+  claim if result.sets is some(sets) and result.fewest is :add(needed, _) {
+    target.set_size == sets.size
+      and sets.count % sets.size == 0
+      and needed <= sets.count < needed + sets.size
+  }
+
+  // What it says of them is true of the pool with just that many more.
+  claim if result.sets is some(sets) {
+    if sets.count > effort.max_added {
+      sets.outcome is :over_max_added
+    } else {
+      trial = try_adding(pool, target, sets.count, effort)
+      match sets.outcome {
+        :meets(chance) => comes_to(trial, chance) and not is_over(chance, target)
+        :misses(chance) => comes_to(trial, chance) and is_over(chance, target)
+        :dead_end => trial is :dead_end
+        :over_max_states => trial is :over_max_states
+        :over_max_added => false
+      }
+    }
+  }
+
+  // Sets that I'm told to buy never leave the game stuck, and I never buy a set too many.
+  claim if result.sets is some(sets) and sets.outcome is :meets(_) {
+    not history.can_get_stuck(with_added(pool, target, sets.count))
+      and every fewer in 0..=sets.count - sets.size {
+        is_miss(try_adding(pool, target, fewer, effort), target)
+      }
+  }
+
+  found = fewest(pool, target, effort)
+  var sets: Sets? = none
+  if target.set_size is some(size) and found is :add(needed, chance) and needed > 0 {
+    count = needed.round_up(size)
+    outcome = if count == needed { :meets(chance) } else { try_sets(pool, target, count, effort) }
+    sets = Sets { size, count, outcome }
+  }
+
+  Advice { fewest: found, sets, weight: added_weight(pool, target), effort }
+}
+
+// Whether a limit stopped the search, or the trial of whole sets.
+pub fn Advice.gave_up(self) -> Bool {
+  @fewest is :over_max_added | :over_max_states(_)
+    or @sets?.outcome is some(:over_max_added | :over_max_states)
+}
+
 // Every number is tried in turn, since more isn't always better. One more recording can give a bag
 // a dead end, and a heavy one can repeat more than the clips that it joins.
-pub fn fewest(pool: Pool, target: Target, effort: Effort) -> Advice {
+fn fewest(pool: Pool, target: Target, effort: Effort) -> Fewest {
   proved require is_well_formed(pool.clips)
   claim if result is :add(count, chance) {
     comes_to(try_adding(pool, target, count, effort), chance)
@@ -128,7 +187,7 @@ fn must_have_copies(pool: Pool, target: Target) -> Bool {
 }
 
 // Tries each number up to `max_added`, unless it reaches a dead end that no more will cure.
-fn full_search(pool: Pool, target: Target, effort: Effort) -> Advice {
+fn full_search(pool: Pool, target: Target, effort: Effort) -> Fewest {
   proved require is_well_formed(pool.clips)
 
   units = pool.unit_weights().size
@@ -148,7 +207,7 @@ fn full_search(pool: Pool, target: Target, effort: Effort) -> Advice {
 }
 
 // Tries each number up to one past the ban.
-fn short_search(pool: Pool, target: Target, effort: Effort) -> Advice {
+fn short_search(pool: Pool, target: Target, effort: Effort) -> Fewest {
   proved require is_well_formed(pool.clips)
 
   most = pool.rule.ban + 1
@@ -161,7 +220,7 @@ fn short_search(pool: Pool, target: Target, effort: Effort) -> Advice {
 }
 
 // The answer if every number below `count` has missed, or none if this one misses too.
-fn Trial.ends_search(self, target: Target, count: Int) -> Advice? {
+fn Trial.ends_search(self, target: Target, count: Int) -> Fewest? {
   match self {
     :repeats(found) => {
       // Most numbers clearly miss, and so never need their exact figure.
@@ -175,61 +234,12 @@ fn Trial.ends_search(self, target: Target, count: Int) -> Advice? {
   }
 }
 
-// Rounds up what `fewest` advised, if the target asks for sets and there's a number to add.
-pub fn in_sets(pool: Pool, target: Target, advice: Advice, effort: Effort) -> Sets? {
-  proved require is_well_formed(pool.clips)
+// What comes of adding this many recordings, once they've been rounded up to whole sets.
+fn try_sets(pool: Pool, target: Target, count: Int, effort: Effort) -> SetsOutcome {
+  proved require is_well_formed(pool.clips), count >= 0
 
-  // `fewest` proves this of its advice.
-  proved require if advice is :add(needed, chance) {
-    0 <= needed <= effort.max_added
-      and comes_to(try_adding(pool, target, needed, effort), chance)
-      and not is_over(chance, target)
-      and not history.can_get_stuck(with_added(pool, target, needed))
-      and every fewer in 0..needed { is_miss(try_adding(pool, target, fewer, effort), target) }
-  }
-
-  claim (result is not none)
-    == (target.set_size is not none and advice is :add(needed, _) and needed > 0)
-
-  // It's the fewest whole sets that hold the advised number.
-  claim if result is some(sets) and advice is :add(needed, _) {
-    target.set_size == sets.size
-      and sets.count % sets.size == 0
-      and needed <= sets.count < needed + sets.size
-  }
-
-  // What it says of them is true of the pool with just that many more.
-  claim if result is some(sets) {
-    if sets.count > effort.max_added {
-      sets.outcome is :over_max_added
-    } else {
-      trial = try_adding(pool, target, sets.count, effort)
-      match sets.outcome {
-        :meets(chance) => comes_to(trial, chance) and not is_over(chance, target)
-        :misses(chance) => comes_to(trial, chance) and is_over(chance, target)
-        :dead_end => trial is :dead_end
-        :over_max_states => trial is :over_max_states
-        :over_max_added => false
-      }
-    }
-  }
-
-  // Sets that I'm told to buy never leave the game stuck, and I never buy a set too many.
-  claim if result is some(sets) and sets.outcome is :meets(_) {
-    not history.can_get_stuck(with_added(pool, target, sets.count))
-      and every fewer in 0..=sets.count - sets.size {
-        is_miss(try_adding(pool, target, fewer, effort), target)
-      }
-  }
-
-  size = try target.set_size
-  :add(needed, figure) = advice else return none
-  if needed == 0 { return none }
-
-  count = needed.round_up(size)
-  if count == needed { return Sets { size, count, outcome: :meets(figure) } }
-  if count > effort.max_added { return Sets { size, count, outcome: :over_max_added } }
-  outcome: SetsOutcome = match try_adding(pool, target, count, effort) {
+  if count > effort.max_added { return :over_max_added }
+  match try_adding(pool, target, count, effort) {
     :repeats(found) => {
       chance = found.exactly()
       if chance.is_at_most(target.limit) { :meets(chance) } else { :misses(chance) }
@@ -238,8 +248,6 @@ pub fn in_sets(pool: Pool, target: Target, advice: Advice, effort: Effort) -> Se
     :dead_end => :dead_end
     :over_max_states => :over_max_states
   }
-
-  Sets { size, count, outcome }
 }
 
 spec fn is_over(chance: Fraction, target: Target) -> Bool {
@@ -275,7 +283,7 @@ fn try_adding(pool: Pool, target: Target, count: Int, effort: Effort) -> Trial {
   :repeats(found)
 }
 
-pub fn added_weight(pool: Pool, target: Target) -> Weight {
+fn added_weight(pool: Pool, target: Target) -> Weight {
   claim if target.weight is some(weight) {
     result == weight
   } else {

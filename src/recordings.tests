@@ -5,7 +5,7 @@ import ./pool { Method }
 
 const plenty = Effort { max_states: 10_000, max_added: 100 }
 
-fn advice(lines: Str, effort: Effort = plenty) -> Advice {
+fn advice(lines: Str, effort: Effort = plenty) -> Fewest {
   listed = copy parse.parse("pool p\n{lines.replace("; ", "\n")}")[0]
   fewest(listed, listed.target else panic("no target"), effort)
 }
@@ -164,7 +164,7 @@ test "a run of dead ends is passed over quickly" {
 fn rounded(lines: Str, set_size: SetSize?, effort: Effort = plenty) -> (Int, SetsOutcome)? {
   listed = copy parse.parse("pool p\n{lines.replace("; ", "\n")}")[0]
   target = Target { ..listed.target else panic("no target"), set_size }
-  sets = try in_sets(listed, target, fewest(listed, target, effort), effort)
+  sets = try advise(listed, target, effort).sets
   (sets.count, sets.outcome)
 }
 
@@ -218,13 +218,13 @@ test "whole sets come to what the model finds" (
   size: SetSize = each(2, 3)
   target = Target { limit: ratio(tenths, 10), percent: "", within, weight, set_size: size }
   effort = Effort { max_states: 100_000, max_added: 3 }
-  found = fewest(small, target, effort)
-  sets = in_sets(small, target, found, effort) else {
-    expect found is not :add(1..=3, _)
+  found = advise(small, target, effort)
+  sets = found.sets else {
+    expect found.fewest is not :add(1..=3, _)
     return
   }
 
-  :add(needed, _) = found else panic("there was no number to round")
+  :add(needed, _) = found.fewest else panic("there was no number to round")
   var count = 0
   while count < needed { count += size }
   expect sets.count == count and (sets.outcome is :over_max_added) == (count > 3)

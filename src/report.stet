@@ -148,15 +148,7 @@ pub fn rejection_without_sequence(effort: Effort) -> Text {
 }
 
 // `now` is the part of all plays that repeat with no recordings added, or none for a rejected rule.
-pub fn verdict(
-  pool: Pool,
-  target: Target,
-  now: Fraction?,
-  advice: Advice,
-  sets: Sets?,
-  effort: Effort,
-  style: Style,
-) -> Text {
+pub fn verdict(rule: Rule, target: Target, now: Fraction?, advice: Advice, style: Style) -> Text {
   var lines = "Target: at most {target.percent} of plays repeat a sound"
   lines.add(" within {count_plays(target.within)}.\n")
   if now is some(chance) {
@@ -164,10 +156,16 @@ pub fn verdict(
     lines.add("{outcome}: {style.chance(chance)} do.\n")
   }
 
-  other_rule = suggested_rule(pool.rule, target)
-  weight = recordings.added_weight(pool, target)
+  lines.add(fewest_line(rule, target, advice, style))
+  if advice.sets is some(sets) { lines.add("\n{sets_line(sets, style)}") }
+  section(lines)
+}
+
+fn fewest_line(rule: Rule, target: Target, advice: Advice, style: Style) -> Text {
+  Advice { weight, effort, .. } = advice
+  other_rule = suggested_rule(rule, target)
   none_of_weight = "No number of recordings of weight {weight} meets it"
-  lines.add(match advice {
+  match advice.fewest {
     :add(0, _) => "No recordings need to be added."
     :add(count, chance) =>
       "Add {count_recordings(count, weight)}, and {style.chance(chance)} will. No fewer will do."
@@ -183,10 +181,7 @@ pub fn verdict(
     :over_max_states(count) =>
       "NOT SOLVED: it needs at least {count_recordings(count, weight)}, and that many make "
         + too_many_states(effort)
-  })
-
-  if sets is some(rounded) { lines.add("\n{sets_line(rounded, style)}") }
-  section(lines)
+  }
 }
 
 // A rule that meets the target with enough recordings, as it's written in a file. Copies of a sound
