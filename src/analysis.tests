@@ -1,7 +1,8 @@
 import ./exact_model
 import ./fraction { ratio, total }
-import ./model { SmallBan, SmallClip, SmallWeight }
-import ./pool { Clip, Method, Rule, Weight }
+import ./model
+import ./pool { Method, Rule, Weight }
+import ./samples { Modifiers, OneTo6, SmallBan, SmallClip, SmallPool, SoundLabel, labeled_pool }
 
 fn compare_with_model(small: Pool) {
   // No bag has a gap this long, and every pool here with no longest gap can have it.
@@ -17,12 +18,10 @@ fn compare_with_model(small: Pool) {
 
   expect figures.gives_way() == exact_model.gives_way(states, chances)
 
-  var repeats = List.filled(far + 1, ratio(0, 1))
   for sound, solved in figures.sounds() {
     by_gap = exact_model.gap_chances(small, states, chances, sound, far)
     for gap in 0..=far {
       expect solved.share.mul(solved.within(gap)) == total(by_gap[..gap + 1])
-      repeats[gap] = repeats[gap].add(total(by_gap[..gap + 1]))
     }
 
     expect by_gap.find_where(chance => not chance.is_zero()) == solved.shortest
@@ -35,17 +34,13 @@ fn compare_with_model(small: Pool) {
     }
   }
 
-  for gap, chance in repeats { expect figures.repeats_within(gap) == chance }
+  all_gaps = exact_model.all_gap_chances(small, states, chances, far)
+  for gap in 0..=far {
+    expect figures.repeats_within(gap) == total(all_gaps[..gap + 1])
+  }
 }
 
-test "every figure matches the model" (
-  first: SmallWeight,
-  more: List<SmallClip>,
-  method: Method,
-  ban: SmallBan,
-) {
-  compare_with_model(model.small_pool(first, more, method, ban))
-}
+test "every figure matches the model" (drawn: SmallPool) { compare_with_model(drawn.pool()) }
 
 test "every figure matches the model, for each rule on pools of four" {
   more = [
@@ -53,16 +48,12 @@ test "every figure matches the model, for each rule on pools of four" {
     SmallClip { weight: 1, is_like_previous: false },
     SmallClip { weight: 1, is_like_previous: each(false, true) },
   ]
-  compare_with_model(model.small_pool(each(1, 2, 3), more, each(Method.all), each(0, 1, 2, 3)))
+  chosen = SmallPool { first: each(1, 2, 3), more, method: each(Method.all), ban: each(0, 1, 2, 3) }
+  compare_with_model(chosen.pool())
 }
 
-test "every figure by clip matches the model" (
-  first: SmallWeight,
-  more: List<SmallClip>,
-  method: Method,
-  ban: SmallBan,
-) {
-  compare_with_model(model.worded(model.small_pool(first, more, method, ban), true))
+test "every figure by clip matches the model" (drawn: SmallPool) {
+  compare_with_model(drawn.pool(:by_clip))
 }
 
 // A ban of 3 locks these into an order, and the weights make some orders likelier than others.
@@ -72,59 +63,41 @@ test "every figure by clip matches the model, for each rule on pools of four" {
     SmallClip { weight: each(1, 2), is_like_previous: false },
     SmallClip { weight: 1, is_like_previous: each(false, true) },
   ]
-  plain = model.small_pool(each(1, 2, 3), more, each(Method.all), each(0, 1, 2, 3))
-  compare_with_model(model.worded(plain, true))
+  chosen = SmallPool { first: each(1, 2, 3), more, method: each(Method.all), ban: each(0, 1, 2, 3) }
+  compare_with_model(chosen.pool(:by_clip))
 }
 
-test "every figure of a soft rule matches the model" (
-  first: SmallWeight,
-  more: List<SmallClip>,
-  method: Method,
-  ban: SmallBan,
-  is_by_clip: Bool,
-) {
-  compare_with_model(model.worded(model.small_pool(first, more, method, ban), is_by_clip, true))
+test "every figure of a soft rule matches the model" (drawn: SmallPool, is_by_clip: Bool) {
+  compare_with_model(drawn.pool(if is_by_clip { :by_clip_soft } else { :soft }))
 }
 
 // A seam only gives way where its ban covers every unit, and the longest here outlast a whole bag.
 test "every figure of a soft rule matches the model, for each rule on pools of three" {
-  more = [
-    SmallClip { weight: each(1, 2), is_like_previous: each(false, true) },
-    SmallClip { weight: 1, is_like_previous: false },
-  ]
-  plain = model.small_pool(each(1, 3), more, each(Method.all), 0)
-  rule = Rule { ..plain.rule, ban: each(1..=6), is_by_clip: each(false, true), is_soft: true }
-  compare_with_model(Pool { ..plain, rule })
+  clips = [(each(1, 3), 0), (each(1, 2), each(0, 1)), (1, 2)]
+  rule = each(Modifiers.soft, :by_clip_soft).rule(each(Method.all), each(1..=6))
+  compare_with_model(labeled_pool(clips, rule))
 }
 
 test "`soft` changes no figure of a rule that has no dead end, and saves any that has" (
-  first: SmallWeight,
-  more: List<SmallClip>,
-  method: Method,
-  ban: SmallBan,
+  drawn: SmallPool,
   is_by_clip: Bool,
 ) {
-  plain = model.small_pool(first, more, method, ban)
-  :solved(soft) = analyze(model.worded(plain, is_by_clip, true), 15, 10_000)
+  :solved(soft) = analyze(drawn.pool(if is_by_clip { :by_clip_soft } else { :soft }), 15, 10_000)
     else panic("a soft rule was rejected")
-  :solved(hard) = analyze(model.worded(plain, is_by_clip), 15, 10_000) else return
+  :solved(hard) =
+    analyze(drawn.pool(if is_by_clip { :by_clip } else { :neither }), 15, 10_000) else return
   expect soft == hard and soft.gives_way().is_zero()
 }
 
 test "a soft ban of a billion plays is solved like one of a few bags" {
-  clips: List<(Weight, SoundLabel)> = [(3, 0), (1, 0), (2, 1), (1, 2)]
+  clips = [(3, 0), (1, 0), (2, 1), (1, 2)]
   rule = Rule { method: each(Method.all), ban: 21, is_by_clip: each(false, true), is_soft: true }
-  expect solve(pool_of(clips, Rule { ..rule, ban: pool.max_number }), 15, 10_000)
-    == solve(pool_of(clips, rule), 15, 10_000)
+  expect solve(labeled_pool(clips, Rule { ..rule, ban: pool.max_number }), 15, 10_000)
+    == solve(labeled_pool(clips, rule), 15, 10_000)
 }
 
-test "looking past the longest gap changes nothing, however far" (
-  first: SmallWeight,
-  more: List<SmallClip>,
-  method: Method,
-  ban: SmallBan,
-) {
-  small = model.small_pool(first, more, method, ban)
+test "looking past the longest gap changes nothing, however far" (drawn: SmallPool) {
+  small = drawn.pool()
   :solved(near) = analyze(small, 15, 10_000) else return
   if near.sounds().any(sound => sound.longest is none) { return }
 
@@ -136,80 +109,48 @@ test "looking past the longest gap changes nothing, however far" (
   expect far.repeats_within(pool.max_number).is_one()
 }
 
-type SoundLabel = Int where 0 <= it < 6
-
-// Clips with one label are alike, wherever they are in the list.
-fn pool_of(listed: [(Weight, SoundLabel)], rule: Rule) -> Pool {
-  var sounds = Map<Int, Bool>(), clips = List<Clip>()
-  for (weight, label) in listed {
-    clips.push(Clip {
-      name: "c{clips.size}",
-      weight,
-      sound: sounds.position_or_insert(label, true),
-    })
-  }
-
-  Pool { name: "p", clips, rule }
-}
-
 type AnyClips = List<(Weight, SoundLabel)> where 1 <= it.size <= 4
 
 test "weighted picks match the model, whatever the weights" (clips: AnyClips, ban: SmallBan) {
-  compare_with_model(pool_of(clips, Rule {
-    method: :weighted,
-    ban,
-    is_by_clip: each(false, true),
-    is_soft: each(false, true),
-  }))
+  listed = clips.map(((weight, label)) => (Int(weight), Int(label)))
+  compare_with_model(labeled_pool(listed, each(Modifiers.all).rule(:weighted, ban)))
 }
 
 test "weights that floats couldn't tell apart match the model" {
-  clips: List<(Weight, SoundLabel)> = [
-    (1_000_000_000, 0),
-    (999_999_999, 1),
-    (1, 2),
-    (999_999_937, 3),
-    (1_000_000_000, 0),
-  ]
-  compare_with_model(pool_of(clips, Rule { method: :weighted, ban: each(0..=4) }))
+  clips = [(1_000_000_000, 0), (999_999_999, 1), (1, 2), (999_999_937, 3), (1_000_000_000, 0)]
+  compare_with_model(labeled_pool(clips, Rule { method: :weighted, ban: each(0..=4) }))
 }
 
-type Copies = Int where 1 <= it <= 6
-type BagClips = List<(Copies, SoundLabel)> where 1 <= it.size <= 3
+type BagClips = List<(OneTo6, SoundLabel)> where 1 <= it.size <= 3
 
 test "bags match the model, with up to six copies" (clips: BagClips, is_seam: Bool, ban: SmallBan) {
-  listed: List<(Weight, SoundLabel)> = clips.map(((copies, label)) => (Weight(copies), label))
-  compare_with_model(pool_of(listed, Rule { method: if is_seam { :seam } else { :bag }, ban }))
+  listed = clips.map(((weight, label)) => (Int(weight), Int(label)))
+  compare_with_model(labeled_pool(listed, Rule { method: if is_seam { :seam } else { :bag }, ban }))
 }
 
 test "longer bans match the model" {
-  clips: List<(Weight, SoundLabel)> = [(each(1, 2), 0), (1, 1), (1, 2), (1, 3), (1, 4)]
-  compare_with_model(pool_of(clips, Rule { method: each(Method.all), ban: each(4, 5) }))
+  clips = [(each(1, 2), 0), (1, 1), (1, 2), (1, 3), (1, 4)]
+  compare_with_model(labeled_pool(clips, Rule { method: each(Method.all), ban: each(4, 5) }))
 }
 
 test "bags with many copies match the model" {
-  clips: List<(Weight, SoundLabel)> = [(each(4, 9), 0), (4, each(0, 1)), (each(1, 4), each(0, 2))]
-  compare_with_model(pool_of(clips, Rule { method: each(:bag, :seam), ban: each(0, 1, 2) }))
+  clips = [(each(4, 9), 0), (4, each(0, 1)), (each(1, 4), each(0, 2))]
+  compare_with_model(labeled_pool(clips, Rule { method: each(:bag, :seam), ban: each(0, 1, 2) }))
 }
 
 test "soft bags with many copies match the model" {
-  clips: List<(Weight, SoundLabel)> = [(each(4, 9), 0), (2, 1), (1, each(0, 2))]
-  plain = pool_of(clips, Rule { method: each(:bag, :seam), ban: each(1, 2, 3) })
-  compare_with_model(model.worded(plain, each(false, true), true))
+  clips = [(each(4, 9), 0), (2, 1), (1, each(0, 2))]
+  rule = each(Modifiers.soft, :by_clip_soft).rule(each(:bag, :seam), each(1, 2, 3))
+  compare_with_model(labeled_pool(clips, rule))
 }
 
 test "the small pool with the most states matches the model" {
-  clips: List<(Weight, SoundLabel)> = [(2, 0), (2, 1), (1, 2), (1, 3), (1, 4)]
-  compare_with_model(pool_of(clips, Rule { method: :seam, ban: 3 }))
+  clips = [(2, 0), (2, 1), (1, 2), (1, 3), (1, 4)]
+  compare_with_model(labeled_pool(clips, Rule { method: :seam, ban: 3 }))
 }
 
-test "the exact model agrees with the one in floats" (
-  first: SmallWeight,
-  more: List<SmallClip>,
-  method: Method,
-  ban: SmallBan,
-) {
-  states = model.picks_by_state(model.small_pool(first, more.first_items(3), method, ban))
+test "the exact model agrees with the one in floats" (drawn: SmallPool) {
+  states = model.picks_by_state(drawn.cut_to(4).pool())
   if model.plays_to_dead_end(states) is not none { return }
 
   rough = model.long_run(states)

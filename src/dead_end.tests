@@ -1,11 +1,9 @@
-import ./model { SmallBan, SmallClip, SmallWeight }
-import ./parse
-import ./pool { Clip, Method }
-
-fn pool_of(lines: Str) -> Pool { parse.parse("pool p\n{lines.replace("; ", "\n")}")[0] }
+import ./model
+import ./pool { Method }
+import ./samples { OneTo5, SmallPool, labeled_pool, read_pool }
 
 fn sequence(lines: Str, max_states: Int = 1000) -> Text {
-  listed = pool_of(lines)
+  listed = read_pool(lines)
   plays = find(listed, max_states) else return "none"
   plays.map(play => listed.clips[play].name).join(" ")
 }
@@ -33,8 +31,7 @@ test "a search that's cut short doesn't pass the rule" {
   expect sequence("{clips}; rule weighted ban 2", 3) == "none"
 }
 
-type Copies = Int where 1 <= it <= 5
-type Weights = List<Copies> where 1 <= it.size <= 7
+type Weights = List<OneTo5> where 1 <= it.size <= 7
 type Ban = Int where 0 <= it <= 8
 
 // `find` panics if the search misses a dead end, and the figures need every state to have a move.
@@ -43,26 +40,21 @@ test "the memory states have a dead end just when the rule has" (
   method: Method,
   ban: Ban,
 ) {
-  clips = List.filled_by(weights.size, at => Clip { name: "c{at}", weight: weights[at], sound: at })
-  listed = Pool { name: "p", clips, rule: Rule { method, ban } }
+  clips = List.filled_by(weights.size, at => (Int(weights[at]), at))
+  listed = labeled_pool(clips, Rule { method, ban })
   path = search(listed.unit_weights(), listed.rule, :depth_first, 1_000_000)
   expect (path is not none) == exists(listed)
   if path is some(steps) { expect is_dead_end(listed, name_clips(listed, steps)) }
 }
 
 test "the check refuses a sequence that can go on, or that the rule wouldn't play" {
-  listed = pool_of("clip a; clip b; rule weighted ban 2")
+  listed = read_pool("clip a; clip b; rule weighted ban 2")
   expect is_dead_end(listed, [1, 0])
   expect not is_dead_end(listed, [0]) and not is_dead_end(listed, [0, 0, 1])
 }
 
-test "finds a shortest dead end just when the model has one" (
-  first: SmallWeight,
-  more: List<SmallClip>,
-  method: Method,
-  ban: SmallBan,
-) {
-  small = model.worded(model.small_pool(first, more, method, ban), each(false, true))
+test "finds a shortest dead end just when the model has one" (drawn: SmallPool) {
+  small = drawn.pool(each(:neither, :by_clip))
   states = model.picks_by_state(small)
   found = find(small, 10_000)
   expect found.map(plays => plays.size) == model.plays_to_dead_end(states)

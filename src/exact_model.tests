@@ -110,6 +110,18 @@ pub fn gap_chances(
   by_gap
 }
 
+// At each gap from 0 to `horizon`, the chance that a play of any sound has that gap after it.
+pub fn all_gap_chances(
+  pool: Pool,
+  states: [List<Pick>],
+  chances: [Fraction],
+  horizon: Int,
+) -> List<Fraction> {
+  sounds = Set.of(pool.clips.map(clip => clip.sound))
+  by_sound = sounds.map(sound => gap_chances(pool, states, chances, sound, horizon))
+  List.filled_by(horizon + 1, gap => fraction.total(by_sound.map(by_gap => copy by_gap[gap])))
+}
+
 // The long-run chances in each pattern that the first plays can lock a session into.
 pub fn sessions(states: [List<Pick>]) -> List<List<Fraction>> {
   chances = long_run(states)

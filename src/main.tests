@@ -2,8 +2,9 @@
 import server/scenarios { CommandResult, run_command }
 import ./exact_model
 import ./fraction { ratio, total }
-import ./model { SmallBan, SmallClip, SmallWeight }
+import ./model
 import ./pool { Method }
+import ./samples { Modifiers, OneTo3, SmallClip, SmallPool, file_of }
 
 const three_clips = "pool wood\nclip a\nclip b\nclip c\n"
 const stuck = "pool tile\nclip a\nclip b\nclip c\nalike a b\nrule bag ban 1\n"
@@ -133,7 +134,7 @@ test "bad input is refused before anything is printed" with scenarios {
 
 // The exit code, and what's printed from the target on.
 fn verdict(lines: Str, arguments: Str = "") -> (Int, Text) {
-  run = run_command(arguments, input: three_clips + lines.replace("; ", "\n"))
+  run = run_command(arguments, input: three_clips + file_of(lines))
   (run.exit_code, run.stdout.cut_text("  Target: ").1 else "")
 }
 
@@ -273,14 +274,8 @@ fn written(small: Pool, target: Str) -> Text {
 }
 
 // The proofs and the other tests stop at the figures. This follows them to their rows and columns.
-test "the printed figures are the model's" (
-  first: SmallWeight,
-  more: List<SmallClip>,
-  method: Method,
-  ban: SmallBan,
-) {
-  plain = model.small_pool(first, more.first_items(3), method, ban)
-  small = model.worded(plain, each(false, true), each(false, true))
+test "the printed figures are the model's" (drawn: SmallPool) {
+  small = drawn.cut_to(4).pool(each(Modifiers.all))
   listed = copy parse.parse(written(small, "50% within 3"))[0]
   (text, status) = examined(listed, Options { file: none, gaps: 2, exact: true, max_added: 1 })
   states = model.picks_by_state(small)
@@ -294,11 +289,8 @@ test "the printed figures are the model's" (
     expect rows.has("{clip.name} {clip.weight} {share.percent()} {share.exact()}")
   }
 
-  var by_gap = List.filled(4, ratio(0, 1))
   for alike in small.clips.chunks_by(clip => clip.sound) {
     own = exact_model.gap_chances(small, states, chances, alike[0].sound, 30)
-    for gap, edit chance in by_gap { chance = chance.add(own[gap]) }
-
     share = total(List.filled_by(small.clips.size, at => {
       if small.clips[at].sound == alike[0].sound {
         exact_model.share(states, chances, at)
@@ -315,6 +307,7 @@ test "the printed figures are the model's" (
     expect rows.has("{names} {shortest} {share.inverse().exact()} {longest} {within.exact()}")
   }
 
+  by_gap = exact_model.all_gap_chances(small, states, chances, 3)
   for gap in 1..=2 {
     row = "{gap} {by_gap[gap].exact()} {total(by_gap[..gap + 1]).exact()}"
     is_past_longest = total(by_gap[..gap]).is_one()
@@ -325,7 +318,7 @@ test "the printed figures are the model's" (
   expect rows.has("over 2 {later.exact()}") != later.is_zero()
 
   gives_way = "The ban gives way on {exact_model.gives_way(states, chances).exact()} of plays."
-  expect rows.has(gives_way) == (small.rule.is_soft and ban > 0)
+  expect rows.has(gives_way) == (small.rule.is_soft and small.rule.ban > 0)
 
   outcome = if total(by_gap).is_at_most(ratio(1, 2)) { "Met" } else { "Missed" }
   expect rows.has("{outcome}: {total(by_gap).exact()} do.")
@@ -975,14 +968,8 @@ test "giving up on sets has the usual exit code, which doesn't hide a rejection"
   })
 }
 
-test "asking for sets adds a line after a number to add, and changes no other" (
-  first: SmallWeight,
-  more: List<SmallClip>,
-  method: Method,
-  ban: SmallBan,
-) {
-  plain = model.small_pool(first, more.first_items(2), method, ban)
-  small = model.worded(plain, each(false, true), each(false, true))
+test "asking for sets adds a line after a number to add, and changes no other" (drawn: SmallPool) {
+  small = drawn.cut_to(3).pool(each(Modifiers.all))
   target = each("0% within 1", "30% within 2 adding weight 1")
   options = Options { file: none, exact: false, max_states: 200, max_added: 3 }
   (before, status) = examined(parse.parse(written(small, target))[0], options)
@@ -1333,14 +1320,8 @@ test "nothing is said of a lock with a shorter ban, no alike clips, three clips 
 
 // Whether two sessions can have different parts of their plays repeat, within any number to 8.
 fn sessions_differ(small: Pool, states: [List<model.Pick>]) -> Bool {
-  figures = exact_model.sessions(states).map(chances => {
-    by_sound = List.filled_by(small.sound_weights().size, sound => {
-      exact_model.gap_chances(small, states, chances, sound, 8)
-    })
-
-    List.filled_by(9, gap => total(by_sound.map(by_gap => copy by_gap[gap])))
-  })
-
+  figures = exact_model.sessions(states)
+    .map(chances => exact_model.all_gap_chances(small, states, chances, 8))
   figures.any(session => session != figures[0])
 }
 
@@ -1348,13 +1329,13 @@ const lock_warning = "These are averages, and one session may do worse."
 
 // This goes by the model's sessions, and not by the rule for when to warn.
 test "sessions never differ without a warning" (
-  first: SmallWeight,
+  first: OneTo3,
   more: (SmallClip, SmallClip, SmallClip),
   method: Method,
   is_soft: Bool,
 ) {
-  plain = model.small_pool(first, [more.0, more.1, more.2], method, each(1, 2, 3))
-  small = model.worded(plain, each(false, true), is_soft)
+  drawn = SmallPool { first, more: [more.0, more.1, more.2], method, ban: each(1, 2, 3) }
+  small = drawn.pool(if is_soft { each(:soft, :by_clip_soft) } else { each(:neither, :by_clip) })
   states = model.picks_by_state(small)
   if model.plays_to_dead_end(states) is not none or not sessions_differ(small, states) { return }
 
@@ -1369,7 +1350,7 @@ test "the warning of a lock goes by the pool as listed, and only if it's solved"
     ("clip d; rule weighted ban 3 by clip", "--max-states 2", false),
   )
   with_tool(() => {
-    run = run_command(arguments, input: "{three_clips}alike a b\n{lines.replace("; ", "\n")}")
+    run = run_command(arguments, input: "{three_clips}alike a b\n{file_of(lines)}")
     expect run.exit_code != 2 and run.stdout.contains(lock_warning) == is_warned
   })
 }
@@ -1449,17 +1430,11 @@ fn advice_for(text: Str, max_added: Count) -> Text {
   (report.lines().last() else panic("the report is empty")).trim()
 }
 
-type Window = Int where 1 <= it <= 3
-
 test "no number of recordings meets the target, of any weight that I'm told so of" (
-  first: SmallWeight,
-  more: List<SmallClip>,
-  method: Method,
-  ban: SmallBan,
-  within: Window,
+  drawn: SmallPool,
+  within: OneTo3,
 ) {
-  plain = model.small_pool(first, more.first_items(2), method, ban)
-  small = model.worded(plain, each(false, true))
+  small = drawn.cut_to(3).pool(each(:neither, :by_clip))
   target = "{each(0, 20)}% within {within} adding weight"
   said = advice_for(written(small, "{target} {each(1, 2)}"), 5)
   if not said.starts_with("No number of recordings") { return }
@@ -1588,14 +1563,10 @@ test "a ban that's too short for 0% gets a rule that will do" with scenarios {
 }
 
 test "where recordings won't do, a rule is suggested that's accepted and can meet the target" (
-  first: SmallWeight,
-  more: List<SmallClip>,
-  method: Method,
-  ban: SmallBan,
-  within: Window,
+  drawn: SmallPool,
+  within: OneTo3,
 ) {
-  plain = model.small_pool(first, more.first_items(2), method, ban)
-  small = model.worded(plain, each(false, true), each(false, true))
+  small = drawn.cut_to(3).pool(each(Modifiers.all))
   text = written(small, "{each(0, 20)}% within {within} adding weight {each(1, 2)}")
   said = advice_for(text, 5)
   if not said.starts_with("No number") and not said.starts_with("Up to") { return }

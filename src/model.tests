@@ -1,28 +1,6 @@
 // A slow and obvious model for tests, written from README.md. It keeps every clip apart, remembers
 // the clips that were played as they are, and calls none of the program's code.
-import ./pool { Clip, Method, Pool, Rule }
-
-pub type SmallWeight = Int where 1 <= it <= 3
-pub type SmallBan = Int where 0 <= it <= 3
-
-pub data SmallClip { weight: SmallWeight, is_like_previous: Bool }
-
-// Makes a pool from generated values. It has at most 5 clips, and weighs at most 7.
-pub fn small_pool(first: SmallWeight, more: [SmallClip], method: Method, ban: SmallBan) -> Pool {
-  var clips: List<Clip> = [Clip { name: "c0", weight: first, sound: 0 }]
-  for clip in more {
-    if clips.size == 5 or clips.sum(kept => Int(kept.weight)) + clip.weight > 7 { continue }
-    sound = clips[clips.size - 1].sound + Int(not clip.is_like_previous)
-    clips.push(Clip { name: "c{clips.size}", weight: clip.weight, sound })
-  }
-
-  Pool { name: "small", clips, rule: Rule { method, ban } }
-}
-
-// The same pool, with words added to its rule.
-pub fn worded(take plain: Pool, is_by_clip: Bool, is_soft: Bool = false) -> Pool {
-  Pool { ..plain, rule: Rule { ..plain.rule, is_by_clip, is_soft } }
-}
+import ./pool { Pool }
 
 // `recent` has the latest play first, and `drawn` counts each clip's plays from this bag.
 data Player { recent: List<Int>, drawn: List<Int> }
@@ -112,17 +90,6 @@ pub fn long_run(states: [List<Pick>]) -> List<F64> {
     if change < 1e-13 { return next }
     chances = next
   }
-}
-
-pub fn share(states: [List<Pick>], chances: [F64], clip: Int) -> F64 {
-  var total = 0.0
-  for state, picks in states {
-    for pick in picks {
-      if pick.clip == clip { total += chances[state] * pick.chance() }
-    }
-  }
-
-  total
 }
 
 // At each gap from 0 to `horizon`, the chance that a play is this sound and has that gap after it.

@@ -1,12 +1,15 @@
 import ./fraction { ratio }
-import ./model { SmallBan, SmallClip, SmallWeight }
-import ./parse
-import ./pool { Method }
+import ./model
+import ./pool { Method, Rule }
+import ./samples {
+  Modifiers, OneTo2, OneTo3, OneTo4, OneTo12, OneTo100, SmallClip, SmallPool, SoundLabel,
+  labeled_pool, read_pool,
+}
 
 const plenty = Effort { max_states: 10_000, max_added: 100 }
 
 fn advice(lines: Str, effort: Effort = plenty) -> Fewest {
-  listed = copy parse.parse("pool p\n{lines.replace("; ", "\n")}")[0]
+  listed = read_pool(lines)
   fewest(listed, listed.target else panic("no target"), effort)
 }
 
@@ -106,19 +109,13 @@ fn model_repeats(small: Pool, count: Int, weight: Weight, within: Int) -> F64? {
 }
 
 type Tenths = Int where 0 <= it <= 10
-type Window = Int where 1 <= it <= 4
-type NewWeight = Int where 1 <= it <= 2
 
 test "the advice is what the model finds by trying each number" (
-  first: SmallWeight,
-  more: List<SmallClip>,
-  method: Method,
-  ban: SmallBan,
-  goal: (Tenths, Window, NewWeight),
+  drawn: SmallPool,
+  goal: (Tenths, OneTo4, OneTo2),
 ) {
   (tenths, within, weight) = goal
-  plain = model.small_pool(first, more.first_items(2), method, ban)
-  small = model.worded(plain, each(false, true), each(false, true))
+  small = drawn.cut_to(3).pool(each(Modifiers.all))
   target = Target { limit: ratio(tenths, 10), percent: "", within, weight }
   expected = List
     .filled_by(4, count => model_repeats(small, count, weight, within))
@@ -134,22 +131,16 @@ test "the advice is what the model finds by trying each number" (
 // Pools this small never need 40 recordings, so a search that gets there was never going to end.
 test "it never asks for a higher limit where no number of recordings will do" {
   more = [SmallClip { weight: 1, is_like_previous: each(false, true) }]
-  plain = model.small_pool(each(1, 2), more, each(Method.all), each(0, 1, 2, 3))
-  small = model.worded(plain, each(false, true), each(false, true))
+  chosen = SmallPool { first: each(1, 2), more, method: each(Method.all), ban: each(0, 1, 2, 3) }
+  small = chosen.pool(each(Modifiers.all))
   limit = ratio(each(0, 1), 5)
   target = Target { limit, percent: "", within: each(1, 2, 3), weight: each(1, 2) }
   found = fewest(small, target, Effort { ..plenty, max_added: 40 })
   expect found is not :over_max_added | :over_max_states(_)
 }
 
-test "a dead end with units to spare is never cured by more" (
-  first: SmallWeight,
-  more: List<SmallClip>,
-  method: Method,
-  ban: SmallBan,
-  weight: SmallWeight,
-) {
-  small = model.worded(model.small_pool(first, more, method, ban), each(false, true))
+test "a dead end with units to spare is never cured by more" (drawn: SmallPool, weight: OneTo3) {
+  small = drawn.pool(each(:neither, :by_clip))
   target = Target { limit: ratio(1, 1), percent: "", within: 1, weight }
   if fewest(small, target, plenty) is not :always_stuck { return }
   for count in 0..12 { expect try_adding(small, target, count, plenty) == :dead_end }
@@ -162,7 +153,7 @@ test "a run of dead ends is passed over quickly" {
 
 // The number of recordings in whole sets, and what comes of adding them.
 fn rounded(lines: Str, set_size: SetSize?, effort: Effort = plenty) -> (Int, SetsOutcome)? {
-  listed = copy parse.parse("pool p\n{lines.replace("; ", "\n")}")[0]
+  listed = read_pool(lines)
   target = Target { ..listed.target else panic("no target"), set_size }
   sets = try advise(listed, target, effort).sets
   (sets.count, sets.outcome)
@@ -205,16 +196,9 @@ test "whole sets may go past the short search for 0%" {
     == (5, :meets(ratio(0, 1)))
 }
 
-test "whole sets come to what the model finds" (
-  first: SmallWeight,
-  more: List<SmallClip>,
-  method: Method,
-  ban: SmallBan,
-  goal: (Tenths, Window, NewWeight),
-) {
+test "whole sets come to what the model finds" (drawn: SmallPool, goal: (Tenths, OneTo4, OneTo2)) {
   (tenths, within, weight) = goal
-  plain = model.small_pool(first, more.first_items(1), method, ban)
-  small = model.worded(plain, each(false, true), each(false, true))
+  small = drawn.cut_to(2).pool(each(Modifiers.all))
   size: SetSize = each(2, 3)
   target = Target { limit: ratio(tenths, 10), percent: "", within, weight, set_size: size }
   effort = Effort { max_states: 100_000, max_added: 3 }
@@ -242,50 +226,33 @@ test "whole sets come to what the model finds" (
   expect ratio(billionths, 1_000_000_000).is_at_most(chance.add(ratio(1, 1_000_000_000)))
 }
 
-type Percent = Int where 1 <= it <= 100
 type Added = Int where 0 <= it <= 1000
-type LongWindow = Int where 1 <= it <= 12
-type Percentages = List<(Percent, Bool)> where 1 <= it.size <= 4
-
-// Each clip has a weight, and may be alike to the one before.
-fn heavy_pool(listed: Percentages, rule: pool.Rule) -> Pool {
-  var clips = List<Clip>()
-  for (weight, is_like_previous) in listed {
-    sound = clips.last().map(last => last.sound + Int(not is_like_previous)) else 0
-    clips.push(Clip { name: "", weight, sound })
-  }
-
-  Pool { name: "heavy", clips, rule }
-}
+type Percentages = List<(OneTo100, SoundLabel)> where 1 <= it.size <= 4
 
 // A search's time and memory go by its states, and the largest of these bags has 100,400 copies.
-test "the work of trying a number doesn't grow with the copies in a plain bag" (
-  listed: Percentages,
-  count: Added,
-  weight: Percent,
-  within: LongWindow,
-) {
-  heavy = heavy_pool(listed, pool.Rule { method: each(:bag, :seam) })
-  target = Target { limit: ratio(1, 100), percent: "", within, weight }
-  expect try_adding(heavy, target, count, Effort { ..plenty, max_states: 200 }) is :repeats(_)
+data HeavyTrial { clips: Percentages, count: Added, weight: OneTo100, within: OneTo12 }
+
+fn HeavyTrial.fits(self, rule: Rule, max_states: Int) -> Bool {
+  heavy = labeled_pool(@clips.map(((weight, label)) => (Int(weight), Int(label))), rule)
+  target = Target { limit: ratio(1, 100), percent: "", within: @within, weight: @weight }
+
+  // The first recordings see that the ban always leaves something to play.
+  try_adding(heavy, target, rule.ban + @count, Effort { ..plenty, max_states }) is :repeats(_)
 }
 
-// The first recordings see that the ban always leaves something to play.
+test "the work of trying a number doesn't grow with the copies in a plain bag" (trial: HeavyTrial) {
+  expect trial.fits(Rule { method: each(:bag, :seam) }, max_states: 200)
+}
+
 test "the work of trying a number doesn't grow with the copies under a seam" (
-  listed: Percentages,
-  count: Added,
-  weight: Percent,
-  within: LongWindow,
-  words: (Bool, Bool),
+  trial: HeavyTrial,
+  modifiers: Modifiers,
 ) {
-  rule = pool.Rule { method: :seam, ban: each(1, 2), is_by_clip: words.0, is_soft: words.1 }
-  target = Target { limit: ratio(1, 100), percent: "", within, weight }
-  effort = Effort { ..plenty, max_states: 2000 }
-  expect try_adding(heavy_pool(listed, rule), target, rule.ban + count, effort) is :repeats(_)
+  expect trial.fits(modifiers.rule(:seam, each(1, 2)), max_states: 2000)
 }
 
 test "under a seam, a target is judged by the exact figure, however close it is" {
-  listed = parse.parse("pool p\nclip a weight 3\nclip b weight 2\nclip c\nrule bag seam 1")[0]
+  listed = read_pool("clip a weight 3; clip b weight 2; clip c; rule bag seam 1")
   loose = Target { limit: ratio(1, 1), percent: "", within: 2 }
   :repeats(found) = try_adding(listed, loose, 2, plenty) else panic("no figure")
   figure = found.exactly()

@@ -1,14 +1,10 @@
 import ./exact_model
 import ./memory
-import ./model { SmallBan, SmallClip, SmallWeight }
-import ./pool { Clip, Method, Rule, Weight, max_number }
+import ./model
+import ./pool { Rule, max_number }
+import ./samples { Modifiers, OneTo4, OneTo12, OneTo20, OneTo30, SmallPool, labeled_pool }
 
 const plenty = 100_000
-
-// Clips with one number are alike. The numbers start at 0, and have no holes.
-fn pool_of(listed: [(Weight, Size)], rule: Rule) -> Pool {
-  Pool { name: "p", clips: listed.map(((weight, sound)) => Clip { name: "", weight, sound }), rule }
-}
 
 // Tries every `within` up to one that's past a bag's longest gap.
 fn compare_with_model(small: Pool) {
@@ -17,43 +13,31 @@ fn compare_with_model(small: Pool) {
 
   chances = exact_model.long_run(states)
   far = 2 * small.sound_weights().sum() + 1
-  by_sound = List.filled_by(small.sound_weights().size, sound => {
-    exact_model.gap_chances(small, states, chances, sound, far)
-  })
-
+  by_gap = exact_model.all_gap_chances(small, states, chances, far)
   for within in 1..=far {
-    expected = fraction.total(by_sound.flat_map(by_gap => copy by_gap[..within + 1]))
-    expect find(small, within, plenty).exactly() == expected
+    expect find(small, within, plenty).exactly() == fraction.total(by_gap[..within + 1])
   }
 }
 
-test "a plain bag's repeats are the model's" (first: SmallWeight, more: List<SmallClip>) {
-  compare_with_model(model.small_pool(first, more, each(:bag, :seam), 0))
+test "a plain bag's repeats are the model's" (drawn: SmallPool) {
+  compare_with_model(SmallPool { ..drawn, method: each(:bag, :seam), ban: 0 }.pool())
 }
 
-test "every rule's repeats are the model's" (
-  first: SmallWeight,
-  more: List<SmallClip>,
-  method: Method,
-  ban: SmallBan,
-  words: (Bool, Bool),
-) {
-  compare_with_model(
-    model.worded(model.small_pool(first, more.first_items(3), method, ban), words.0, words.1)
-  )
+test "every rule's repeats are the model's" (drawn: SmallPool, modifiers: Modifiers) {
+  compare_with_model(drawn.cut_to(4).pool(modifiers))
 }
 
 // These are large enough for a middle, and a ban of 3 locks the last few into their orders.
 test "a seam's repeats are the model's, for each ban on pools of four" {
-  clips: List<(Weight, Size)> = [(each(1, 3), 0), (2, 1), (2, 2), (each(1, 2), each(0, 3))]
+  clips = [(each(1, 3), 0), (2, 1), (2, 2), (each(1, 2), each(0, 3))]
   rule = Rule { method: :seam, ban: each(1, 2, 3), is_by_clip: each(false, true) }
-  compare_with_model(pool_of(clips, rule))
+  compare_with_model(labeled_pool(clips, rule))
 }
 
 test "a bag's ban on single copies has the model's repeats" {
-  clips: List<(Weight, Size)> = [(1, 0), (1, 1), (1, 2), (1, 3), (1, each(0, 4))]
+  clips = [(1, 0), (1, 1), (1, 2), (1, 3), (1, each(0, 4))]
   rule = Rule { method: :bag, ban: each(1, 2), is_by_clip: each(false, true), is_soft: true }
-  compare_with_model(pool_of(clips, rule))
+  compare_with_model(labeled_pool(clips, rule))
 }
 
 fn compare_with_whole_report(large: Pool, within: Int) {
@@ -62,36 +46,31 @@ fn compare_with_whole_report(large: Pool, within: Int) {
     == analysis.solve(large, within, plenty).repeats_within(within)
 }
 
-type Copies = Int where 1 <= it <= 20
-type Window = Int where 1 <= it <= 30
-
 test "a heavy plain bag's repeats are those of its whole report" (
-  weights: (Copies, Copies, Copies),
-  within: Window,
+  weights: (OneTo20, OneTo20, OneTo20),
+  within: OneTo30,
 ) {
-  heavy = pool_of([(weights.0, 0), (weights.1, 1), (weights.2, each(1, 2))], Rule { method: :bag })
+  heavy =
+    labeled_pool([(weights.0, 0), (weights.1, 1), (weights.2, each(1, 2))], Rule { method: :bag })
   compare_with_whole_report(heavy, within)
 }
 
-type FewCopies = Int where 1 <= it <= 4
-type Singles = Int where 1 <= it <= 12
-
 test "a large seam's repeats are those of its whole report" (
-  weights: (FewCopies, FewCopies, FewCopies),
-  singles: Singles,
+  weights: (OneTo4, OneTo4, OneTo4),
+  singles: OneTo12,
   is_by_clip: Bool,
-  within: Window,
+  within: OneTo30,
 ) {
-  var clips: List<(Weight, Size)> = [(weights.0, 0), (weights.1, 0), (weights.2, 1), (2, 2)]
+  var clips: List<(Int, Int)> = [(weights.0, 0), (weights.1, 0), (weights.2, 1), (2, 2)]
   for single in 0..singles { clips.push((1, 3 + single)) }
 
-  large = pool_of(clips, Rule { method: :seam, ban: each(1, 2), is_by_clip })
+  large = labeled_pool(clips, Rule { method: :seam, ban: each(1, 2), is_by_clip })
   compare_with_whole_report(large, within)
 }
 
 test "leaps count against the limit on states" {
-  clips: List<(Weight, Size)> = [(2, 0), (3, 1), (4, 2), (1, 3), (1, 4), (1, 5)]
-  uneven = pool_of(clips, Rule { method: :seam, ban: 3 })
+  clips = [(2, 0), (3, 1), (4, 2), (1, 3), (1, 4), (1, 5)]
+  uneven = labeled_pool(clips, Rule { method: :seam, ban: 3 })
   expect has_shuffled_middle(uneven) and shuffles_fit(uneven, 4, 300)
   expect counted(uneven, 4, 300) fails TooManyLeaps {}
   expect counted(uneven, 4, plenty) succeeds
@@ -99,7 +78,7 @@ test "leaps count against the limit on states" {
 }
 
 test "a bag whose shuffles are too large is still solved, if its plays fit the limit" {
-  heavy = pool_of([(5, 0), (1, 1)], Rule { method: :bag })
+  heavy = labeled_pool([(5, 0), (1, 1)], Rule { method: :bag })
   expect not shuffles_fit(heavy, 6, 20)
   expect find(heavy, 6, 20).exactly() == counted(heavy, 6, plenty).exactly()
 }
@@ -107,11 +86,11 @@ test "a bag whose shuffles are too large is still solved, if its plays fit the l
 test "a billion copies are counted, and so is a billion plays, but not both at once" {
   // The light clip and the play after it aren't repeats, unless it ends one bag and starts the
   // next.
-  heavy = pool_of([(max_number, 0), (1, 1)], Rule { method: :bag })
+  heavy = labeled_pool([(max_number, 0), (1, 1)], Rule { method: :bag })
   size = max_number + 1
   expect find(heavy, 1, plenty).exactly()
     == ratio(size - 2, size).add(ratio(2, size).mul(ratio(1, size * size)))
-  expect find(pool_of([(2, 0), (1, 1)], Rule { method: :bag }), max_number, plenty)
+  expect find(labeled_pool([(2, 0), (1, 1)], Rule { method: :bag }), max_number, plenty)
     .exactly()
     .is_one()
   expect not shuffles_fit(heavy, max_number, plenty)
