@@ -9,62 +9,32 @@ import ./samples { Modifiers, OneTo3, SmallClip, SmallPool, file_of }
 const three_clips = "pool wood\nclip a\nclip b\nclip c\n"
 const stuck = "pool tile\nclip a\nclip b\nclip c\nalike a b\nrule bag ban 1\n"
 
+const saved_reports = embed "command/reports/"
+
+// Runs the real main on a simulated machine. Its standard input is these lines.
+pub fn footstep(arguments: Str, lines: Str = "", files: [(Str, [u8])] = []) -> CommandResult {
+  var result = CommandResult {}
+  scenarios.run(main, autostart: false, files: files, () => {
+    result = run_command(arguments, input: file_of(lines))
+  })
+
+  result
+}
+
+// A run that prints just command/reports/NAME.txt.
+pub fn saved(name: Str, exit_code: Int = 0) -> CommandResult {
+  (_, bytes) = saved_reports.first_where(((file, _)) => file == "{name}.txt")
+    else panic("there's no report of that name")
+  CommandResult { exit_code, stdout: bytes.utf8() else panic("the report isn't text") }
+}
+
+// Whether it printed this line, however its words are spaced.
+pub fn prints(run: CommandResult, line: Str) -> Bool {
+  run.stdout.lines().any(printed => printed.words().list().join(" ") == line)
+}
+
 fn with_tool(scene: fn()) {
   scenarios.run(main, autostart: false, files: [("wood", "{three_clips}rule bag\n")], scene)
-}
-
-test "reports shares and gaps, with alike clips as one sound" with scenarios {
-  input = """
-    pool gravel
-      clip heel weight 3
-      clip toe weight 2
-      clip scuff_1
-      clip scuff_2
-      alike scuff_1 scuff_2
-      rule weighted ban 1
-    """
-  expected = """
-    gravel: 4 clips, 3 sounds, weighted picks, no repeat within 1 play
-
-      clip       weight   share  exactly
-      heel            3  37.50%      3/8
-      toe             2  31.25%     5/16
-      scuff_1         1  15.63%     5/32
-      scuff_2         1  15.63%     5/32
-      all clips       7    100%        1
-
-      sound              shortest gap  average   longest  within 3
-      heel                          2     2.67  no limit    84.00%
-      toe                           2     3.20  no limit    70.00%
-      scuff_1 = scuff_2             2     3.20  no limit    70.00%
-
-         gap   plays  this or less
-           1      0%            0%
-           2  51.25%        51.25%  ##########################
-           3  24.00%        75.25%  ############
-      over 3  24.75%
-
-    """
-  with_tool(() => {
-    expect run_command(each("--gaps 3", "--gaps 3 -"), input: input)
-      == CommandResult { stdout: expected }
-  })
-}
-
-test "--exact prints fractions, and the gaps stop at the longest" with scenarios {
-  expected = """
-      gap  plays  this or less
-        1    1/9           1/9  ######
-        2    2/9           1/3  ############
-        3    1/3           2/3  #################
-        4    2/9           8/9  ############
-        5    1/9             1  ######
-
-    """
-  with_tool(() => {
-    expect run_command("wood --exact").stdout.ends_with(expected)
-    expect run_command("wood --exact --gaps 1000000000").stdout.ends_with(expected)
-  })
 }
 
 test "a rule with a dead end is rejected with its sequence" with scenarios {
@@ -322,15 +292,6 @@ test "the printed figures are the model's" (drawn: SmallPool) {
 
   outcome = if total(by_gap).is_at_most(ratio(1, 2)) { "Met" } else { "Missed" }
   expect rows.has("{outcome}: {total(by_gap).exact()} do.")
-}
-
-test "a chance of one in a billion isn't shown as 0% anywhere" with scenarios {
-  input = "pool p\nclip a weight 1000000000\nclip b\nrule weighted\ntarget 0% within 1"
-  with_tool(() => {
-    rows = run_command("", input: input).stdout.lines().map(line => line.words().list().join(" "))
-    expect rows.has("b 1 <0.01% 1/1000000001") and rows.has("b 1 1000000001.00 no limit <0.01%")
-    expect rows.has("over 8 <0.01%") and rows.has("Missed: >99.99% do.")
-  })
 }
 
 test "by clip, alike clips can repeat, and each has its true share" with scenarios {

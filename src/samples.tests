@@ -18,6 +18,14 @@ pub type SoundLabel = Int where 0 <= it < 6
 // Tests write "; " for a line break, so that a pool fits on a line.
 pub fn file_of(lines: Str) -> Text { lines.replace("; ", "\n") }
 
+// Some pools that several tests share. Only `wood` still needs a rule.
+pub const wood = "pool wood; clip a; clip b; clip c"
+pub const stuck_tile = "pool tile; clip a; clip b; clip c; alike a b; rule bag ban 1"
+
+pub const gravel =
+  "pool gravel; clip heel weight 3; clip toe weight 2; clip scuff_1; clip scuff_2; "
+    + "alike scuff_1 scuff_2; rule weighted ban 1"
+
 // The pool that has these lines.
 pub fn read_pool(lines: Str) -> Pool { parse.parse(file_of("pool p; {lines}"))[0] }
 
