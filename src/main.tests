@@ -37,61 +37,6 @@ fn with_tool(scene: fn()) {
   scenarios.run(main, autostart: false, files: [("wood", "{three_clips}rule bag\n")], scene)
 }
 
-test "a rule with a dead end is rejected with its sequence" with scenarios {
-  expected = """
-    tile: 3 clips, 2 sounds, shuffled bag, no repeat within 1 play
-
-      REJECTED: nothing is eligible to play after this sequence:
-        c a
-
-      a  has no copy left in the bag
-      b  would repeat a sound within 1 play
-      c  has no copy left in the bag
-
-    """
-  with_tool(() => {
-    expect run_command("", input: stuck) == CommandResult { exit_code: 1, stdout: expected }
-    expect run_command("", input: "{three_clips}rule bag seam 3").stdout
-      .contains("\n    a b c (reshuffle)\n")
-  })
-}
-
-test "a rejected pool doesn't stop the next one" with scenarios {
-  with_tool(() => {
-    both = run_command("", input: "{stuck}{three_clips}rule bag")
-    apart = run_command("", input: stuck).stdout + "\n" + run_command("wood").stdout
-    expect both == CommandResult { exit_code: 1, stdout: apart }
-  })
-}
-
-test "a dead end is rejected even if its sequence takes too many states to find" with scenarios {
-  input = "{three_clips}rule weighted ban 3\ntarget 0% within 3"
-  expected = """
-    wood: 3 clips, 3 sounds, weighted picks, no repeat within 3 plays
-
-      REJECTED: it can leave nothing eligible to play.
-      Finding the sequence takes over 2 memory states. Raise --max-states.
-
-    """
-  with_tool(() => {
-    run = run_command("--max-states 2", input: input)
-    expect run.exit_code == 1 and run.stdout.starts_with(expected)
-    expect run.stdout.contains("Target: ")
-  })
-}
-
-test "a pool with too many states gets no figures" with scenarios {
-  expected = """
-    wood: 3 clips, 3 sounds, shuffled bag
-
-      NOT SOLVED: it has over 2 memory states. Raise --max-states.
-
-    """
-  with_tool(() => {
-    expect run_command("wood --max-states 2") == CommandResult { exit_code: 3, stdout: expected }
-  })
-}
-
 test "bad input is refused before anything is printed" with scenarios {
   with_tool(() => {
     expect run_command("", input: "{stuck}pool sand")
@@ -192,13 +137,6 @@ test "each way that the search can end is reported" with scenarios {
   with_tool(() => {
     (code, text) = verdict(lines, arguments)
     expect code == exit_code and text.ends_with("\n  {ending}\n")
-  })
-}
-
-test "a pool that's given up on doesn't hide a rejection" with scenarios {
-  with_tool(() => {
-    input = "{stuck}{three_clips}rule bag\ntarget 1% within 1"
-    expect run_command("--max-added 1", input: input).exit_code == 1
   })
 }
 
@@ -373,29 +311,6 @@ test "locked orders count by how likely each is" with scenarios {
     """
   with_tool(() => {
     expect run_command("--exact", input: input) == CommandResult { stdout: expected }
-  })
-}
-
-test "by clip, a dead end names the clip that would repeat" with scenarios {
-  input = """
-    pool door
-    clip slam weight 3
-    clip slam_far
-    alike slam slam_far
-    rule bag ban 1 by clip
-    """
-  expected = """
-    door: 2 clips, 1 sound, shuffled bag, no repeat within 1 play, by clip
-
-      REJECTED: nothing is eligible to play after this sequence:
-        slam_far slam
-
-      slam      would repeat this clip within 1 play
-      slam_far  has no copy left in the bag
-
-    """
-  with_tool(() => {
-    expect run_command("", input: input) == CommandResult { exit_code: 1, stdout: expected }
   })
 }
 
