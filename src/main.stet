@@ -32,7 +32,7 @@ import ./report
 // A target may end with `adding weight W`, `in sets of K` or both in that order. W is the weight of
 // new recordings. With `in sets of K`, the number to add is also rounded up to whole sets of K, and
 // the report says how many plays then repeat. K is at least 2.
-data Options {
+pub data Options {
   file: cli.FileOrDash?,
   gaps: Count = 8,                // list gaps of up to N plays
   exact: Bool,                    // print fractions in place of rounded figures

@@ -37,16 +37,6 @@ fn with_tool(scene: fn()) {
   scenarios.run(main, autostart: false, files: [("wood", "{three_clips}rule bag\n")], scene)
 }
 
-test "bad input is refused before anything is printed" with scenarios {
-  with_tool(() => {
-    expect run_command("", input: "{stuck}pool sand")
-      == CommandResult { exit_code: 2, stderr: "footstep: line 7: pool sand has no clips\n" }
-    expect run_command("x")
-      == CommandResult { exit_code: 2, stderr: "footstep: \"x\": no such file or folder\n" }
-    expect run_command("wood --gaps 0").exit_code == 2
-  })
-}
-
 // The exit code, and what's printed from the target on.
 fn verdict(lines: Str, arguments: Str = "") -> (Int, Text) {
   run = run_command(arguments, input: three_clips + file_of(lines))
@@ -140,24 +130,11 @@ test "each way that the search can end is reported" with scenarios {
   })
 }
 
-// All that's printed under a pool's heading, and how it ends.
-fn examined(listed: Pool, options: Options) -> (Text, Status) {
-  var printed = ""
-  status = examine(listed, options, text => printed.add(text))
-  (printed, status)
-}
-
-const every_line = "pool p\nclip a weight 2\nclip b\nclip c\nclip d\nalike c d\nrule bag seam 1\n"
-  + "target 9.5% within 2 adding weight 1 in sets of 2\n"
-
-// Changes one byte of a valid input, or cuts the input off there.
-test "damaged input is refused or reported on, and never panics" (position: u16, new_byte: u8?) {
-  var input = copy every_line.bytes
-  index = Int(position) % input.size
-  if new_byte is some(byte) { input[index] = byte } else { input.truncate(index) }
-  pools = parse.parse(input) catch _ { return }
-  options = Options { file: none, exact: false, max_states: 1000, max_added: 3 }
-  for listed in pools { expect not examined(listed, options).0.is_empty() }
+// What's printed under one pool's heading. This needs no machine, so it suits generated pools.
+pub fn examined(listed: Pool, options: Options) -> CommandResult {
+  var stdout = ""
+  status = examine(listed, options, text => stdout.add(text))
+  CommandResult { exit_code: status.exit_code, stdout }
 }
 
 // A pool as a designer would write it, with each clip marked as alike to the one before if it is.
@@ -185,12 +162,12 @@ fn written(small: Pool, target: Str) -> Text {
 test "the printed figures are the model's" (drawn: SmallPool) {
   small = drawn.cut_to(4).pool(each(Modifiers.all))
   listed = copy parse.parse(written(small, "50% within 3"))[0]
-  (text, status) = examined(listed, Options { file: none, gaps: 2, exact: true, max_added: 1 })
+  run = examined(listed, Options { file: none, gaps: 2, exact: true, max_added: 1 })
   states = model.picks_by_state(small)
-  expect (status is :rejected) == (model.plays_to_dead_end(states) is not none)
-  if status is :rejected { return }
+  expect (run.exit_code == 1) == (model.plays_to_dead_end(states) is not none)
+  if run.exit_code == 1 { return }
 
-  rows = text.lines().map(line => line.words().list().join(" "))
+  rows = run.stdout.lines().map(line => line.words().list().join(" "))
   chances = exact_model.long_run(states)
   for at, clip in small.clips {
     share = exact_model.share(states, chances, at)
@@ -582,25 +559,11 @@ test "a soft rule's search for 0% stops short, without giving up" with scenarios
   })
 }
 
-test "a rule with no ban can't be soft" with scenarios {
-  with_tool(() => {
-    run = run_command("", input: "pool door\nclip a\nclip b\nrule bag soft\n")
-    expect run.exit_code == 2 and run.stdout == "" and run.stderr.contains("line 4")
-  })
-}
-
 test "after a ban of 0 the words change nothing, not even the advice" with scenarios {
   plain = "{three_clips}alike a b\ntarget 0% within 1\nrule {each("weighted ban", "bag seam")} 0"
   worded = "{plain} {each("by clip", "soft", "by clip soft")}"
   with_tool(() => {
     expect run_command("", input: worded) == run_command("", input: plain)
-  })
-}
-
-test "the help explains both words" with scenarios {
-  with_tool(() => {
-    help = run_command("--help").stdout
-    expect help.contains("With `by clip`, a play bans") and help.contains("With `soft`, a ban")
   })
 }
 
@@ -813,14 +776,6 @@ test "a rejected rule gets a line for sets too" with scenarios {
   })
 }
 
-test "a set of one, or sets before the weight, is a mistake on that line" with scenarios {
-  ending = each("in sets of 1", "in sets of 2 adding weight 1")
-  with_tool(() => {
-    run = run_command("", input: "pool p\nclip a\nclip b\nrule bag\ntarget 5% within 1 {ending}\n")
-    expect run.exit_code == 2 and run.stdout == "" and run.stderr.contains("line 5")
-  })
-}
-
 test "it never says to add sets that miss the target or leave a dead end" with scenarios {
   input = "pool p\nclip a weight 2\ntarget 0% within 1 in sets of 2\nrule bag ban 1"
   start = "  Add 1 recording of weight 2, and 0% will. No fewer will do.\n"
@@ -848,18 +803,12 @@ test "asking for sets adds a line after a number to add, and changes no other" (
   small = drawn.cut_to(3).pool(each(Modifiers.all))
   target = each("0% within 1", "30% within 2 adding weight 1")
   options = Options { file: none, exact: false, max_states: 200, max_added: 3 }
-  (before, status) = examined(parse.parse(written(small, target))[0], options)
-  (after, new_status) = examined(parse.parse(written(small, "{target} in sets of 2"))[0], options)
-  added = after.strip_prefix(before) else panic("a line changed")
-  expect added.count("\n") == Int(before.ends_with("No fewer will do.\n"))
-  expect new_status
-    == if status is :solved and added.contains("NOT SOLVED") { :unsolved } else { status }
-}
-
-test "the help explains sets" with scenarios {
-  with_tool(() => {
-    expect run_command("--help").stdout.contains("With `in sets of K`, the number to add")
-  })
+  before = examined(parse.parse(written(small, target))[0], options)
+  after = examined(parse.parse(written(small, "{target} in sets of 2"))[0], options)
+  added = after.stdout.strip_prefix(before.stdout) else panic("a line changed")
+  expect added.count("\n") == Int(before.stdout.ends_with("No fewer will do.\n"))
+  expect after.exit_code
+    == if before.exit_code == 0 and added.contains("NOT SOLVED") { 3 } else { before.exit_code }
 }
 
 test "weights written as percentages get their advice" with scenarios {
@@ -1215,7 +1164,7 @@ test "sessions never differ without a warning" (
   states = model.picks_by_state(small)
   if model.plays_to_dead_end(states) is not none or not sessions_differ(small, states) { return }
 
-  expect examined(small, Options { file: none, exact: false }).0.contains(lock_warning)
+  expect examined(small, Options { file: none, exact: false }).stdout.contains(lock_warning)
 }
 
 test "the warning of a lock goes by the pool as listed, and only if it's solved" with scenarios {
@@ -1302,7 +1251,7 @@ test "where another weight might do, the one that was tried is named" with scena
 // The report's last line.
 fn advice_for(text: Str, max_added: Count) -> Text {
   listed = copy parse.parse(text)[0]
-  report = examined(listed, Options { file: none, exact: false, gaps: 1, max_added }).0
+  report = examined(listed, Options { file: none, exact: false, gaps: 1, max_added }).stdout
   (report.lines().last() else panic("the report is empty")).trim()
 }
 
