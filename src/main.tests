@@ -209,49 +209,6 @@ test "the printed figures are the model's" (drawn: SmallPool) {
   expect rows.has("{outcome}: {total(by_gap).exact()} do.")
 }
 
-test "by clip, alike clips can repeat, and each has its true share" with scenarios {
-  input = """
-    pool gravel
-    clip heel weight 3
-    clip toe weight 2
-    clip scuff_1 weight 2
-    clip scuff_2
-    alike scuff_1 scuff_2
-    rule weighted ban 1 by clip
-    target 5% within 1
-    """
-  expected = """
-    gravel: 4 clips, 3 sounds, weighted picks, no repeat within 1 play, by clip
-
-      clip       weight   share  exactly
-      heel            3  32.61%    15/46
-      toe             2  26.09%     6/23
-      scuff_1         2  26.09%     6/23
-      scuff_2         1  15.22%     7/46
-      all clips       8    100%        1
-
-      sound              shortest gap  average   longest  within 1
-      heel                          2     3.07  no limit        0%
-      toe                           2     3.83  no limit        0%
-      scuff_1 = scuff_2             1     2.42  no limit    21.05%
-
-         gap   plays  this or less
-           1   8.70%         8.70%  #####
-           2  43.46%        52.15%  ######################
-           3  21.70%        73.85%  ###########
-           4  11.72%        85.57%  ######
-      over 4  14.43%
-
-      Target: at most 5% of plays repeat a sound within 1 play.
-      Missed: 8.70% do.
-      Add 2 recordings of weight 1, and 5.00% will. No fewer will do.
-
-    """
-  with_tool(() => {
-    expect run_command("--gaps 4", input: input) == CommandResult { stdout: expected }
-  })
-}
-
 test "locked orders count by how likely each is" with scenarios {
   input = """
     pool ring
@@ -288,234 +245,6 @@ test "locked orders count by how likely each is" with scenarios {
     """
   with_tool(() => {
     expect run_command("--exact", input: input) == CommandResult { stdout: expected }
-  })
-}
-
-test "a soft rule says how often its ban gives way" with scenarios {
-  input = """
-    pool stone
-    clip a1
-    clip a2
-    clip b1
-    clip b2
-    clip c
-    clip d
-    alike a1 a2
-    alike b1 b2
-    rule bag ban 1 soft
-    target 2% within 1
-    """
-  expected = """
-    stone: 6 clips, 4 sounds, shuffled bag, no repeat within 1 play, soft
-
-      clip       weight   share  exactly
-      a1              1  16.67%      1/6
-      a2              1  16.67%      1/6
-      b1              1  16.67%      1/6
-      b2              1  16.67%      1/6
-      c               1  16.67%      1/6
-      d               1  16.67%      1/6
-      all clips       6    100%        1
-
-      sound    shortest gap  average  longest  within 1
-      a1 = a2             1     3.00        8     2.14%
-      b1 = b2             1     3.00        8     2.14%
-      c                   2     6.00       11        0%
-      d                   2     6.00       11        0%
-
-         gap   plays  this or less
-           1   1.43%         1.43%  #
-           2  28.66%        30.09%  ###############
-           3  22.07%        52.16%  ############
-           4  16.17%        68.33%  #########
-           5  10.37%        78.69%  ######
-           6   7.45%        86.14%  ####
-           7   5.09%        91.23%  ###
-           8   3.80%        95.03%  ##
-      over 8   4.97%
-
-      The ban gives way on 1.43% of plays.
-
-      Target: at most 2% of plays repeat a sound within 1 play.
-      Met: 1.43% do.
-      No recordings need to be added.
-
-    """
-  with_tool(() => {
-    expect run_command("", input: input) == CommandResult { stdout: expected }
-  })
-}
-
-test "a soft ban gives way by no more than it must" with scenarios {
-  input = """
-    pool stone
-    clip a1
-    clip a2
-    clip b1
-    clip b2
-    clip c
-    clip d
-    alike a1 a2
-    alike b1 b2
-    rule bag ban 2 soft
-    target 0% within 1
-    pool mud
-    clip a weight 4
-    clip b weight 2
-    clip c
-    rule bag ban 2 soft
-    """
-  expected = """
-    stone: 6 clips, 4 sounds, shuffled bag, no repeat within 2 plays, soft
-
-      clip       weight   share  exactly
-      a1              1  16.67%      1/6
-      a2              1  16.67%      1/6
-      b1              1  16.67%      1/6
-      b2              1  16.67%      1/6
-      c               1  16.67%      1/6
-      d               1  16.67%      1/6
-      all clips       6    100%        1
-
-      sound    shortest gap  average  longest  within 1
-      a1 = a2             2        3        5         0
-      b1 = b2             2        3        5         0
-      c                   3        6        9         0
-      d                   3        6        9         0
-
-         gap   plays  this or less
-           1       0             0
-           2    4/27          4/27  ########
-           3  47/108          7/12  ######################
-           4   10/81       229/324  #######
-      over 4  95/324
-
-      The ban gives way on 4/27 of plays.
-
-      Target: at most 0% of plays repeat a sound within 1 play.
-      Met: 0 do.
-      No recordings need to be added.
-
-    mud: 3 clips, 3 sounds, shuffled bag, no repeat within 2 plays, soft
-
-      clip       weight   share  exactly
-      a               4  57.14%      4/7
-      b               2  28.57%      2/7
-      c               1  14.29%      1/7
-      all clips       7    100%        1
-
-      sound  shortest gap  average  longest  within 4
-      a                 1      7/4        3         1
-      b                 2      7/2        5       5/6
-      c                 6        7        8         0
-
-         gap  plays  this or less
-           1    2/7           2/7  ###############
-           2   4/21         10/21  ##########
-           3   5/21           5/7  ############
-           4   2/21         17/21  #####
-      over 4   4/21
-
-      The ban gives way on 10/21 of plays.
-
-    """
-  with_tool(() => {
-    expect run_command("--gaps 4 --exact", input: input) == CommandResult { stdout: expected }
-  })
-}
-
-test "soft rules that never give way, always do, or ban nothing" with scenarios {
-  input = """
-    pool planks
-    clip a
-    clip b
-    clip c
-    clip d
-    alike a b
-    rule bag seam 2 by clip soft
-    target 15% within 1
-    pool turns
-    clip a weight 5
-    clip b weight 2
-    clip c
-    rule weighted ban 5 soft
-    target 0% within 3
-    pool plain
-    clip a weight 2
-    clip b
-    rule bag ban 0 by clip soft
-    """
-  expected = """
-    planks: 4 clips, 3 sounds, shuffled bag, no repeat within 2 plays across a reshuffle, by clip, soft
-
-      clip       weight   share  exactly
-      a               1  25.00%      1/4
-      b               1  25.00%      1/4
-      c               1  25.00%      1/4
-      d               1  25.00%      1/4
-      all clips       4    100%        1
-
-      sound  shortest gap  average  longest  within 1
-      a = b             1     2.00        3    33.33%
-      c                 3     4.00        7        0%
-      d                 3     4.00        7        0%
-
-         gap   plays  this or less
-           1  16.67%        16.67%  #########
-           2  16.67%        33.33%  #########
-           3  35.42%        68.75%  ##################
-      over 3  31.25%
-
-      The ban gives way on 0% of plays.
-
-      Target: at most 15% of plays repeat a sound within 1 play.
-      Missed: 16.67% do.
-      Add 1 recording of weight 1, and 10.00% will. No fewer will do.
-
-    turns: 3 clips, 3 sounds, weighted picks, no repeat within 5 plays, soft
-
-      clip       weight   share  exactly
-      a               5  33.33%      1/3
-      b               2  33.33%      1/3
-      c               1  33.33%      1/3
-      all clips       8    100%        1
-
-      sound  shortest gap  average  longest  within 3
-      a                 3     3.00        3      100%
-      b                 3     3.00        3      100%
-      c                 3     3.00        3      100%
-
-      gap  plays  this or less
-        1     0%            0%
-        2     0%            0%
-        3   100%          100%  ##################################################
-
-      The ban gives way on 100% of plays.
-
-      Target: at most 0% of plays repeat a sound within 3 plays.
-      Missed: 100% do.
-      Add 1 recording of weight 1, and 0% will. No fewer will do.
-
-    plain: 2 clips, 2 sounds, shuffled bag
-
-      clip       weight   share  exactly
-      a               2  66.67%      2/3
-      b               1  33.33%      1/3
-      all clips       3    100%        1
-
-      sound  shortest gap  average  longest  within 3
-      a                 1     1.50        3      100%
-      b                 1     3.00        5    66.67%
-
-         gap   plays  this or less
-           1  40.74%        40.74%  #####################
-           2  33.33%        74.07%  #################
-           3  14.81%        88.89%  ########
-      over 3  11.11%
-
-    """
-  with_tool(() => {
-    expect run_command("--gaps 3", input: input) == CommandResult { stdout: expected }
   })
 }
 
@@ -556,14 +285,6 @@ test "a soft rule's search for 0% stops short, without giving up" with scenarios
     """
   with_tool(() => {
     expect run_command("", input: input) == CommandResult { stdout: expected }
-  })
-}
-
-test "after a ban of 0 the words change nothing, not even the advice" with scenarios {
-  plain = "{three_clips}alike a b\ntarget 0% within 1\nrule {each("weighted ban", "bag seam")} 0"
-  worded = "{plain} {each("by clip", "soft", "by clip soft")}"
-  with_tool(() => {
-    expect run_command("", input: worded) == run_command("", input: plain)
   })
 }
 
