@@ -33,6 +33,10 @@ pub fn prints(run: CommandResult, line: Str) -> Bool {
   run.stdout.lines().any(printed => printed.words().list().join(" ") == line)
 }
 
+pub fn ends_with_line(run: CommandResult, line: Str) -> Bool {
+  run.stdout.ends_with("\n  {line}\n")
+}
+
 fn with_tool(scene: fn()) {
   scenarios.run(main, autostart: false, files: [("wood", "{three_clips}rule bag\n")], scene)
 }
@@ -43,93 +47,6 @@ fn verdict(lines: Str, arguments: Str = "") -> (Int, Text) {
   (run.exit_code, run.stdout.cut_text("  Target: ").1 else "")
 }
 
-test "a target is met, or says how many recordings to add" with scenarios {
-  with_tool(() => {
-    goal = "of plays repeat a sound within 1 play.\n"
-    expect verdict("rule bag; target 12% within 1")
-      == (0, "at most 12% {goal}  Met: 11.11% do.\n  No recordings need to be added.\n")
-    expect verdict("rule bag; target 4% within 1", "--exact")
-      == (
-        0,
-        "at most 4% {goal}  Missed: 1/9 do.\n"
-          + "  Add 2 recordings of weight 1, and 1/25 will. No fewer will do.\n",
-      )
-  })
-}
-
-// Each case has a pool's last lines, the arguments, the exit code and the report's last line.
-const endings: List<(Text, Text, Int, Text)> = [
-  ("rule bag; target 100% within 20", "--gaps 1", 0, "No recordings need to be added."),
-  (
-    "rule bag ban 3; target 0% within 3",
-    "",
-    1,
-    "Add 1 recording of weight 1, and 0% will. No fewer will do.",
-  ),
-  (
-    "rule bag; target 0% within 2",
-    "",
-    0,
-    "No number of recordings meets it. 0% needs a ban of 2 plays. Try `weighted ban 2`.",
-  ),
-  (
-    "alike a b; rule bag ban 1; target 9% within 2",
-    "",
-    1,
-    "No number of recordings of weight 1 meets it, as they leave `bag ban` a dead end. Try `bag seam 1`.",
-  ),
-  (
-    "alike a b; rule bag seam 1; target 0% within 1",
-    "--max-added 20",
-    0,
-    "No number of recordings of weight 1 meets it, as `bag seam` can play two copies of a sound in a row. Try `weighted ban 1`.",
-  ),
-  (
-    "alike a b; rule bag ban 2; target 0% within 2",
-    "",
-    1,
-    "No number of recordings of weight 1 meets it, as they leave `bag ban` a dead end. Try `weighted ban 2`.",
-  ),
-  (
-    "alike a b; rule weighted ban 2 by clip; target 0% within 1",
-    "",
-    0,
-    "Up to 3 recordings of weight 1 won't do. Try `weighted ban 1`.",
-  ),
-  (
-    "clip d weight 2; rule bag ban 1 by clip; target 0% within 2 adding weight 3",
-    "",
-    1,
-    "Up to 2 recordings of weight 3 won't do. Try `weighted ban 2`.",
-  ),
-  (
-    "rule bag; target 1% within 1",
-    "--max-added 6",
-    3,
-    "NOT SOLVED: up to 6 recordings of weight 1 won't do. Raise --max-added.",
-  ),
-  (
-    "rule bag; target 1% within 1",
-    "--max-states 9",
-    0,
-    "Add 7 recordings of weight 1, and 1.00% will. No fewer will do.",
-  ),
-  (
-    "alike a b; rule bag ban 1 soft; target 1% within 1",
-    "--max-states 30",
-    3,
-    "NOT SOLVED: it needs at least 3 recordings of weight 1, and that many make over 30 memory states. Raise --max-states.",
-  ),
-]
-
-test "each way that the search can end is reported" with scenarios {
-  (lines, arguments, exit_code, ending) = endings[each(0..endings.size)]
-  with_tool(() => {
-    (code, text) = verdict(lines, arguments)
-    expect code == exit_code and text.ends_with("\n  {ending}\n")
-  })
-}
-
 // What's printed under one pool's heading. This needs no machine, so it suits generated pools.
 pub fn examined(listed: Pool, options: Options) -> CommandResult {
   var stdout = ""
@@ -138,7 +55,7 @@ pub fn examined(listed: Pool, options: Options) -> CommandResult {
 }
 
 // A pool as a designer would write it, with each clip marked as alike to the one before if it is.
-fn written(small: Pool, target: Str) -> Text {
+pub fn written(small: Pool, target: Str) -> Text {
   var text = "pool {small.name}\ntarget {target}\n"
   for at, clip in small.clips {
     text.add("clip {clip.name} weight {clip.weight}\n")
@@ -245,46 +162,6 @@ test "locked orders count by how likely each is" with scenarios {
     """
   with_tool(() => {
     expect run_command("--exact", input: input) == CommandResult { stdout: expected }
-  })
-}
-
-test "a soft rule's search for 0% stops short, without giving up" with scenarios {
-  input = """
-    pool puddle
-    clip splash
-    clip drip_1
-    clip drip_2
-    alike drip_1 drip_2
-    rule bag ban 1 soft
-    target 0% within 1
-    """
-  expected = """
-    puddle: 3 clips, 2 sounds, shuffled bag, no repeat within 1 play, soft
-
-      clip       weight   share  exactly
-      splash          1  33.33%      1/3
-      drip_1          1  33.33%      1/3
-      drip_2          1  33.33%      1/3
-      all clips       3    100%        1
-
-      sound            shortest gap  average  longest  within 1
-      splash                      3     3.00        3        0%
-      drip_1 = drip_2             1     1.50        2    50.00%
-
-      gap   plays  this or less
-        1  33.33%        33.33%  #################
-        2  33.33%        66.67%  #################
-        3  33.33%          100%  #################
-
-      The ban gives way on 33.33% of plays.
-
-      Target: at most 0% of plays repeat a sound within 1 play.
-      Missed: 33.33% do.
-      Up to 2 recordings of weight 1 won't do. Try `weighted ban 1`.
-
-    """
-  with_tool(() => {
-    expect run_command("", input: input) == CommandResult { stdout: expected }
   })
 }
 
@@ -532,48 +409,6 @@ test "asking for sets adds a line after a number to add, and changes no other" (
     == if before.exit_code == 0 and added.contains("NOT SOLVED") { 3 } else { before.exit_code }
 }
 
-test "weights written as percentages get their advice" with scenarios {
-  input = """
-    pool boots
-    clip a weight 100
-    clip b weight 100
-    clip c weight 100
-    clip d weight 100
-    rule bag
-    target 5% within 2
-    """
-  expected = """
-    boots: 4 clips, 4 sounds, shuffled bag
-
-      clip       weight   share  exactly
-      a             100  25.00%      1/4
-      b             100  25.00%      1/4
-      c             100  25.00%      1/4
-      d             100  25.00%      1/4
-      all clips     400    100%        1
-
-      sound  shortest gap  average  longest  within 2
-      a                 1     4.00      601    43.52%
-      b                 1     4.00      601    43.52%
-      c                 1     4.00      601    43.52%
-      d                 1     4.00      601    43.52%
-
-         gap   plays  this or less
-           1  24.81%        24.81%  #############
-           2  18.70%        43.52%  ##########
-           3  14.09%        57.60%  ########
-      over 3  42.40%
-
-      Target: at most 5% of plays repeat a sound within 2 plays.
-      Missed: 43.52% do.
-      Add 36 recordings of weight 100, and 4.89% will. No fewer will do.
-
-    """
-  with_tool(() => {
-    expect run_command("--gaps 3", input: input) == CommandResult { stdout: expected }
-  })
-}
-
 test "uneven percentages get their advice, in sets too" with scenarios {
   input = """
     pool leaves
@@ -611,67 +446,6 @@ test "uneven percentages get their advice, in sets too" with scenarios {
     """
   with_tool(() => {
     expect run_command("--gaps 3", input: input) == CommandResult { stdout: expected }
-  })
-}
-
-test "a short seam gets its advice" with scenarios {
-  input = """
-    pool gravel
-    clip a weight 3
-    clip b weight 3
-    clip c weight 3
-    clip d weight 2
-    clip e weight 2
-    clip f weight 2
-    clip g weight 2
-    clip h
-    clip i
-    clip j
-    alike a b
-    alike d e
-    rule bag seam 3
-    target 5% within 4
-    """
-  expected = """
-    gravel: 10 clips, 8 sounds, shuffled bag, no repeat within 3 plays across a reshuffle
-
-      clip       weight   share  exactly
-      a               3  15.00%     3/20
-      b               3  15.00%     3/20
-      c               3  15.00%     3/20
-      d               2  10.00%     1/10
-      e               2  10.00%     1/10
-      f               2  10.00%     1/10
-      g               2  10.00%     1/10
-      h               1   5.00%     1/20
-      i               1   5.00%     1/20
-      j               1   5.00%     1/20
-      all clips      20    100%        1
-
-      sound  shortest gap  average  longest  within 4
-      a = b             1     3.33       29    73.81%
-      c                 1     6.67       35    37.79%
-      d = e             1     5.00       33    52.23%
-      f                 1    10.00       37    20.85%
-      g                 1    10.00       37    20.85%
-      h                 4    20.00       39     1.45%
-      i                 4    20.00       39     1.45%
-      j                 4    20.00       39     1.45%
-
-         gap   plays  this or less
-           1  13.86%        13.86%  #######
-           2  10.56%        24.42%  ######
-           3   8.11%        32.53%  #####
-           4  10.11%        42.64%  ######
-      over 4  57.36%
-
-      Target: at most 5% of plays repeat a sound within 4 plays.
-      Missed: 42.64% do.
-      Add 43 recordings of weight 1, and 4.98% will. No fewer will do.
-
-    """
-  with_tool(() => {
-    expect run_command("--gaps 4", input: input) == CommandResult { stdout: expected }
   })
 }
 
@@ -899,225 +673,4 @@ test "the warning of a lock goes by the pool as listed, and only if it's solved"
     run = run_command(arguments, input: "{three_clips}alike a b\n{file_of(lines)}")
     expect run.exit_code != 2 and run.stdout.contains(lock_warning) == is_warned
   })
-}
-
-test "where another weight might do, the one that was tried is named" with scenarios {
-  input = """
-    pool pairs
-    clip a
-    clip b
-    clip c
-    clip d
-    alike a b
-    alike c d
-    rule bag ban 2
-    target 0% within 2
-    pool pairs_2
-    clip a
-    clip b
-    clip c
-    clip d
-    alike a b
-    alike c d
-    rule bag ban 2
-    target 0% within 2 adding weight 2
-    pool drip
-    clip a
-    rule bag seam 1
-    target 0% within 1 adding weight 2
-    """
-  expected = """
-    pairs: 4 clips, 2 sounds, shuffled bag, no repeat within 2 plays
-
-      REJECTED: nothing is eligible to play after this sequence:
-        a c
-
-      a  has no copy left in the bag
-      b  would repeat a sound within 2 plays
-      c  has no copy left in the bag
-      d  would repeat a sound within 2 plays
-
-      Target: at most 0% of plays repeat a sound within 2 plays.
-      No number of recordings of weight 1 meets it, as they leave `bag ban` a dead end. Try `weighted ban 2`.
-
-    pairs_2: 4 clips, 2 sounds, shuffled bag, no repeat within 2 plays
-
-      REJECTED: nothing is eligible to play after this sequence:
-        a c
-
-      a  has no copy left in the bag
-      b  would repeat a sound within 2 plays
-      c  has no copy left in the bag
-      d  would repeat a sound within 2 plays
-
-      Target: at most 0% of plays repeat a sound within 2 plays.
-      Add 1 recording of weight 2, and 0% will. No fewer will do.
-
-    drip: 1 clip, 1 sound, shuffled bag, no repeat within 1 play across a reshuffle
-
-      REJECTED: nothing is eligible to play after this sequence:
-        a (reshuffle)
-
-      a  would repeat a sound within 1 play
-
-      Target: at most 0% of plays repeat a sound within 1 play.
-      No number of recordings of weight 2 meets it, as `bag seam` can play two copies of a sound in a row. Try `weighted ban 1`.
-
-    """
-  with_tool(() => {
-    expect run_command("", input: input) == CommandResult { exit_code: 1, stdout: expected }
-  })
-}
-
-// The report's last line.
-fn advice_for(text: Str, max_added: Count) -> Text {
-  listed = copy parse.parse(text)[0]
-  report = examined(listed, Options { file: none, exact: false, gaps: 1, max_added }).stdout
-  (report.lines().last() else panic("the report is empty")).trim()
-}
-
-test "no number of recordings meets the target, of any weight that I'm told so of" (
-  drawn: SmallPool,
-  within: OneTo3,
-) {
-  small = drawn.cut_to(3).pool(each(:neither, :by_clip))
-  target = "{each(0, 20)}% within {within} adding weight"
-  said = advice_for(written(small, "{target} {each(1, 2)}"), 5)
-  if not said.starts_with("No number of recordings") { return }
-
-  for weight in 1..=3 {
-    is_covered = said.contains(" of weight {weight} ") or not said.contains(" of weight ")
-    if is_covered {
-      expect not advice_for(written(small, "{target} {weight}"), 5).starts_with("Add")
-    }
-  }
-}
-
-test "a seam is suggested with the rule's own number and `by clip`" with scenarios {
-  input = """
-    pool door
-    clip a weight 2
-    clip b
-    clip c
-    rule bag ban 1
-    target 5% within 1
-    pool gate
-    clip a weight 3
-    clip b weight 2
-    clip c weight 2
-    clip d weight 2
-    alike b c
-    rule bag ban 2 by clip
-    target 10% within 3
-    """
-  expected = """
-    door: 3 clips, 3 sounds, shuffled bag, no repeat within 1 play
-
-      REJECTED: nothing is eligible to play after this sequence:
-        b c a
-
-      a  would repeat a sound within 1 play
-      b  has no copy left in the bag
-      c  has no copy left in the bag
-
-      Target: at most 5% of plays repeat a sound within 1 play.
-      No number of recordings of weight 1 meets it, as they leave `bag ban` a dead end. Try `bag seam 1`.
-
-    gate: 4 clips, 3 sounds, shuffled bag, no repeat within 2 plays, by clip
-
-      REJECTED: nothing is eligible to play after this sequence:
-        b c a b c a d
-
-      a  would repeat this clip within 2 plays
-      b  has no copy left in the bag
-      c  has no copy left in the bag
-      d  would repeat this clip within 2 plays
-
-      Target: at most 10% of plays repeat a sound within 3 plays.
-      No number of recordings of weight 2 meets it, as they leave `bag ban` a dead end. Try `bag seam 2 by clip`.
-
-    """
-  with_tool(() => {
-    expect run_command("", input: input) == CommandResult { exit_code: 1, stdout: expected }
-  })
-}
-
-test "a ban that's too short for 0% gets a rule that will do" with scenarios {
-  input = """
-    pool door
-    clip a weight 2
-    clip b
-    clip c
-    rule bag
-    target 0% within 1
-    pool latch
-    clip a weight 2
-    clip b
-    clip c
-    rule weighted ban 1
-    target 0% within 3
-    """
-  expected = """
-    door: 3 clips, 3 sounds, shuffled bag
-
-      clip       weight   share  exactly
-      a               2  50.00%      1/2
-      b               1  25.00%      1/4
-      c               1  25.00%      1/4
-      all clips       4    100%        1
-
-      sound  shortest gap  average  longest  within 1
-      a                 1     2.00        5    37.50%
-      b                 1     4.00        7     6.25%
-      c                 1     4.00        7     6.25%
-
-         gap   plays  this or less
-           1  21.88%        21.88%  ###########
-           2  22.92%        44.79%  ############
-      over 2  55.21%
-
-      Target: at most 0% of plays repeat a sound within 1 play.
-      Missed: 21.88% do.
-      No number of recordings meets it. 0% needs a ban of 1 play. Try `weighted ban 1`.
-
-    latch: 3 clips, 3 sounds, weighted picks, no repeat within 1 play
-
-      clip       weight   share  exactly
-      a               2  40.00%      2/5
-      b               1  30.00%     3/10
-      c               1  30.00%     3/10
-      all clips       4    100%        1
-
-      sound  shortest gap  average   longest  within 3
-      a                 2     2.50  no limit    88.89%
-      b                 2     3.33  no limit    66.67%
-      c                 2     3.33  no limit    66.67%
-
-         gap   plays  this or less
-           1      0%            0%
-           2  53.33%        53.33%  ###########################
-      over 2  46.67%
-
-      Target: at most 0% of plays repeat a sound within 3 plays.
-      Missed: 75.56% do.
-      No number of recordings meets it. 0% needs a ban of 3 plays. Try `weighted ban 3`.
-
-    """
-  with_tool(() => {
-    expect run_command("--gaps 2", input: input) == CommandResult { stdout: expected }
-  })
-}
-
-test "where recordings won't do, a rule is suggested that's accepted and can meet the target" (
-  drawn: SmallPool,
-  within: OneTo3,
-) {
-  small = drawn.cut_to(3).pool(each(Modifiers.all))
-  text = written(small, "{each(0, 20)}% within {within} adding weight {each(1, 2)}")
-  said = advice_for(text, 5)
-  if not said.starts_with("No number") and not said.starts_with("Up to") { return }
-
-  suggested = said.cut_text("Try `").1?.strip_suffix("`.") else panic("no rule is suggested")
-  cured = advice_for("{text.cut_text("rule ").0}rule {suggested}", 100)
-  expect cured.starts_with("Add ") or cured == "No recordings need to be added."
 }
