@@ -4,6 +4,7 @@ import ./exact_model
 import ./fraction { ratio, total }
 import ./model
 import ./pool { Method }
+import ./command/locks { lock_warning }
 import ./samples { Modifiers, OneTo3, SmallClip, SmallPool, file_of }
 
 const three_clips = "pool wood\nclip a\nclip b\nclip c\n"
@@ -120,242 +121,12 @@ test "the printed figures are the model's" (drawn: SmallPool) {
   expect rows.has("{outcome}: {total(by_gap).exact()} do.")
 }
 
-test "locked orders count by how likely each is" with scenarios {
-  input = """
-    pool ring
-    clip a weight 3
-    clip b
-    clip c weight 2
-    clip d
-    alike a b
-    rule weighted ban 3 by clip
-    """
-  expected = """
-    ring: 4 clips, 3 sounds, weighted picks, no repeat within 3 plays, by clip
-
-      clip       weight   share  exactly
-      a               3  25.00%      1/4
-      b               1  25.00%      1/4
-      c               2  25.00%      1/4
-      d               1  25.00%      1/4
-      all clips       7    100%        1
-
-      sound  shortest gap  average  longest  within 8
-      a = b             1        2        3         1
-      c                 4        4        4         1
-      d                 4        4        4         1
-
-      gap  plays  this or less
-        1  13/80         13/80  #########
-        2   7/40         27/80  #########
-        3  13/80           1/2  #########
-        4    1/2             1  #########################
-
-      A ban this long can lock the order. These are averages, and one session may do worse.
-
-    """
-  with_tool(() => {
-    expect run_command("--exact", input: input) == CommandResult { stdout: expected }
-  })
-}
-
-test "a ban that can lock the order says so, with or without a target" with scenarios {
-  input = """
-    pool ring
-    clip a
-    clip b
-    clip c
-    clip d
-    alike a b
-    rule weighted ban 3 by clip
-    target 20% within 1
-    pool round
-    clip a
-    clip b
-    clip c
-    clip d
-    alike a b
-    rule bag ban 4 by clip soft
-    """
-  expected = """
-    ring: 4 clips, 3 sounds, weighted picks, no repeat within 3 plays, by clip
-
-      clip       weight   share  exactly
-      a               1  25.00%      1/4
-      b               1  25.00%      1/4
-      c               1  25.00%      1/4
-      d               1  25.00%      1/4
-      all clips       4    100%        1
-
-      sound  shortest gap  average  longest  within 1
-      a = b             1     2.00        3    33.33%
-      c                 4     4.00        4        0%
-      d                 4     4.00        4        0%
-
-      gap   plays  this or less
-        1  16.67%        16.67%  #########
-        2  16.67%        33.33%  #########
-        3  16.67%        50.00%  #########
-        4  50.00%          100%  #########################
-
-      A ban this long can lock the order. These are averages, and one session may do worse.
-
-      Target: at most 20% of plays repeat a sound within 1 play.
-      Met: 16.67% do.
-      No recordings need to be added.
-
-    round: 4 clips, 3 sounds, shuffled bag, no repeat within 4 plays, by clip, soft
-
-      clip       weight   share  exactly
-      a               1  25.00%      1/4
-      b               1  25.00%      1/4
-      c               1  25.00%      1/4
-      d               1  25.00%      1/4
-      all clips       4    100%        1
-
-      sound  shortest gap  average  longest  within 4
-      a = b             1     2.00        3      100%
-      c                 4     4.00        4      100%
-      d                 4     4.00        4      100%
-
-      gap   plays  this or less
-        1  16.67%        16.67%  #########
-        2  16.67%        33.33%  #########
-        3  16.67%        50.00%  #########
-        4  50.00%          100%  #########################
-
-      The ban gives way on 100% of plays.
-
-      A ban this long can lock the order. These are averages, and one session may do worse.
-
-    """
-  with_tool(() => {
-    expect run_command("--gaps 4", input: input) == CommandResult { stdout: expected }
-  })
-}
-
-test "nothing is said of a lock with a shorter ban, no alike clips, three clips or a ban by sound"
-    with scenarios {
-  input = """
-    pool shorter
-    clip a
-    clip b
-    clip c
-    clip d
-    alike a b
-    rule weighted ban 2 by clip
-    pool unlike
-    clip a
-    clip b
-    clip c
-    clip d
-    rule weighted ban 3 by clip
-    pool three
-    clip a
-    clip b
-    clip c
-    alike a b
-    rule weighted ban 2 by clip
-    pool by_sound
-    clip a
-    clip b
-    clip c
-    clip d
-    alike a b
-    rule weighted ban 3 soft
-    """
-  expected = """
-    shorter: 4 clips, 3 sounds, weighted picks, no repeat within 2 plays, by clip
-
-      clip       weight   share  exactly
-      a               1  25.00%      1/4
-      b               1  25.00%      1/4
-      c               1  25.00%      1/4
-      d               1  25.00%      1/4
-      all clips       4    100%        1
-
-      sound  shortest gap  average   longest  within 2
-      a = b             1     2.00         3    66.67%
-      c                 3     4.00  no limit        0%
-      d                 3     4.00  no limit        0%
-
-         gap   plays  this or less
-           1  16.67%        16.67%  #########
-           2  16.67%        33.33%  #########
-      over 2  66.67%
-
-    unlike: 4 clips, 4 sounds, weighted picks, no repeat within 3 plays, by clip
-
-      clip       weight   share  exactly
-      a               1  25.00%      1/4
-      b               1  25.00%      1/4
-      c               1  25.00%      1/4
-      d               1  25.00%      1/4
-      all clips       4    100%        1
-
-      sound  shortest gap  average  longest  within 2
-      a                 4     4.00        4        0%
-      b                 4     4.00        4        0%
-      c                 4     4.00        4        0%
-      d                 4     4.00        4        0%
-
-         gap  plays  this or less
-           1     0%            0%
-           2     0%            0%
-      over 2   100%
-
-    three: 3 clips, 2 sounds, weighted picks, no repeat within 2 plays, by clip
-
-      clip       weight   share  exactly
-      a               1  33.33%      1/3
-      b               1  33.33%      1/3
-      c               1  33.33%      1/3
-      all clips       3    100%        1
-
-      sound  shortest gap  average  longest  within 2
-      a = b             1     1.50        2      100%
-      c                 3     3.00        3        0%
-
-         gap   plays  this or less
-           1  33.33%        33.33%  #################
-           2  33.33%        66.67%  #################
-      over 2  33.33%
-
-    by_sound: 4 clips, 3 sounds, weighted picks, no repeat within 3 plays, soft
-
-      clip       weight   share  exactly
-      a               1  16.67%      1/6
-      b               1  16.67%      1/6
-      c               1  33.33%      1/3
-      d               1  33.33%      1/3
-      all clips       4    100%        1
-
-      sound  shortest gap  average  longest  within 2
-      a = b             3     3.00        3        0%
-      c                 3     3.00        3        0%
-      d                 3     3.00        3        0%
-
-         gap  plays  this or less
-           1     0%            0%
-           2     0%            0%
-      over 2   100%
-
-      The ban gives way on 100% of plays.
-
-    """
-  with_tool(() => {
-    expect run_command("--gaps 2", input: input) == CommandResult { stdout: expected }
-  })
-}
-
 // Whether two sessions can have different parts of their plays repeat, within any number to 8.
 fn sessions_differ(small: Pool, states: [List<model.Pick>]) -> Bool {
   figures = exact_model.sessions(states)
     .map(chances => exact_model.all_gap_chances(small, states, chances, 8))
   figures.any(session => session != figures[0])
 }
-
-const lock_warning = "These are averages, and one session may do worse."
 
 // This goes by the model's sessions, and not by the rule for when to warn.
 test "sessions never differ without a warning" (
@@ -370,17 +141,4 @@ test "sessions never differ without a warning" (
   if model.plays_to_dead_end(states) is not none or not sessions_differ(small, states) { return }
 
   expect examined(small, Options { file: none, exact: false }).stdout.contains(lock_warning)
-}
-
-test "the warning of a lock goes by the pool as listed, and only if it's solved" with scenarios {
-  (lines, arguments, is_warned) = each(
-    ("clip d; rule bag seam 3 by clip; target 5% within 1", "", true),
-    ("rule weighted ban 3 by clip soft; target 20% within 1", "", false),
-    ("clip d; rule weighted ban 4 by clip; target 20% within 1", "", false),
-    ("clip d; rule weighted ban 3 by clip", "--max-states 2", false),
-  )
-  with_tool(() => {
-    run = run_command(arguments, input: "{three_clips}alike a b\n{file_of(lines)}")
-    expect run.exit_code != 2 and run.stdout.contains(lock_warning) == is_warned
-  })
 }
