@@ -73,3 +73,24 @@ pub fn SmallPool.pool(self, modifiers: Modifiers = :neither) -> Pool {
 
   labeled_pool(listed, modifiers.rule(@method, @ban))
 }
+
+// A pool as a designer would write it, with each clip marked as alike to the one before if it is.
+pub fn written(small: Pool, target: Str) -> Text {
+  var text = "pool {small.name}\ntarget {target}\n"
+  for at, clip in small.clips {
+    text.add("clip {clip.name} weight {clip.weight}\n")
+    if small.clips.get(at - 1) is some(before) and before.sound == clip.sound {
+      text.add("alike {clip.name} {before.name}\n")
+    }
+  }
+
+  rule = match small.rule.method {
+    :weighted => "weighted ban"
+    :bag => "bag ban"
+    :seam => "bag seam"
+  }
+
+  by_clip = if small.rule.is_by_clip { " by clip" } else { "" }
+  soft = if small.rule.is_soft { " soft" } else { "" }
+  "{text}rule {rule} {small.rule.ban}{by_clip}{soft}"
+}

@@ -1,8 +1,8 @@
 // Targets that end with `in sets of K`. recordings.tests checks the numbers against the model.
 import server/scenarios { CommandResult }
-import ../main { Options, ends_with_line, examined, footstep, prints, saved, written }
+import ../main { Options, ends_with_line, examined, footstep, prints, saved }
 import ../parse
-import ../samples { Modifiers, SmallPool, gravel, wood }
+import ../samples { Modifiers, SmallPool, gravel, wood, written }
 
 test "sets get a line under the advice, unless they're over --max-added" with scenarios {
   (size, limit, exit_code, line) = each(

@@ -1,8 +1,8 @@
 // What's said when no number of recordings will do, and the rule that's suggested in their place.
 import server/scenarios
-import ../main { Options, ends_with_line, examined, footstep, saved, written }
+import ../main { Options, ends_with_line, examined, footstep, saved }
 import ../parse
-import ../samples { Modifiers, OneTo3, SmallPool, wood }
+import ../samples { Modifiers, OneTo3, SmallPool, wood, written }
 
 // The last lines of `wood`, the arguments, the exit code and the report's last line.
 const endings: List<(Text, Text, Int, Text)> = [
