@@ -38,13 +38,13 @@ pub fn solve(pool: Pool, horizon: Int, max_states: Int) -> Figures {
   proved require not history.can_get_stuck(pool)
   claim if succeeds { result.shares.size == pool.clips.size }
 
-  weights = pool.unit_weights()
   kinds = Kinds.of(pool)
-  by_kind = kinds.all.map(kind => gaps.solve(weights, kind.units, pool.rule, horizon, max_states))
+  weights = kinds.unit_weights
+  by_kind = kinds.list.map(kind => gaps.solve(weights, kind.units, pool.rule, horizon, max_states))
 
   // Units of one weight have the same share.
   var unit_shares = Map<Int, Fraction>()
-  for at, kind in kinds.all {
+  for at, kind in kinds.list {
     if kind.units.size == 1 { unit_shares[kind.weight] = by_kind[at].share }
   }
 
@@ -74,7 +74,7 @@ pub fn Figures.gives_way(self) -> Fraction { @by_kind[0].gives_way }
 pub fn Figures.repeats_within(self, plays: Int) -> Fraction {
   fraction.total(List.filled_by(@by_kind.size, kind => {
     sound = @by_kind[kind]
-    count = fraction.ratio(@kinds.all[kind].count, 1)
+    count = fraction.ratio(@kinds.list[kind].count, 1)
     count.mul(sound.share).mul(sound.within(plays))
   }))
 }

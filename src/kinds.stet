@@ -8,22 +8,28 @@ pub data Kind {
   count: Int,         // The number of its sounds.
 }
 
-// `of_sound` has each sound's position in `all`.
-pub data Kinds { all: List<Kind>, of_sound: List<Size> }
+pub data Kinds {
+  list: List<Kind>,
+  of_sound: List<Size>,     // Each sound's position in `list`.
+  unit_weights: List<Int>,  // A kind's `units` are positions in this.
+}
 
 pub fn Kinds.of(pool: Pool) -> Kinds {
-  weights = pool.unit_weights()
-  var seen = Map<List<Int>, Bool>(), kinds = Kinds { all: [], of_sound: [] }
+  unit_weights = pool.unit_weights()
+  var seen = Map<List<Int>, Bool>(), list = List<Kind>(), of_sound = List<Size>()
   for units in units_by_sound(pool) {
-    own_weights = units.map(unit => weights[unit]).sorted()
-    weight = own_weights.sum()
-    at = seen.position_or_insert(own_weights, true)
-    if at == kinds.all.size { kinds.all.push(Kind { units, weight, count: 0 }) }
-    kinds.all[at].count += 1
-    kinds.of_sound.push(at)
+    var weights = units.map(unit => unit_weights[unit])
+    weights.sort()
+    at = seen.position_or_insert(weights, true)
+    if at == list.size {
+      list.push(Kind { units, weight: seen.key_at(at).sum(), count: 0 })
+    }
+
+    list[at].count += 1
+    of_sound.push(at)
   }
 
-  kinds
+  Kinds { list, of_sound, unit_weights }
 }
 
 fn units_by_sound(pool: Pool) -> List<List<Size>> {

@@ -41,8 +41,8 @@ test "a bag's ban on single copies has the model's repeats" {
 }
 
 fn compare_with_whole_report(large: Pool, within: Int) {
-  expect has_shuffled_middle(large) and shuffles_fit(large, within, plenty)
-  expect counted(large, within, plenty).exactly()
+  expect has_shuffled_middle(large) and shuffles_fit(Kinds.of(large), within, plenty)
+  expect counted(Kinds.of(large), large.rule.ban, within, plenty).exactly()
     == analysis.solve(large, within, plenty).repeats_within(within)
 }
 
@@ -71,16 +71,17 @@ test "a large seam's repeats are those of its whole report" (
 test "leaps count against the limit on states" {
   clips = [(2, 0), (3, 1), (4, 2), (1, 3), (1, 4), (1, 5)]
   uneven = labeled_pool(clips, Rule { method: :seam, ban: 3 })
-  expect has_shuffled_middle(uneven) and shuffles_fit(uneven, 4, 300)
-  expect counted(uneven, 4, 300) fails TooManyLeaps {}
-  expect counted(uneven, 4, plenty) succeeds
+  expect has_shuffled_middle(uneven) and shuffles_fit(Kinds.of(uneven), 4, 300)
+  expect counted(Kinds.of(uneven), uneven.rule.ban, 4, 300) fails TooManyLeaps {}
+  expect counted(Kinds.of(uneven), uneven.rule.ban, 4, plenty) succeeds
   expect find(uneven, 4, 300) fails memory.TooManyStates {}
 }
 
 test "a bag whose shuffles are too large is still solved, if its plays fit the limit" {
   heavy = labeled_pool([(5, 0), (1, 1)], Rule { method: :bag })
-  expect not shuffles_fit(heavy, 6, 20)
-  expect find(heavy, 6, 20).exactly() == counted(heavy, 6, plenty).exactly()
+  expect not shuffles_fit(Kinds.of(heavy), 6, 20)
+  expect find(heavy, 6, 20).exactly()
+    == counted(Kinds.of(heavy), heavy.rule.ban, 6, plenty).exactly()
 }
 
 test "a billion copies are counted, and so is a billion plays, but not both at once" {
@@ -93,5 +94,5 @@ test "a billion copies are counted, and so is a billion plays, but not both at o
   expect find(labeled_pool([(2, 0), (1, 1)], Rule { method: :bag }), max_number, plenty)
     .exactly()
     .is_one()
-  expect not shuffles_fit(heavy, max_number, plenty)
+  expect not shuffles_fit(Kinds.of(heavy), max_number, plenty)
 }
