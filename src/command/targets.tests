@@ -6,10 +6,17 @@ import ../samples { wood }
 
 with scenarios
 
+const first_example: [u8] = embed "../../examples/gravel.pools"
+
 // The exit code, and what's printed from the target on.
 fn verdict(arguments: Str, lines: Str) -> (Int, Text) {
   run = footstep(arguments, "{wood}; {lines}")
   (run.exit_code, run.stdout.cut_text("  Target: ").1 else "")
+}
+
+test "the first example in README.md prints the report that's shown there" {
+  expect footstep("gravel.pools --gaps 3", files: [("gravel.pools", first_example)])
+    == saved("gravel_target")
 }
 
 test "a target is met, or says how many recordings to add" {
