@@ -144,7 +144,7 @@ have weights 1 to 3 and two alike pairs.
 | What's slow | For example |
 |-|-|
 | Many different weights | Weights 1 to 20 under `weighted ban 4` take about a minute. |
-| A long `--gaps` or `within`, where gaps have no limit | Weights 1 to 12 under `weighted ban 4` take about a minute with `--gaps 200`. Two clips under `weighted` take about a minute to give up on `50% within 1000`. Tens of thousands are slow for any such pool. |
+| A long `--gaps` or `within`, where gaps have no limit | Weights 1 to 12 under `weighted ban 4` take about a minute with `--gaps 200`. Two clips under `weighted` take about a minute to give up on `50% within 1000`. Values in the tens of thousands can take minutes. |
 | Rejecting many different weights | Weights 1 to 100 under `bag ban 2` take 4.7 GB. |
 | A target under a seam | Under `bag seam 3`, the ten clips take 2 s to find the 81 recordings for `2% within 4`, and 25 s for the 171 for `20% within 100`. Under `bag seam 4`, the first target takes 40 s. |
 | A long seam over uneven weights | Weights 1 to 6 take 1 s under `bag seam 3`, and 100 s under `bag seam 5`. A seam of most of the bag is slow even for twelve equal clips with two alike pairs, and `soft` allows longer ones. |
