@@ -56,6 +56,7 @@ proof fn cycle_goes_on(weights: [Int], rule: Rule, heard: [Int]) {
   require can_happen(weights, rule, heard)
   claim not gets_stuck(weights, rule, heard)
 
+  // There's one unit more than the ban covers.
   prove live(weights) == weights.size
 
   unit = spare(weights, latest(heard, rule.ban))
@@ -65,6 +66,8 @@ proof fn cycle_goes_on(weights: [Int], rule: Rule, heard: [Int]) {
   counting.ban_spaces_plays(weights, rule, heard, unit)
   counting.spacing_limits_count(drawn, unit, rule.ban, rule.ban)
   sum_of_equals(weights, weights[0])
+
+  // A bag has as many rounds as each unit has copies, so this one has a copy left.
   prove weights.sum() == weights[0] * (rule.ban + 1)
   prove drawn.count_of(unit) < weights[0]
 }
